@@ -1,0 +1,10 @@
+// Calendar days. They're held as numbers, so that the rules can compare them and count through
+// them.
+import time
+
+pub type Day = time.DayNumber
+
+// Reads a date such as 2027-01-10.
+pub fn parse(text: Str) -> Day? { (try time.Date.parse(text)).day_number() }
+
+pub fn shown(day: Day) -> Text { "{time.Date.from_day_number(day)}" }

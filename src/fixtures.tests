@@ -1,0 +1,17 @@
+// The sample kitchen, and other helpers that several modules' tests share.
+import ./days { Day }
+import ./kitchen { Kitchen }
+import ./load { Files }
+
+const sample_folder = embed "../sample/"
+
+pub fn day(text: Str) -> Day { days.parse(text) else panic("that's not a date") }
+
+// The day of the sample's wedding.
+pub fn sample_today() -> Day { day("2027-01-10") }
+
+pub fn sample_files() -> Files {
+  Map.of(sample_folder, ((name, bytes)) => (Text(name), bytes.utf8_lossy()))
+}
+
+pub fn sample_kitchen() -> Kitchen { load.from_files(sample_files()) }

@@ -1,0 +1,56 @@
+// These tests run the real main on a fake terminal and disk.
+import sockets { FakeSignals }
+import system { FakeDisk, FakeEnv, FakeLog, FakeStdin, FakeStdout }
+import unix { FakeTerminal }
+import ./fixtures
+
+fn disk_with_sample() -> FakeDisk {
+  var disk = FakeDisk.new()
+  for name, text in fixtures.sample_files() { disk.files["kitchen/{name}"] = copy text.bytes }
+  disk
+}
+
+with Env = FakeEnv { vars: Map(), arguments: ["kitchen", "--today", "2027-01-10"] },
+  Fs, Disk = disk_with_sample(),
+  Log = FakeLog.new(),
+  Signals = FakeSignals.new(),
+  Stdin = FakeStdin { input: [], stays_open: true },
+  Stdout, Console = FakeStdout.new(),
+  Terminal = FakeTerminal.new()
+
+test "q quits, and the terminal is put back" {
+  run_as_written()  // If the q were lost, the program would rightly keep running.
+  Stdin.after(1s, "q")
+  expect main() == 0 and Terminal.mode is :normal
+  expect Stdout.out.contains("Adler wedding")
+}
+
+test "Ctrl-C isn't a success" {
+  run_as_written()
+  Stdin.after(1s, "\x03")
+  expect main() == 130
+}
+
+test "the terminal is put back after SIGTERM" {
+  run_as_written()  // If the signal were lost, the program would rightly keep running.
+  Signals.after(1s, :term)
+  _ = main()
+  expect Terminal.mode is :normal and Signals.exit_signal == :term
+}
+
+test "it says so if there's no terminal" {
+  Terminal.attached = false
+  expect main() == 1 and Log.lines.any(line => line.contains("can't use the terminal"))
+}
+
+test "it doesn't start without every one of its files" {
+  Terminal.attached = false
+  name = each(fixtures.sample_files().keys())
+  _ = Fs.files.swap_remove("kitchen/{name}")
+  expect main() == 1 and Log.lines == ["case-approved: {name}: no such file or folder"]
+}
+
+test "today is the date in the kitchen's own time zone" {
+  east = zone.parse_posix("EAST-14") else panic("that's a zone")
+  expect Calendar.local(east).today() == time.date(Clock.now() + 14h).day_number()
+}

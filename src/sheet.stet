@@ -1,0 +1,62 @@
+// Reads a CSV file that a person keeps in a spreadsheet, and says where it's wrong.
+import csv
+import unicode
+import ./days { Day }
+
+// `row` is the number that a spreadsheet shows, or none for a mistake in the file as a whole.
+pub data Mistake { file: Text, row: Size? = none, message: Text }
+
+pub fn Mistake.describe(self) -> Text {
+  if @row is some(row) { "{@file}, row {row}: {@message}" } else { "{@file}: {@message}" }
+}
+
+pub type Row { file: Text, number: Size, cells: Map<Text, Text> }
+
+// Returns the rows that aren't blank. Every one of `columns` has to be there, since a misspelled
+// heading would otherwise read as a column of blanks. Other columns are the owner's own notes.
+pub fn rows(file: Str, text: Str, columns: [Str]) -> List<Row> {
+  read_rows(file, text, columns) catch csv.ParseError(e) {
+    fail Mistake { file, message: "on line {e.line}, {e.kind.message()}" }
+  }
+}
+
+fn read_rows(file: Str, text: Str, columns: [Str]) -> List<Row> {
+  var reader = csv.named_reader(text, ','), found = List<Row>()
+  reader.rename_columns(name => unicode.name_key(name))
+  if columns.first_where(column => not reader.names.has(column)) is some(absent) {
+    fail Mistake { file, message: "there's no column \"{absent}\"" }
+  }
+
+  while reader.next() {
+    if reader.row.all(cell => tidy(cell).is_empty()) { continue }
+    cells = Map.of(columns, column => {
+      (Text(column), tidy(reader.get(column) else panic("the columns were checked")))
+    })
+
+    found.push(Row { file, number: reader.row_number, cells })
+  }
+
+  found
+}
+
+// Trims a cell, and turns each run of spaces or line breaks in it into one space.
+fn tidy(cell: Str) -> Text { unicode.trim(cell).words().list().join(" ") }
+
+pub fn Row.mistake(self, message: Str) -> Mistake { Mistake { file: @file, row: @number, message } }
+
+// The cell's text, which may be empty.
+pub fn Row.cell(self, column: Str) -> Text {
+  @cells.get(column) else panic("only the columns that were passed to `rows` are read")
+}
+
+pub fn Row.required(self, column: Str) -> Text {
+  text = @cell(column)
+  if text.is_empty() { fail @mistake("\"{column}\" is blank") }
+  text
+}
+
+pub fn Row.day(self, column: Str) -> Day {
+  text = @required(column)
+  days.parse(text)
+    else fail @mistake("\"{column}\" should be a date such as 2027-01-31, not {text}")
+}

@@ -1,0 +1,24 @@
+fn mistake_in(text: Str) -> Text {
+  {
+    for row in rows("a.csv", text, ["name", "date"]) { _ = (row.required("name"), row.day("date")) }
+  } catch e {
+    return e.describe()
+  }
+
+  "none"
+}
+
+test "headings are found in any order or case, and cells are tidied" {
+  found = rows("a.csv", "\u{feff}Notes, Name \r\nx,\" Rye \n flour\u{a0}\"\r\n , \r\n", ["name"])
+  expect found.map(row => row.cell("name")) == ["Rye flour"]
+}
+
+test "a mistake says where it is" {
+  expect mistake_in("") == `a.csv: there's no column "name"`
+  expect mistake_in("name,dat\n") == `a.csv: there's no column "date"`
+  expect mistake_in("name,date\n\n,2027-01-10\n") == `a.csv, row 3: "name" is blank`
+  expect mistake_in("name,date\na,2027-02-30\n")
+    == `a.csv, row 2: "date" should be a date such as 2027-01-31, not 2027-02-30`
+  expect mistake_in("name,date\n\"a,2027-01-10\n") == "a.csv: on line 2, a quote isn't closed"
+  expect mistake_in("name,date\na,2027-01-10\n") == "none"
+}

@@ -1,0 +1,34 @@
+// A Session runs the view on the sample kitchen, with no terminal.
+import ./fixtures { sample_kitchen, sample_today }
+
+const down = "\x1b[B"
+
+type Door { state: App, session: ui.Session }
+
+fn Door.new() -> Door {
+  Door { state: App.new(sample_kitchen()), session: ui.Session.new((80, 24)) }
+}
+
+fn Door.press(edit self, keys: Str) -> tui.Frame {
+  @session.send_keys(keys)
+  @session.render((edit provider) => with ui.View = edit provider {
+    show(edit @state, sample_today())
+  })
+}
+
+// The rows of the screen, without borders or extra spaces.
+fn lines_of(text: Str) -> List<Text> {
+  text.lines().map(line => line.replace("│", " ").words().list().join(" "))
+}
+
+test "today's event is first and selected, and past ones are last" {
+  var door = Door.new()
+  frame = door.press("")
+  expect lines_of(ui.highlighted_text(frame)) == ["Adler wedding 2027-01-10 today"]
+  expect lines_of(frame.text())[4..7] == [
+    "Day school breakfast 2027-01-12 in 2 days",
+    "Community seder 2027-04-21 in 101 days",
+    "Levy bar mitzvah lunch 2027-01-03 7 days ago",
+  ]
+  expect ui.highlighted_text(door.press(down)).contains("Day school breakfast")
+}
