@@ -2,10 +2,16 @@
 import ./days { Day }
 import ./kitchen { Event, Kitchen }
 
+// Each step holds the choices that led to it.
+pub type Step = choosing_event | choosing_product(Event)
+
 pub data App {
   // The state is copied at each key, and this keeps the records out of that copy.
   kitchen: Frozen<Kitchen>,
+  step: Step = :choosing_event,
   event_row: Size = 0,
+  query: Text = "",
+  product_row: Size = 0,
 }
 
 pub fn App.new(take records: Kitchen) -> App { App { kitchen: Frozen.of(records) } }
@@ -13,4 +19,21 @@ pub fn App.new(take records: Kitchen) -> App { App { kitchen: Frozen.of(records)
 // Today's events come first, then those to come, and then past ones, each with the nearest first.
 pub fn App.events(self, today: Day) -> List<Event> {
   @kitchen.events.sorted_by(event => (event.day < today, Int(event.day - today).abs()))
+}
+
+pub fn App.choose_event(edit self, take event: Event) { @step = :choosing_product(event) }
+
+// The selection goes back to the top whenever the list changes under it.
+pub fn App.narrow(edit self, query: Str) {
+  if query != @query { (@query, @product_row) = (Text(query), 0) }
+}
+
+pub fn App.go_back(edit self) {
+  match @step {
+    :choosing_event => {}
+    :choosing_product(_) => {
+      @narrow("")
+      @step = :choosing_event
+    }
+  }
 }

@@ -1,6 +1,22 @@
 // Everything that the supervisor has loaded.
+import unicode
 import ./days { Day }
 
 pub data Event { name: Text, day: Day }
 
-pub data Kitchen { events: List<Event> }
+// Products of one `kind` can stand in for each other.
+pub data Product { id: Text, name: Text, maker: Text, kind: Text }
+
+pub data Kitchen { events: List<Event>, products: List<Product> }
+
+// Returns the positions of the products that have every word of `query` somewhere in them.
+pub fn Kitchen.search(self, query: Str) -> List<Size> {
+  words = unicode.name_key(query)
+  var found = List<Size>()
+  for at, product in @products {
+    text = unicode.name_key("{product.id} {product.name} {product.maker} {product.kind}")
+    if words.words().all(word => text.contains(word)) { found.push(at) }
+  }
+
+  found
+}

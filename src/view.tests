@@ -2,6 +2,7 @@
 import ./fixtures { sample_kitchen, sample_today }
 
 const down = "\x1b[B"
+const escape = "\x1b"
 
 type Door { state: App, session: ui.Session }
 
@@ -31,4 +32,14 @@ test "today's event is first and selected, and past ones are last" {
     "Levy bar mitzvah lunch 2027-01-03 7 days ago",
   ]
   expect ui.highlighted_text(door.press(down)).contains("Day school breakfast")
+}
+
+test "typing narrows the products, and the selection returns to the top" {
+  var door = Door.new()
+  expect door.press("\r").text().contains("Adler wedding (today)")
+  expect ui.highlighted_text(door.press("choc{down}{down}")).contains("Bittersweet")
+  frame = door.press(" dark")
+  expect ui.highlighted_text(frame).contains("chips") and not frame.text().contains("tomato")
+  expect door.press("q").text().contains("No product matches") and not door.session.has_quit()
+  expect door.press(escape).text().contains("Which event")
 }
