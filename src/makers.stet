@@ -1,0 +1,92 @@
+// A maker's plants and lot code patterns, and all that one of its codes could mean.
+import ./days { Day }
+import ./lot_code { Clues, Code, Pattern }
+
+// `codes` are what the plant is called in lot codes. Certificates and notices use its name.
+pub data Plant { name: Text, codes: List<Text> }
+
+// A pattern and when it was in use. If it doesn't print the plant, `plants` are those that use it.
+pub data Scheme { pattern: Pattern, plants: List<Text>, used_from: Day, used_to: Day? }
+
+pub data Maker { name: Text, plants: List<Plant> = [], schemes: List<Scheme> = [] }
+
+// A plant by its name, or a plant code that isn't on file.
+pub type Origin = plant(Text) | unlisted(Text)
+
+// One thing that a code could mean.
+pub data Reading { origin: Origin, day: Day }
+
+spec fn was_in_use(scheme: Scheme, day: Day) -> Bool {
+  scheme.used_from <= day and if scheme.used_to is some(last) { day <= last } else { true }
+}
+
+// The scheme was in use that day, and would have printed this code on a lot from that plant.
+pub spec fn would_print(maker: Maker, scheme: Scheme, code: Code, reading: Reading) -> Bool {
+  clues = scheme.pattern.read(code) else return false
+  was_in_use(scheme, reading.day)
+    and clues.fit(reading.day)
+    and maker.origins(scheme, clues).has(reading.origin)
+}
+
+// Returns every reading of the code, once each. A carton that's at the door can't have been made
+// after today.
+pub fn Maker.readings(self, code: Code, today: Day) -> List<Reading> {
+  claim every reading: Reading {
+    result.has(reading)
+      == (reading.day <= today
+        and any scheme in @schemes { would_print(self, scheme, code, reading) })
+  }
+
+  var found = Set<Reading>()
+  for at, scheme in @schemes {
+    invariant every reading: Reading {
+      found.has(reading)
+        == (reading.day <= today
+          and any done in @schemes[..at] { would_print(self, done, code, reading) })
+    }
+
+    clues = scheme.pattern.read(code) else continue
+    add_each_pair(edit found, @origins(scheme, clues), scheme.days(clues, today))
+  }
+
+  found.keys()
+}
+
+fn add_each_pair(edit found: Set<Reading>, origins: [Origin], possible_days: [Day]) {
+  claim every reading: Reading {
+    found.has(reading)
+      == ((old found).has(reading)
+        or (origins.has(reading.origin) and possible_days.has(reading.day)))
+  }
+
+  for origin in origins {
+    found.extend(possible_days.map(day => Reading { origin, day }))
+  }
+}
+
+// Trying every day can't overlook one, whichever parts of the date the code leaves out.
+fn Scheme.days(self, clues: Clues, today: Day) -> List<Day> {
+  claim every day: Day {
+    result.has(day) == (day <= today and was_in_use(self, day) and clues.fit(day))
+  }
+
+  var found = List<Day>()
+  for day in @used_from..min(@used_to else today, today) + 1 {
+    invariant every earlier: Day {
+      found.has(earlier) == (@used_from <= earlier < day and clues.fit(earlier))
+    }
+
+    if clues.fit(day) { found.push(day) }
+  }
+
+  found
+}
+
+fn Maker.origins(self, scheme: Scheme, clues: Clues) -> List<Origin> {
+  if not scheme.pattern.tells_plant() { return scheme.plants.map(name => Origin.plant(name)) }
+  named = @plants.filter(plant => plant.codes.has(clues.plant_code))
+
+  // An unknown plant is still a reading. Dropping it could leave another to be approved alone.
+  if named.is_empty() { return [:unlisted(clues.plant_code)] }
+  named.map(plant => Origin.plant(plant.name))
+}
