@@ -1,11 +1,12 @@
 // Everything that the supervisor has loaded.
 import unicode
 import ./days { Day }
+import ./makers { Maker }
 
 pub data Event { name: Text, day: Day }
 
 // Products of one `kind` can stand in for each other.
-pub data Product { id: Text, name: Text, maker: Text, kind: Text }
+pub data Product { id: Text, name: Text, maker: Frozen<Maker>, kind: Text }
 
 pub data Kitchen { events: List<Event>, products: List<Product> }
 
@@ -14,7 +15,7 @@ pub fn Kitchen.search(self, query: Str) -> List<Size> {
   words = unicode.name_key(query)
   var found = List<Size>()
   for at, product in @products {
-    text = unicode.name_key("{product.id} {product.name} {product.maker} {product.kind}")
+    text = unicode.name_key("{product.id} {product.name} {product.maker.name} {product.kind}")
     if words.words().all(word => text.contains(word)) { found.push(at) }
   }
 

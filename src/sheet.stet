@@ -55,8 +55,27 @@ pub fn Row.required(self, column: Str) -> Text {
   text
 }
 
+// The items of a cell that lists them with semicolons between.
+pub fn Row.items(self, column: Str) -> List<Text> {
+  @cell(column).split(';').map(item => tidy(item)).filter(item => not item.is_empty())
+}
+
 pub fn Row.day(self, column: Str) -> Day {
   text = @required(column)
   days.parse(text)
     else fail @mistake("\"{column}\" should be a date such as 2027-01-31, not {text}")
+}
+
+pub fn Row.optional_day(self, column: Str) -> Day? {
+  if @cell(column).is_empty() { none } else { @day(column) }
+}
+
+// Reads a first and a last day, either of which may be blank.
+pub fn Row.day_range(self, from: Str, to: Str) -> (Day?, Day?) {
+  (first, last) = (@optional_day(from), @optional_day(to))
+  if first is some(start) and last is some(end) and start > end {
+    fail @mistake("\"{from}\" is after \"{to}\"")
+  }
+
+  (first, last)
 }

@@ -86,7 +86,7 @@ fn choose_product(edit state: App, event: Event, today: Day) {
       takes_focus: false,
       (row, column) => {
         product = state.kitchen.products[found[row]]
-        ui.label([product.name, product.maker, product.id][column])
+        ui.label([product.name, product.maker.name, product.id][column])
       },
     )
   })
