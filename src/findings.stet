@@ -1,0 +1,82 @@
+// Judges one reading of a code: one plant and one production date.
+import ./makers { Reading }
+import ./papers { Blank, Certificate, Papers, Withdrawal }
+import ./policies { Objection, Policy }
+import ./rules
+
+// The marks that the supervisor has looked for on this carton.
+pub data Inspection { seen: List<Text> = [], absent: List<Text> = [] }
+
+pub type Finding =
+  | approved(Frozen<Certificate>)
+  | awaiting_marks(Frozen<Certificate>)
+  | disputed(Frozen<Certificate>, Frozen<Certificate>)
+  | incomplete(Frozen<Certificate>, Blank)
+  | unknown_plant
+  | mark_absent(Frozen<Certificate>, Text)
+  | not_accepted(Frozen<Certificate>, Objection)
+  | uncovered
+  | withdrawn(Frozen<Withdrawal>)
+
+pub fn judge(papers: Papers, policy: Policy, reading: Reading, inspection: Inspection) -> Finding {
+  claim (result is :withdrawn(_)) == rules.is_withdrawn(papers, reading)
+  claim (result is :approved(_)) == rules.is_approved(papers, policy, reading, inspection.seen)
+
+  // The certificate that's opened is one that supports the answer.
+  claim if result is :approved(certificate) | :awaiting_marks(certificate) {
+    papers.certificates.has(certificate) and rules.vouches(certificate, papers, policy, reading)
+  }
+
+  if papers.withdrawals.first_where(withdrawal => withdrawal.covers(reading)) is some(withdrawal) {
+    return :withdrawn(withdrawal)
+  }
+
+  if reading.origin is :unlisted(_) { return :unknown_plant }
+
+  // Any one certificate is enough, so the best of them speaks for the lot.
+  papers.certificates
+      .filter(certificate => certificate.may_cover(reading))
+      .map(certificate => weigh(certificate, papers, policy, reading, inspection))
+      .min_by(finding => rank(finding))
+    else :uncovered
+}
+
+table rank(finding: Finding) -> Int {
+  :approved(_)                                       => 0
+  :awaiting_marks(_)                                 => 1
+  :disputed(_, _) or :incomplete(_, _) or :unknown_plant => 2
+  :mark_absent(_, _)                                 => 3
+  :not_accepted(_, _) or :uncovered or :withdrawn(_) => 4
+}
+
+// What one certificate that may cover the lot says of it.
+fn weigh(
+  certificate: Frozen<Certificate>,
+  papers: Papers,
+  policy: Policy,
+  reading: Reading,
+  inspection: Inspection,
+) -> Finding {
+  status = certificate.status else return :incomplete(certificate, :status)
+  if not policy.accepts(status, certificate.agency, certificate.standards) {
+    return :not_accepted(
+      certificate,
+      policy.objection(status, certificate.agency, certificate.standards),
+    )
+  }
+
+  if certificate.first_blank() is some(blank) { return :incomplete(certificate, blank) }
+  dissenting = papers.certificates.first_where(other => {
+    other.may_cover(reading) and other.status is some(stated) and stated != status
+  })
+
+  if dissenting is some(other) { return :disputed(certificate, other) }
+
+  marks = certificate.marks else panic("it has no blanks")
+  if marks.all(mark => inspection.seen.has(mark)) { return :approved(certificate) }
+  if marks.first_where(mark => inspection.absent.has(mark)) is some(mark) {
+    return :mark_absent(certificate, mark)
+  }
+
+  :awaiting_marks(certificate)
+}

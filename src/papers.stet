@@ -1,0 +1,61 @@
+// The certificates and withdrawal notices that are on file for a product.
+import ./days { Day }
+import ./lot_code { Code }
+import ./makers { Origin, Reading }
+
+pub type Status = meat | dairy | pareve
+
+// What one certificate says of one product. A none is a fact that it leaves blank.
+pub data Certificate {
+  number: Text,
+  agency: Text,
+  plants: List<Text>?,
+  made_from: Day?,
+  made_to: Day?,
+  status: Status?,
+  standards: List<Text>,  // such as Passover or chalav Yisrael
+  marks: List<Text>?,     // what has to be on the carton
+}
+
+pub table Blank | words: Str {
+  plants        | "which plants it covers"
+  dates         | "which production dates it covers"
+  status        | "whether it's meat, dairy or pareve"
+  marks         | "which marks the carton must bear"
+}
+
+// Whether nothing that the certificate states leaves this lot out. It may still have blanks.
+pub fn Certificate.may_cover(self, reading: Reading) -> Bool {
+  is_within(reading, @plants, @made_from, @made_to)
+}
+
+pub fn Certificate.first_blank(self) -> Blank? {
+  if @plants is none { return :plants }
+  if @made_from is none or @made_to is none { return :dates }
+  if @status is none { return :status }
+  if @marks is none { return :marks }
+  none
+}
+
+// In `production`, a none sets no limit, so a blank in a notice withdraws more and not less.
+pub type Scope = lots(List<Code>) | production(plants: List<Text>?, made_from: Day?, made_to: Day?)
+
+pub data Withdrawal { notice: Text, scope: Scope, reason: Text }
+
+pub fn Withdrawal.names_lot(self, code: Code) -> Bool { @scope is :lots(codes) and codes.has(code) }
+
+pub fn Withdrawal.covers(self, reading: Reading) -> Bool {
+  @scope is :production(plants, from, to) and is_within(reading, plants, from, to)
+}
+
+fn is_within(reading: Reading, plants: List<Text>?, from: Day?, to: Day?) -> Bool {
+  if from is some(first) and reading.day < first { return false }
+  if to is some(last) and reading.day > last { return false }
+  names = plants else return true
+  reading.origin is :plant(name) and names.has(name)
+}
+
+pub data Papers {
+  certificates: List<Frozen<Certificate>> = [],
+  withdrawals: List<Frozen<Withdrawal>> = [],
+}

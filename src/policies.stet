@@ -1,0 +1,33 @@
+// What the kitchen itself accepts at an event.
+import ./papers { Status }
+
+// Food of this status is accepted from any of these agencies, if it meets all of these standards.
+pub data Allowance { status: Status, agencies: List<Text>, standards: List<Text> }
+
+// Whatever no allowance accepts is refused.
+pub data Policy { name: Text, allowances: List<Allowance> }
+
+pub type Objection = status(Status) | agency(Status) | standard(Text)
+
+pub fn Policy.accepts(self, status: Status, agency: Str, standards: [Text]) -> Bool {
+  @allowances.any(allowance => {
+    allowance.status == status
+      and allowance.agencies.has(agency)
+      and allowance.standards.all(needed => standards.has(needed))
+  })
+}
+
+// Says why `accepts` is false, by the allowance that comes closest.
+pub fn Policy.objection(self, status: Status, agency: Str, standards: [Text]) -> Objection {
+  for allowance in @allowances {
+    if allowance.status != status or not allowance.agencies.has(agency) { continue }
+    lacking = allowance.standards.first_where(needed => not standards.has(needed)) else continue
+    return :standard(lacking)
+  }
+
+  if @allowances.any(allowance => allowance.status == status) {
+    :agency(status)
+  } else {
+    :status(status)
+  }
+}

@@ -1,0 +1,68 @@
+// The rules of approval in plain terms, for claims to state. None of this runs, and it calls none
+// of the code that it judges, so that one slip can't change both.
+import ./makers { Reading }
+import ./papers { Certificate, Papers, Withdrawal }
+import ./policies { Policy }
+
+// The certificate names the plant, and states a period that has the production date in it.
+pub spec fn covers(certificate: Certificate, reading: Reading) -> Bool {
+  reading.origin is :plant(name)
+    and certificate.plants is some(plants)
+    and plants.has(name)
+    and certificate.made_from is some(first)
+    and certificate.made_to is some(last)
+    and first <= reading.day <= last
+}
+
+pub spec fn is_accepted(certificate: Certificate, policy: Policy) -> Bool {
+  any allowance in policy.allowances {
+    certificate.status == allowance.status
+      and allowance.agencies.has(certificate.agency)
+      and every standard in allowance.standards { certificate.standards.has(standard) }
+  }
+}
+
+spec fn is_outside(reading: Reading, plants: List<Text>?, from: Int?, to: Int?) -> Bool {
+  (plants is some(names) and not (reading.origin is :plant(name) and names.has(name)))
+    or (from is some(first) and reading.day < first)
+    or (to is some(last) and last < reading.day)
+}
+
+pub spec fn is_withdrawn(papers: Papers, reading: Reading) -> Bool {
+  any withdrawal in papers.withdrawals {
+    withdrawal.scope is :production(plants, from, to) and not is_outside(reading, plants, from, to)
+  }
+}
+
+// Another certificate that could be about the same lot gives it a different status.
+pub spec fn is_disputed(certificate: Certificate, papers: Papers, reading: Reading) -> Bool {
+  any other in papers.certificates {
+    not is_outside(reading, other.plants, other.made_from, other.made_to)
+      and other.status is not none
+      and other.status != certificate.status
+  }
+}
+
+// Everything on paper says yes. Only the certificate's marks are left to look for.
+pub spec fn vouches(
+  certificate: Certificate,
+  papers: Papers,
+  policy: Policy,
+  reading: Reading,
+) -> Bool {
+  covers(certificate, reading)
+    and is_accepted(certificate, policy)
+    and certificate.marks is not none
+    and not is_withdrawn(papers, reading)
+    and not is_disputed(certificate, papers, reading)
+}
+
+pub spec fn has_marks(certificate: Certificate, seen: [Text]) -> Bool {
+  certificate.marks is some(marks) and every mark in marks { seen.has(mark) }
+}
+
+pub spec fn is_approved(papers: Papers, policy: Policy, reading: Reading, seen: [Text]) -> Bool {
+  any certificate in papers.certificates {
+    vouches(certificate, papers, policy, reading) and has_marks(certificate, seen)
+  }
+}
