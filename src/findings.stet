@@ -18,9 +18,21 @@ pub type Finding =
   | uncovered
   | withdrawn(Frozen<Withdrawal>)
 
+// :yes still needs the marks to be seen.
+pub type Leaning = yes | unsure | no
+
+pub table leaning(finding: Finding) -> Leaning {
+  :approved(_) or :awaiting_marks(_)                                       => :yes
+  :disputed(_, _) or :incomplete(_, _) or :unknown_plant                   => :unsure
+  :mark_absent(_, _) or :not_accepted(_, _) or :uncovered or :withdrawn(_) => :no
+}
+
 pub fn judge(papers: Papers, policy: Policy, reading: Reading, inspection: Inspection) -> Finding {
   claim (result is :withdrawn(_)) == rules.is_withdrawn(papers, reading)
   claim (result is :approved(_)) == rules.is_approved(papers, policy, reading, inspection.seen)
+  claim if inspection.absent.is_empty() {
+    (leaning(result) is :yes) == rules.is_approved_on_paper(papers, policy, reading)
+  }
 
   // The certificate that's opened is one that supports the answer.
   claim if result is :approved(certificate) | :awaiting_marks(certificate) {

@@ -1,5 +1,6 @@
 // The rules of approval in plain terms, for claims to state. None of this runs, and it calls none
 // of the code that it judges, so that one slip can't change both.
+import ./lot_code { Code }
 import ./makers { Reading }
 import ./papers { Certificate, Papers, Withdrawal }
 import ./policies { Policy }
@@ -34,6 +35,10 @@ pub spec fn is_withdrawn(papers: Papers, reading: Reading) -> Bool {
   }
 }
 
+pub spec fn is_withdrawn_by_name(papers: Papers, code: Code) -> Bool {
+  any withdrawal in papers.withdrawals { withdrawal.scope is :lots(codes) and codes.has(code) }
+}
+
 // Another certificate that could be about the same lot gives it a different status.
 pub spec fn is_disputed(certificate: Certificate, papers: Papers, reading: Reading) -> Bool {
   any other in papers.certificates {
@@ -57,7 +62,11 @@ pub spec fn vouches(
     and not is_disputed(certificate, papers, reading)
 }
 
-pub spec fn has_marks(certificate: Certificate, seen: [Text]) -> Bool {
+pub spec fn is_approved_on_paper(papers: Papers, policy: Policy, reading: Reading) -> Bool {
+  any certificate in papers.certificates { vouches(certificate, papers, policy, reading) }
+}
+
+spec fn has_marks(certificate: Certificate, seen: [Text]) -> Bool {
   certificate.marks is some(marks) and every mark in marks { seen.has(mark) }
 }
 

@@ -1,0 +1,97 @@
+// Answers the question for one carton, from all the readings of its code.
+import ./days { Day }
+import ./findings { Finding, Inspection, leaning }
+import ./lot_code { Code }
+import ./makers { Maker, Reading }
+import ./papers { Papers, Withdrawal }
+import ./policies { Policy }
+import ./rules
+
+pub type Verdict = approved | check_marks | referred | not_approved
+
+pub data Judged { reading: Reading, finding: Finding }
+
+// Only `look_up` can make one.
+pub type Answer {
+  pub readonly verdict: Verdict,
+  // A notice that names this very code, and so holds however the code is read.
+  pub readonly lot_withdrawal: Frozen<Withdrawal>?,
+  pub readonly readings: List<Judged>,
+}
+
+pub fn look_up(
+  maker: Maker,
+  papers: Papers,
+  policy: Policy,
+  code: Code,
+  inspection: Inspection,
+  today: Day,
+) -> Answer {
+  spec readings = maker.readings(code, today)
+  spec is_named = rules.is_withdrawn_by_name(papers, code)
+
+  claim (result.verdict is :approved)
+    == (not is_named
+      and readings.size > 0
+      and every reading in readings { rules.is_approved(papers, policy, reading, inspection.seen) })
+
+  // A withdrawn lot is refused outright.
+  claim if is_named
+      or (readings.size > 0 and every reading in readings { rules.is_withdrawn(papers, reading) }) {
+    result.verdict is :not_approved
+  }
+
+  // A code that can't be read is referred, and so is one whose readings disagree on paper.
+  claim if not is_named and readings.size == 0 { result.verdict is :referred }
+  claim if not is_named
+      and inspection.absent.is_empty()
+      and (any reading in readings { rules.is_approved_on_paper(papers, policy, reading) })
+      and (any reading in readings { not rules.is_approved_on_paper(papers, policy, reading) }) {
+    result.verdict is :referred
+  }
+
+  // Whatever the rules above say, guests are never served what any certificate calls dairy at an
+  // event that takes no dairy, and likewise for meat.
+  claim if result.verdict is :approved | :check_marks {
+    every reading in readings {
+      every certificate in papers.certificates {
+        if rules.covers(certificate, reading) and certificate.status is some(status) {
+          any allowance in policy.allowances { allowance.status == status }
+        }
+      }
+    }
+  }
+
+  judged = maker.readings(code, today).map(reading => Judged {
+    reading,
+    finding: findings.judge(papers, policy, reading, inspection),
+  })
+
+  lot_withdrawal = papers.withdrawals.first_where(withdrawal => withdrawal.names_lot(code))
+  verdict = if lot_withdrawal is none { consensus(judged) } else { Verdict.not_approved }
+  Answer { verdict, lot_withdrawal, readings: judged }
+}
+
+fn consensus(judged: [Judged]) -> Verdict {
+  if judged.is_empty() { return :referred }
+  if judged.all(one => one.finding is :approved(_)) { return :approved }
+  if judged.all(one => leaning(one.finding) is :yes) { return :check_marks }
+  if judged.all(one => leaning(one.finding) is :no) { return :not_approved }
+  :referred
+}
+
+// The marks of each certificate that the readings rest on, once each.
+pub fn Answer.marks(self) -> List<Text> {
+  var marks = Set<Text>()
+  for one in @readings {
+    if one.finding is :approved(certificate)
+        | :awaiting_marks(certificate)
+        | :mark_absent(certificate, _) {
+      marks.extend(
+        certificate.marks else panic("a certificate with a blank is only ever :incomplete")
+      )
+    }
+  }
+
+  marks.keys()
+}
