@@ -15,3 +15,10 @@ pub fn sample_files() -> Files {
 }
 
 pub fn sample_kitchen() -> Kitchen { load.from_files(sample_files()) }
+
+// The sample kitchen, with `row` added to one of its files.
+pub fn sample_with(file: Str, row: Str) -> Kitchen {
+  var files = sample_files()
+  files.get_or_insert(file, "").add("{row}\n")
+  load.from_files(files)
+}

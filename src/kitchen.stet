@@ -2,11 +2,19 @@
 import unicode
 import ./days { Day }
 import ./makers { Maker }
+import ./papers { Papers }
+import ./policies { Policy }
 
-pub data Event { name: Text, day: Day }
+pub data Event { name: Text, day: Day, policy: Policy }
 
 // Products of one `kind` can stand in for each other.
-pub data Product { id: Text, name: Text, maker: Frozen<Maker>, kind: Text }
+pub data Product {
+  id: Text,
+  name: Text,
+  maker: Frozen<Maker>,
+  kind: Text,
+  papers: Papers = Papers {},
+}
 
 pub data Kitchen { events: List<Event>, products: List<Product> }
 

@@ -5,9 +5,14 @@ import unicode { name_key }
 import ./kitchen { Event, Kitchen, Product }
 import ./lot_code { BadPattern, Code, Pattern }
 import ./makers { Maker, Plant, Scheme }
+import ./papers { Certificate, Scope, Status, Withdrawal }
+import ./policies { Allowance, Policy }
 import ./sheet { Mistake, Row }
 
-const file_names = ["events.csv", "products.csv", "plants.csv", "lot_codes.csv"]
+const file_names = [
+  "events.csv", "policy.csv", "products.csv", "plants.csv", "lot_codes.csv", "certificates.csv",
+  "withdrawals.csv",
+]
 
 // The text of each file, by its name.
 pub type Files = Map<Text, Text>
@@ -24,17 +29,61 @@ pub fn from_folder(folder: Path) -> Kitchen {
 }
 
 pub fn from_files(files: Files) -> Kitchen {
-  products = read_products(files, read_makers(files))
-  Kitchen { events: read_events(files), products: products.values() }
+  var spellings = Spellings {}
+  events = read_events(files, read_policies(files, edit spellings))
+  var products = read_products(files, read_makers(files))
+  add_certificates(files, edit products, edit spellings)
+  add_withdrawals(files, edit products)
+  Kitchen { events, products: products.values() }
 }
 
 fn rows_of(files: Files, name: Str, columns: [Str]) -> List<Row> {
   sheet.rows(name, files.get(name) else panic("each of `file_names` was read"), columns)
 }
 
-fn read_events(files: Files) -> List<Event> {
-  rows_of(files, "events.csv", ["event", "date"])
-    .map(row => Event { name: row.required("event"), day: row.day("date") })
+// Gives each agency, standard and mark the spelling that it first had, whatever its capitals, so
+// that the rules can compare them exactly.
+type Spellings { by_key: Map<Text, Text> = Map() }
+
+fn Spellings.usual(edit self, name: Str) -> Text { @by_key.get_or_insert(name_key(name), name) }
+
+// Reads a list that's empty only if the cell says "none". Returns none for a blank.
+fn stated_list(row: Row, column: Str, edit spellings: Spellings) -> List<Text>? {
+  if name_key(row.cell(column)) == "none" { return [] }
+  items = row.items(column).map(item => spellings.usual(item))
+  if items.is_empty() { none } else { items }
+}
+
+fn read_status(row: Row) -> Status {
+  text = row.required("status")
+  Status.from_name(name_key(text))
+    else fail row.mistake("\"status\" should be meat, dairy or pareve, not {text}")
+}
+
+// Returns the policies by the `name_key` of their names.
+fn read_policies(files: Files, edit spellings: Spellings) -> Map<Text, Policy> {
+  var found = Map<Text, Policy>()
+  for row in rows_of(files, "policy.csv", ["policy", "status", "agencies", "standards"]) {
+    name = row.required("policy")
+    allowance = Allowance {
+      status: read_status(row),
+      agencies: row.required_items("agencies").map(agency => spellings.usual(agency)),
+      standards: stated_list(row, "standards", edit spellings)
+        else fail row.mistake("\"standards\" is blank: write none if none are needed"),
+    }
+
+    found.get_or_insert(name_key(name), Policy { name, allowances: [] }).allowances.push(allowance)
+  }
+
+  found
+}
+
+fn read_events(files: Files, known_policies: Map<Text, Policy>) -> List<Event> {
+  rows_of(files, "events.csv", ["event", "date", "policy"]).map(row => {
+    name = row.required("policy")
+    policy = known_policies.get(name_key(name)) else fail row.mistake("{name} isn't in policy.csv")
+    Event { name: row.required("event"), day: row.day("date"), policy }
+  })
 }
 
 // Returns the makers by the `name_key` of their names.
@@ -67,8 +116,9 @@ fn plant_named(maker: Maker, name: Str) -> read Plant? {
   maker.plants.first_where(plant => name_key(plant.name) == name_key(name))
 }
 
-// The plants that a row lists, spelled as plants.csv has them.
-fn listed_plants(row: Row, maker: Maker) -> List<Text> {
+// The plants that a row lists, spelled as plants.csv has them. Returns none for a blank.
+fn listed_plants(row: Row, maker: Maker) -> List<Text>? {
+  if row.items("plants").is_empty() { return none }
   row.items("plants").map(name => {
     plant = plant_named(maker, name)
       else fail row.mistake("plants.csv has no plant {name} for {maker.name}")
@@ -81,7 +131,7 @@ fn read_scheme(row: Row, maker: Maker) -> Scheme {
     fail row.mistake("the pattern can't be read: {bad.reason}")
   }
 
-  plants = listed_plants(row, maker)
+  plants = listed_plants(row, maker) else []
   if pattern.tells_plant() != plants.is_empty() {
     fail row.mistake("give either a [P] in the pattern or the \"plants\" that use it")
   }
@@ -109,4 +159,64 @@ fn read_products(files: Files, known_makers: Map<Text, Maker>) -> Map<Text, Prod
   }
 
   products
+}
+
+fn add_certificates(files: Files, edit products: Map<Text, Product>, edit spellings: Spellings) {
+  columns = [
+    "certificate", "agency", "products", "plants", "made_from", "made_to", "status", "standards",
+    "marks",
+  ]
+  for row in rows_of(files, "certificates.csv", columns) {
+    (made_from, made_to) = row.day_range("made_from", "made_to")
+    for id in row.required_items("products") {
+      edit product = products.get(name_key(id)) else fail row.mistake("{id} isn't in products.csv")
+      product.papers.certificates.push(Frozen.of(Certificate {
+        number: row.required("certificate"),
+        agency: spellings.usual(row.required("agency")),
+        plants: listed_plants(row, product.maker),
+        made_from,
+        made_to,
+        status: if row.cell("status").is_empty() { none } else { read_status(row) },
+        standards: stated_list(row, "standards", edit spellings) else [],
+        marks: stated_list(row, "marks", edit spellings),
+      }))
+    }
+  }
+}
+
+fn add_withdrawals(files: Files, edit products: Map<Text, Product>) {
+  columns = ["notice", "products", "plants", "made_from", "made_to", "lots", "reason"]
+  for row in rows_of(files, "withdrawals.csv", columns) {
+    for id in row.required_items("products") {
+      edit product = products.get(name_key(id)) else fail row.mistake("{id} isn't in products.csv")
+      product.papers.withdrawals.push(Frozen.of(Withdrawal {
+        notice: row.required("notice"),
+        scope: read_scope(row, product.maker),
+        reason: row.cell("reason"),
+      }))
+    }
+  }
+}
+
+fn read_scope(row: Row, maker: Maker) -> Scope {
+  plants = listed_plants(row, maker)
+  (made_from, made_to) = row.day_range("made_from", "made_to")
+  lots = row.items("lots")
+  if lots.is_empty() { return :production(plants, made_from, made_to) }
+  if plants is not none or made_from is not none or made_to is not none {
+    fail row.mistake("give \"lots\" in one row, and plants or dates in another")
+  }
+
+  // A code that's cut short or mistyped would match no carton, and so withdraw nothing.
+  if lots.first_where(lot => is_misshapen(Code(lot), maker)) is some(lot) {
+    fail row.mistake(
+      "the lot {lot} fits no pattern of {maker.name}: give its whole code, or its plant and dates"
+    )
+  }
+
+  :lots(lots.map(lot => Code(lot)))
+}
+
+fn is_misshapen(code: Code, maker: Maker) -> Bool {
+  not maker.schemes.is_empty() and maker.schemes.all(scheme => scheme.pattern.read(code) is none)
 }

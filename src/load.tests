@@ -1,10 +1,8 @@
-import ./fixtures
+import ./fixtures { day, sample_with }
 
 // What loading says when `row` is added to one of the sample's files.
 fn mistake_with(file: Str, row: Str) -> Text {
-  var files = fixtures.sample_files()
-  files.get_or_insert(file, "").add("{row}\n")
-  _ = from_files(files) catch e { return e.message }
+  _ = sample_with(file, row) catch e { return e.message }
   "none"
 }
 
@@ -36,4 +34,63 @@ test "a pattern that might be left unused is refused" {
     ("corvane,[YY],ghent; PARMA,2020-01-01,2020-01-01", "none"),
   )
   expect mistake_with("lot_codes.csv", row) == message
+}
+
+fn certificate_from(row: Str) -> Frozen<Certificate> {
+  sample_with("certificates.csv", row).products[0].papers.certificates.last()
+    else panic("it was added")
+}
+
+test "a certificate is read with the spellings that the other files use" {
+  loaded =
+    certificate_from("X,HARBOR vaad,chip-10,tema; LILLE,2026-01-01,2026-02-01,Meat,GLATT,None")
+  expect loaded == Frozen.of(Certificate {
+    number: "X",
+    agency: "Harbor Vaad",
+    plants: ["Tema", "Lille"],
+    made_from: day("2026-01-01"),
+    made_to: day("2026-02-01"),
+    status: :meat,
+    standards: ["glatt"],
+    marks: [],
+  })
+}
+
+test "a certificate's blanks stay blank" {
+  loaded = certificate_from("X,Harbor Vaad,CHIP-10, ; ,,,,, ;")
+  expect loaded.plants is none and loaded.made_from is none and loaded.made_to is none
+  expect loaded.status is none and loaded.standards.is_empty() and loaded.marks is none
+}
+
+test "a notice with only products withdraws all of each" {
+  products = sample_with("withdrawals.csv", "W,BAR-2; CHUNK-5,,,,,").products
+  expect products[each(1, 2)].papers.withdrawals[0].scope == :production(none, none, none)
+}
+
+test "a notice that might miss its lots is refused" {
+  (row, message) = each(
+    ("W,,,,,,", `"products" is blank`),
+    ("W,BAR-2; BAR-3,,,,,", "BAR-3 isn't in products.csv"),
+    ("W,BAR-2,Gent,,,,", "plants.csv has no plant Gent for Corvane"),
+    ("W,BAR-2,,2026-02-01,2026-01-01,,", `"made_from" is after "made_to"`),
+    ("W,BAR-2,,1/2/26,,,", `"made_from" should be a date such as 2027-01-31, not 1/2/26`),
+    ("W,BAR-2,Ghent,,,2640G1,", `give "lots" in one row, and plants or dates in another`),
+    (
+      "W,BAR-2,,,,2640G1; 2641G,",
+      "the lot 2641G fits no pattern of Corvane: give its whole code, or its plant and dates",
+    ),
+  )
+  expect mistake_with("withdrawals.csv", row) == message
+}
+
+test "a mistake in a certificate, a policy or an event is refused" {
+  (file, row, message) = each(
+    ("certificates.csv", "X,A,BAR-3,,,,,,", "BAR-3 isn't in products.csv"),
+    ("certificates.csv", "X,,BAR-2,,,,,,", `"agency" is blank`),
+    ("certificates.csv", "X,A,BAR-2,,,,DE,,", `"status" should be meat, dairy or pareve, not DE`),
+    ("policy.csv", "Meat,meat,A,", `"standards" is blank: write none if none are needed`),
+    ("policy.csv", "Meat,meat,;,none", `"agencies" is blank`),
+    ("events.csv", "Gala,2027-02-01,Fish", "Fish isn't in policy.csv"),
+  )
+  expect mistake_with(file, row) == message
 }

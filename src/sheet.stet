@@ -60,6 +60,12 @@ pub fn Row.items(self, column: Str) -> List<Text> {
   @cell(column).split(';').map(item => tidy(item)).filter(item => not item.is_empty())
 }
 
+pub fn Row.required_items(self, column: Str) -> List<Text> {
+  found = @items(column)
+  if found.is_empty() { fail @mistake("\"{column}\" is blank") }
+  found
+}
+
 pub fn Row.day(self, column: Str) -> Day {
   text = @required(column)
   days.parse(text)
