@@ -8,3 +8,7 @@ pub type Day = time.DayNumber
 pub fn parse(text: Str) -> Day? { (try time.Date.parse(text)).day_number() }
 
 pub fn shown(day: Day) -> Text { "{time.Date.from_day_number(day)}" }
+
+pub fn shown_range(first: Day, last: Day) -> Text {
+  if first == last { shown(first) } else { "{shown(first)} to {shown(last)}" }
+}

@@ -1,0 +1,90 @@
+import ./findings { Inspection }
+import ./fixtures { sample_kitchen, sample_today, sample_with }
+import ./kitchen { Kitchen }
+import ./lot_code { Code }
+
+fn answer_for(id: Str, typed: Str, event: Str, records: Kitchen) -> (Answer, Product) {
+  product = records.products.first_where(one => one.id == id) else panic("no such product")
+  chosen = records.events.first_where(one => one.name.contains(event)) else panic("no such event")
+  (
+    answers.look_up(
+      product.maker,
+      product.papers,
+      chosen.policy,
+      Code(typed),
+      Inspection {},
+      sample_today(),
+    ),
+    product,
+  )
+}
+
+fn flattened(sections: [Section]) -> List<Text> {
+  sections.flat_map(section => [section.title] + section.lines.map(line => line.text))
+}
+
+fn reasons_for(
+  id: Str,
+  typed: Str,
+  event: Str = "wedding",
+  records: Kitchen = sample_kitchen(),
+) -> List<Text> {
+  (answer, product) = answer_for(id, typed, event, records)
+  flattened(reasons(answer, product))
+}
+
+fn certificates_for(id: Str, typed: Str) -> List<Text> {
+  (answer, product) = answer_for(id, typed, "wedding", sample_kitchen())
+  flattened(certificates(answer, product))
+}
+
+test "cartons that differ only in their plant get different answers" {
+  expect reasons_for("CHIP-10", "L6307-N2") == ["Newark, made 2026-11-03", "Covered by HV-2611."]
+  expect reasons_for("CHIP-10", "L6307-F1")
+    == ["Lille, made 2026-11-03", "CB-0877 says it's dairy, which this event doesn't take."]
+  expect reasons_for("CHIP-10", "L6307-T4")
+    == ["Tema, made 2026-11-03", "No certificate covers that plant and date."]
+  expect reasons_for("CHIP-10", "L6307-Z9")
+    == ["Plant Z9, made 2026-11-03", "That plant code isn't on file."]
+}
+
+test "each reason is given in words" {
+  expect reasons_for("CHIP-10", "L6287-N2")[1]
+    == "Withdrawn by HV alert 31. Run on the milk chocolate line by mistake"
+  expect reasons_for("TOM-6", "sa26230b")[1].starts_with("Withdrawn by HV alert 34.")
+  expect reasons_for("TOM-6", "FG 26230B")[1]
+    == "Southern Coast Kosher isn't accepted for pareve at this event."
+  expect reasons_for("CREAM-1", "36-27A05", "breakfast")[1]
+    == "LK-4302 doesn't certify it as chalav Yisrael, which this event needs."
+  expect reasons_for("CHUNK-5", "R121526")[1] == "LK-4415 doesn't say which plants it covers."
+  reissued = sample_with("certificates.csv", "X-1,Harbor Vaad,CHIP-10,Newark,2026-11-01,,dairy,,")
+  expect reasons_for("CHIP-10", "L6307-N2", records: reissued)[1]
+    == "HV-2611 and X-1 disagree on whether it's meat, dairy or pareve."
+}
+
+test "the days of a week are grouped by how they were judged" {
+  expect reasons_for("BAR-2", "2614G1") == [
+    "Ghent, made 2026-03-30 to 2026-03-31",
+    "No certificate covers that plant and date.",
+    "Ghent, made 2026-04-01 to 2026-04-05",
+    "Covered by CB-0912.",
+  ]
+}
+
+test "a code that can't be read is shown the patterns and the withdrawals" {
+  expect reasons_for("CHIP-10", "6307") == [
+    "Lot code patterns of Alder Cocoa",
+    "L[Y][DDD]-[PP], used from 2021-01-01",
+    "Withdrawals on file",
+    "HV alert 31: Newark, made 2026-10-12 to 2026-10-16",
+  ]
+}
+
+test "the certificate that applies is opened, or else all that are on file" {
+  expect certificates_for("CHUNK-5", "R121526") == [
+    "Certificate LK-4415, Lakeside Kashrus",
+    "(plant not stated), made 2026-12-01 to 2027-11-30: pareve",
+    "Marks: Lakeside Kashrus symbol",
+  ]
+  expect certificates_for("CHIP-10", "L6307-T4").count(line => line.starts_with("On file")) == 2
+}
