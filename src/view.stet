@@ -1,12 +1,16 @@
 // What the screen shows, and what each key does.
 import extra/term_ui as ui
-import extra/tui { Style }
-import ./app { App }
+import extra/tui { Color, Style }
+import ./answers { Verdict }
+import ./app { App, Lookup }
 import ./days { Day }
-import ./kitchen { Event }
+import ./findings { Leaning }
+import ./kitchen { Event, Product }
+import ./report { Section }
 
 const event_columns = [
   ui.TableColumn { title: "Event" },
+  ui.TableColumn { title: "Policy", width: :fixed(14) },
   ui.TableColumn { title: "Date", width: :fixed(10) },
   ui.TableColumn { title: "When", width: :fixed(14) },
 ]
@@ -23,6 +27,8 @@ pub fn show(edit state: App, today: Day) {
     match state.step {
       :choosing_event => choose_event(edit state, today)
       :choosing_product(event) => choose_product(edit state, event, today)
+      :typing_code(event, product) => type_code(edit state, event, product, today)
+      :answered(lookup) => show_answer(edit state, lookup, today)
     }
 
     if state.step is not :choosing_event and ui.is_pressed(:escape, help: "back") {
@@ -52,7 +58,7 @@ fn choose_event(edit state: App, today: Day) {
       state.event_row,
       (row, column) => {
         event = events[row]
-        cells = [event.name, days.shown(event.day), how_soon(event.day, today)]
+        cells = [event.name, event.policy.name, days.shown(event.day), how_soon(event.day, today)]
         ui.label(cells[column], style: Style { dim: event.day < today })
       },
     )
@@ -62,40 +68,134 @@ fn choose_event(edit state: App, today: Day) {
     state.choose_event(event)
   }
 
-  if ui.is_pressed(:char('q'), help: "quit") { ui.quit() }
+  if is_letter_pressed('q', "quit") { ui.quit() }
 }
 
 fn choose_product(edit state: App, event: Event, today: Day) {
   event_bar(event, today)
-  ui.panel("Which product?", height: :fill, padding: (1, 0), () => {
-    var query = copy state.query
-    _ = ui.text_input("query", edit query, placeholder: "Type part of its name, maker or code")
-    state.narrow(query)
-    ui.separator()
+  ui.panel(
+    "Which product? Choose with the arrows and Enter",
+    height: :fill,
+    padding: (1, 0),
+    () => {
+      var query = copy state.query
+      is_entered = ui.text_input(
+        "query",
+        edit query,
+        placeholder: "Type part of its name, maker or stock code",
+      )
+      state.narrow(query)
+      ui.separator()
 
-    found = state.kitchen.search(state.query)
-    if found.is_empty() {
-      return ui.text("No product matches. One that isn't on file isn't approved.")
-    }
+      found = state.kitchen.search(state.query)
+      if found.is_empty() {
+        return ui.text("No product matches. One that isn't on file isn't approved.")
+      }
 
-    state.product_row = ui.table_list(
-      "products",
-      product_columns,
-      found.size,
-      state.product_row,
-      takes_focus: false,
-      (row, column) => {
-        product = state.kitchen.products[found[row]]
-        ui.label([product.name, product.maker.name, product.id][column])
-      },
-    )
+      state.product_row = ui.table_list(
+        "products",
+        product_columns,
+        found.size,
+        state.product_row,
+        takes_focus: false,
+        (row, column) => {
+          product = state.kitchen.products[found[row]]
+          ui.label([product.name, product.maker.name, product.id][column])
+        },
+      )
+      if is_entered {
+        state.choose_product(event, state.kitchen.products[found[state.product_row]])
+      }
+    },
+  )
+}
+
+fn type_code(edit state: App, event: Event, product: Product, today: Day) {
+  event_bar(event, today)
+  product_bar(product)
+  ui.panel(
+    "What's the lot code on the carton? Type it and press Enter",
+    height: :fill,
+    padding: (1, 0),
+    () => {
+      is_entered = ui.text_input(
+        "code",
+        edit state.typed_code,
+        placeholder: "Capitals, spaces and - / . : don't matter",
+      )
+      ui.separator()
+      ui.scroll("background", takes_focus: false, () => show_sections(report.background(product)))
+      if is_entered and not state.typed_code.is_blank() { state.look_up(event, product, today) }
+    },
+  )
+}
+
+fn show_answer(edit state: App, lookup: Lookup, today: Day) {
+  event_bar(lookup.event, today)
+  product_bar(lookup.product)
+  ui.label("Code     {state.typed_code.trim().upper_ascii()}")
+  banner(lookup.answer.verdict, report.summary(lookup.answer))
+  ui.panel("", height: :fill, padding: (1, 0), () => ui.scroll("answer", () => {
+    show_sections(report.reasons(lookup.answer, lookup.product))
+    show_sections(report.certificates(lookup.answer, lookup.product))
+  }))
+
+  if ui.is_pressed(:enter, help: "next carton") {
+    state.choose_product(lookup.event, lookup.product)
+  }
+
+  if is_letter_pressed('p', "another product") { state.choose_event(lookup.event) }
+}
+
+// Caps Lock may well be on, for the lot codes.
+fn is_letter_pressed(letter: Char, help: Str) -> Bool {
+  is_small = ui.is_pressed(:char(letter), help: help)
+  ui.is_pressed(:char(letter.upper_ascii())) or is_small
+}
+
+table banner_look(verdict: Verdict) -> (Str, Color) {
+  :approved     => ("APPROVED", :green)
+  :check_marks  => ("CHECK THE MARKS", :cyan)
+  :referred     => ("REFERRED TO THE SUPERVISOR", :yellow)
+  :not_approved => ("NOT APPROVED", :red)
+}
+
+fn banner(verdict: Verdict, sentence: Str) {
+  (title, color) = banner_look(verdict)
+  style = Style { color, reverse: true }
+  ui.column(padding: (1, 0), style: style, () => {
+    ui.text(title, style: Style { ..style, bold: true }, align: :center)
+    ui.text(sentence, style: style, align: :center)
   })
 }
+
+table line_color(leaning: Leaning?) -> Color {
+  some(:yes)    => :green
+  some(:unsure) => :yellow
+  some(:no)     => :red
+  none          => :usual
+}
+
+fn show_sections(sections: [Section]) {
+  for section in sections {
+    ui.text(section.title, style: Style { bold: true })
+    ui.column(padding: (2, 0), () => {
+      for line in section.lines {
+        ui.text(line.text, style: Style { color: line_color(line.leaning) })
+      }
+    })
+  }
+}
+
+fn product_bar(product: Product) { ui.label("Product  {product.name}, by {product.maker.name}") }
 
 // An event on another day stands out, in case it's left over from yesterday.
 fn event_bar(event: Event, today: Day) {
   style = Style { color: if event.day == today { :usual } else { :yellow } }
-  ui.label("Event    {event.name} ({how_soon(event.day, today)})", style: style)
+  ui.label(
+    "Event    {event.name} ({how_soon(event.day, today)}), {event.policy.name} policy",
+    style: style,
+  )
 }
 
 fn how_soon(day: Day, today: Day) -> Text {

@@ -22,14 +22,16 @@ fn lines_of(text: Str) -> List<Text> {
   text.lines().map(line => line.replace("│", " ").words().list().join(" "))
 }
 
+fn verdict_on(frame: tui.Frame) -> Text { lines_of(frame.text())[4] }
+
 test "today's event is first and selected, and past ones are last" {
   var door = Door.new()
   frame = door.press("")
-  expect lines_of(ui.highlighted_text(frame)) == ["Adler wedding 2027-01-10 today"]
+  expect lines_of(ui.highlighted_text(frame)) == ["Adler wedding Meat 2027-01-10 today"]
   expect lines_of(frame.text())[4..7] == [
-    "Day school breakfast 2027-01-12 in 2 days",
-    "Community seder 2027-04-21 in 101 days",
-    "Levy bar mitzvah lunch 2027-01-03 7 days ago",
+    "Day school breakfast Dairy 2027-01-12 in 2 days",
+    "Community seder Passover 2027-04-21 in 101 days",
+    "Levy bar mitzvah lunch Dairy 2027-01-03 7 days ago",
   ]
   expect ui.highlighted_text(door.press(down)).contains("Day school breakfast")
 }
@@ -42,4 +44,34 @@ test "typing narrows the products, and the selection returns to the top" {
   expect ui.highlighted_text(frame).contains("chips") and not frame.text().contains("tomato")
   expect door.press("q").text().contains("No product matches") and not door.session.has_quit()
   expect door.press(escape).text().contains("Which event")
+}
+
+test "a typed code gets its verdict and its certificate" {
+  var door = Door.new()
+  expect door.press("\rbars\r").text().contains("[YY][WW][P]#")
+  frame = door.press("2640g1\r")
+  expect verdict_on(frame) == "APPROVED"
+  expect frame.text().contains("Certificate CB-0912, Continental Beth Din")
+  expect verdict_on(door.press("\r2640p1\r")) == "NOT APPROVED"
+  expect verdict_on(door.press("\r2614g1\r")) == "REFERRED TO THE SUPERVISOR"
+}
+
+test "the same carton is judged by the policy of the event that's chosen" {
+  var door = Door.new()
+  expect verdict_on(door.press("{down}{down}\rbars\r2640g1\r")) == "NOT APPROVED"
+}
+
+test "Esc goes back to correct the code, and P to another product" {
+  var door = Door.new()
+  _ = door.press("\rbars\r2640p1\r")
+  _ = door.press(escape)
+  expect verdict_on(door.press("\x7f\x7fg1\r")) == "APPROVED"
+  frame = door.press("P")
+  expect frame.text().contains("Crushed tomatoes") and not frame.text().contains("APPROVED")
+}
+
+test "Enter does nothing until there's a product and a code" {
+  var door = Door.new()
+  expect door.press("\rherring\r").text().contains("No product matches")
+  expect door.press("\x15bars\r \r").text().contains("What's the lot code")
 }
