@@ -1,17 +1,8 @@
 // Where the supervisor is in a look-up, and what she can do next. This knows nothing of the screen.
-import ./answers { Answer }
 import ./days { Day }
-import ./findings { Inspection }
 import ./kitchen { Event, Kitchen, Product }
+import ./lookups { Lookup }
 import ./lot_code { Code }
-
-// One carton, and the answer for it.
-pub data Lookup { event: Event, product: Product, code: Code, answer: Frozen<Answer> }
-
-fn Lookup.new(take event: Event, take product: Product, take code: Code, today: Day) -> Lookup {
-  answer = answers.look_up(product.maker, product.papers, event.policy, code, Inspection {}, today)
-  Lookup { event, product, code, answer: Frozen.of(answer) }
-}
 
 // Each step holds the choices that led to it.
 pub type Step =
@@ -54,6 +45,10 @@ pub fn App.choose_product(edit self, take event: Event, take product: Product) {
 
 pub fn App.look_up(edit self, take event: Event, take product: Product, today: Day) {
   @step = :answered(Lookup(event, product, Code(@typed_code), today))
+}
+
+pub fn App.answer_mark(edit self, is_there: Bool) {
+  if edit @step is :answered(lookup) { lookup.answer_mark(is_there) }
 }
 
 // What was typed at the step before is kept, to be corrected.

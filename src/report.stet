@@ -1,7 +1,7 @@
 // Puts an answer into words.
 import ./answers { Answer, Judged }
 import ./days { Day }
-import ./findings { Finding, Leaning, leaning }
+import ./findings { Finding, Inspection, Leaning, leaning }
 import ./kitchen { Product }
 import ./makers { Maker, Origin }
 import ./papers { Certificate, Withdrawal }
@@ -105,6 +105,18 @@ fn withdrawn_words(withdrawal: Withdrawal) -> Text {
   "Withdrawn by {withdrawal.notice}. {withdrawal.reason}".trim()
 }
 
+// The checklist, with what she has found so far.
+pub fn marks(answer: Answer, inspection: Inspection) -> List<Section> {
+  lines = answer.marks().map(mark => {
+    if inspection.seen.has(mark) { return Line { text: "[yes] {mark}", leaning: :yes } }
+    if inspection.absent.has(mark) { return Line { text: "[no]  {mark}", leaning: :no } }
+    Line { text: "[ ]   {mark}" }
+  })
+
+  if lines.is_empty() or answer.lot_withdrawal is not none { return [] }
+  [Section { title: "Marks to check by eye", lines }]
+}
+
 // What helps to read a carton: the maker's patterns, and the product's withdrawals.
 pub fn background(product: Product) -> List<Section> {
   var sections: List<Section> = [pattern_section(product.maker)]
@@ -173,7 +185,7 @@ fn opened(heading: Str, certificate: Certificate) -> Section {
   status: Text = certificate.status?.name else "(status not stated)"
   plants = certificate.plants?.join(", ") else "(plant not stated)"
   (from, to) = (stated_day(certificate.made_from), stated_day(certificate.made_to))
-  marks = if certificate.marks is some(stated) {
+  needed = if certificate.marks is some(stated) {
     if stated.is_empty() { "none needed" } else { stated.join("; ") }
   } else {
     "(not stated)"
@@ -181,7 +193,7 @@ fn opened(heading: Str, certificate: Certificate) -> Section {
 
   plain("{heading} {certificate.number}, {certificate.agency}", [
     "{plants}, made {from} to {to}: {([status] + certificate.standards).join(", ")}",
-    "Marks: {marks}",
+    "Marks: {needed}",
   ])
 }
 

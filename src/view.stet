@@ -2,10 +2,11 @@
 import extra/term_ui as ui
 import extra/tui { Color, Style }
 import ./answers { Verdict }
-import ./app { App, Lookup }
+import ./app { App }
 import ./days { Day }
 import ./findings { Leaning }
 import ./kitchen { Event, Product }
+import ./lookups { Lookup }
 import ./report { Section }
 
 const event_columns = [
@@ -134,9 +135,17 @@ fn show_answer(edit state: App, lookup: Lookup, today: Day) {
   event_bar(lookup.event, today)
   product_bar(lookup.product)
   ui.label("Code     {state.typed_code.trim().upper_ascii()}")
-  banner(lookup.answer.verdict, report.summary(lookup.answer))
+  if lookup.next_mark() is some(mark) {
+    banner(lookup.answer.verdict, "Is this on the carton? {mark} (y/n)")
+    if is_letter_pressed('y', "yes") { state.answer_mark(is_there: true) }
+    if is_letter_pressed('n', "no") { state.answer_mark(is_there: false) }
+  } else {
+    banner(lookup.answer.verdict, report.summary(lookup.answer))
+  }
+
   ui.panel("", height: :fill, padding: (1, 0), () => ui.scroll("answer", () => {
     show_sections(report.reasons(lookup.answer, lookup.product))
+    show_sections(report.marks(lookup.answer, lookup.inspection))
     show_sections(report.certificates(lookup.answer, lookup.product))
   }))
 

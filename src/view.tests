@@ -75,3 +75,34 @@ test "Enter does nothing until there's a product and a code" {
   expect door.press("\rherring\r").text().contains("No product matches")
   expect door.press("\x15bars\r \r").text().contains("What's the lot code")
 }
+
+test "a case is approved only after each of its marks is seen" {
+  var door = Door.new()
+  first = door.press("\rchips\rl6307n2\r")
+  expect verdict_on(first) == "CHECK THE MARKS"
+  expect lines_of(first.text())[5] == "Is this on the carton? Harbor Vaad symbol (y/n)"
+  second = door.press("y")
+  expect verdict_on(second) == "CHECK THE MARKS"
+  expect lines_of(second.text())[9..12] == [
+    "Marks to check by eye",
+    "[yes] Harbor Vaad symbol",
+    "[ ] The word PAREVE beside the symbol",
+  ]
+  expect verdict_on(door.press("Y")) == "APPROVED"
+
+  // The next carton has to be looked at too, even if its code is the same.
+  expect verdict_on(door.press("\rl6307n2\r")) == "CHECK THE MARKS"
+}
+
+test "a mark that isn't there refuses the case, and no later key undoes that" {
+  var door = Door.new()
+  frame = door.press("\rchips\rl6307n2\rynyy")
+  expect verdict_on(frame) == "NOT APPROVED"
+  expect frame.text().contains("[no]  The word PAREVE")
+}
+
+test "seeing the marks doesn't settle a referral or lift a withdrawal" {
+  var door = Door.new()
+  expect verdict_on(door.press("\rchunks\ra031126\ryyy")) == "REFERRED TO THE SUPERVISOR"
+  expect verdict_on(door.press("pcrushed\rsa26230b\ryyy")) == "NOT APPROVED"
+}

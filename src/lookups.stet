@@ -1,0 +1,51 @@
+// One carton at the door, from its first answer until its marks have been checked.
+import ./answers { Answer }
+import ./days { Day }
+import ./findings { Inspection }
+import ./kitchen { Event, Product }
+import ./lot_code { Code }
+
+pub type Lookup {
+  pub readonly event: Event,
+  pub readonly product: Product,
+  pub readonly code: Code,
+  pub readonly today: Day,
+  pub readonly inspection: Inspection,
+  pub readonly answer: Frozen<Answer>,
+}
+
+// No mark carries over from another carton.
+pub fn Lookup.new(take event: Event, take product: Product, take code: Code, today: Day) -> Lookup {
+  claim result.inspection.seen.is_empty()
+
+  Lookup.judged(event, product, code, today, Inspection {})
+}
+
+fn Lookup.judged(
+  take event: Event,
+  take product: Product,
+  take code: Code,
+  today: Day,
+  take inspection: Inspection,
+) -> Lookup {
+  answer = answers.look_up(product.maker, product.papers, event.policy, code, inspection, today)
+  Lookup { event, product, code, today, inspection, answer: Frozen.of(answer) }
+}
+
+// The mark to ask about now, if the verdict is waiting on one.
+pub fn Lookup.next_mark(self) -> Text? {
+  if @answer.verdict is not :check_marks { return none }
+  @answer.marks().first_where(mark => not @inspection.seen.has(mark))
+}
+
+pub fn Lookup.answer_mark(edit self, is_there: Bool) {
+  // A mark counts as seen only when she says so of that very mark.
+  claim every mark in @inspection.seen {
+    (old @inspection).seen.has(mark) or (is_there and (old self).next_mark() == mark)
+  }
+
+  mark = @next_mark() else return
+  var inspection = copy @inspection
+  if is_there { inspection.seen.push(mark) } else { inspection.absent.push(mark) }
+  self = Lookup.judged(@event, @product, @code, @today, inspection)
+}
