@@ -4,6 +4,8 @@ import time
 
 pub type Day = time.DayNumber
 
+pub const earliest: Day = time.Date { year: 0, month: 1, day: 1 }.day_number()
+
 // Reads a date such as 2027-01-10.
 pub fn parse(text: Str) -> Day? { (try time.Date.parse(text)).day_number() }
 

@@ -1,0 +1,158 @@
+// Finds what could be used in place of a case that isn't approved.
+import ./days { Day }
+import ./findings { Inspection, leaning }
+import ./kitchen { Product }
+import ./makers { Reading }
+import ./papers { Certificate, Papers, Withdrawal }
+import ./policies { Policy }
+import ./rules
+
+// Both of its days are included.
+pub data Period { first: Day, last: Day }
+
+pub data Source { plant: Text, periods: List<Period> }
+pub data Offer { product: Product, sources: List<Source> }
+
+// Offers the products of the same kind, the refused one among them, since its other plants or dates
+// may be approved. Those whose approval runs latest come first.
+pub fn offers(products: [Product], kind: Str, policy: Policy, today: Day) -> List<Offer> {
+  claim every offer in result {
+    offer.product.kind == kind and every source in offer.sources {
+      are_approved(source.periods, offer.product.papers, policy, source.plant)
+    }
+  }
+
+  // With no pattern on file, a product's cartons could only be referred.
+  products
+    .filter(product => product.kind == kind and not product.maker.schemes.is_empty())
+    .map(product => Offer { product, sources: sources_of(product, policy, today) })
+    .filter(offer => not offer.sources.is_empty())
+    .sorted_by(offer => -latest_day(offer))
+}
+
+fn latest_day(offer: Offer) -> Int {
+  offer.sources.flat_map(source => source.periods.map(period => period.last)).max()
+    else panic("an offer has a period")
+}
+
+fn sources_of(product: Product, policy: Policy, today: Day) -> List<Source> {
+  claim every source in result {
+    are_approved(source.periods, product.papers, policy, source.plant)
+  }
+
+  product.maker.plants
+    .map(plant => Source {
+      plant: plant.name,
+      periods: approved_periods(product.papers, policy, plant.name, today),
+    })
+    .filter(source => not source.periods.is_empty())
+}
+
+spec fn is_approved_on(day: Day, papers: Papers, policy: Policy, plant: Text) -> Bool {
+  rules.is_approved_on_paper(papers, policy, Reading { origin: :plant(plant), day })
+}
+
+spec fn are_approved(periods: [Period], papers: Papers, policy: Policy, plant: Text) -> Bool {
+  every period in periods {
+    every day: Day {
+      if period.first <= day <= period.last { is_approved_on(day, papers, policy, plant) }
+    }
+  }
+}
+
+// The periods up to today in which this plant's production is approved on paper, oldest first.
+fn approved_periods(papers: Papers, policy: Policy, plant: Text, today: Day) -> List<Period> {
+  claim are_approved(result, papers, policy, plant)
+
+  var periods = List<Period>(), first: Day = days.earliest
+  loop {
+    invariant first <= today and are_approved(periods, papers, policy, plant)
+
+    // The papers say the same of each day in this stretch, so judging its first is enough.
+    last = end_of_stretch(papers, first, today)
+    finding =
+      findings.judge(papers, policy, Reading { origin: :plant(plant), day: first }, Inspection {})
+    if leaning(finding) is :yes {
+      proof first_day_speaks_for_all(papers, policy, plant, first, last)
+      if periods.last() is some(before) and before.last + 1 == first {
+        periods[periods.size - 1].last = last
+      } else {
+        periods.push(Period { first, last })
+      }
+    }
+
+    if last == today { return periods }
+    first = last + 1
+  }
+}
+
+// The range from..to has either all of the days first..last in it, or none.
+spec fn is_steady(from: Int?, to: Int?, first: Int, last: Int) -> Bool {
+  not (from is some(start) and first < start <= last)
+    and not (to is some(stop) and first <= stop < last)
+}
+
+spec fn are_certificates_steady(
+  certificates: [Frozen<Certificate>],
+  first: Int,
+  last: Int,
+) -> Bool {
+  every certificate in certificates {
+    is_steady(certificate.made_from, certificate.made_to, first, last)
+  }
+}
+
+spec fn are_withdrawals_steady(withdrawals: [Frozen<Withdrawal>], first: Int, last: Int) -> Bool {
+  every withdrawal in withdrawals {
+    if withdrawal.scope is :production(_, from, to) { is_steady(from, to, first, last) }
+  }
+}
+
+// The last day, up to `limit`, before any certificate or notice begins or stops applying.
+fn end_of_stretch(papers: Papers, first: Day, limit: Day) -> Day {
+  require first <= limit
+
+  claim first <= result <= limit
+  claim are_certificates_steady(papers.certificates, first, result)
+  claim are_withdrawals_steady(papers.withdrawals, first, result)
+
+  var last = limit
+  for at, certificate in papers.certificates {
+    invariant first <= last <= limit
+      and are_certificates_steady(papers.certificates[..at], first, last)
+
+    last = cut_short(first, last, certificate.made_from, certificate.made_to)
+  }
+
+  for at, withdrawal in papers.withdrawals {
+    invariant first <= last <= limit and are_certificates_steady(papers.certificates, first, last)
+    invariant are_withdrawals_steady(papers.withdrawals[..at], first, last)
+
+    if withdrawal.scope is :production(_, from, to) { last = cut_short(first, last, from, to) }
+  }
+
+  last
+}
+
+fn cut_short(first: Day, last: Day, from: Day?, to: Day?) -> Day {
+  var end = last
+  if from is some(start) and first < start <= end { end = start - 1 }
+  if to is some(stop) and first <= stop < end { end = stop }
+  end
+}
+
+proof fn first_day_speaks_for_all(
+  papers: Papers,
+  policy: Policy,
+  plant: Text,
+  first: Day,
+  last: Day,
+) {
+  require are_certificates_steady(papers.certificates, first, last)
+  require are_withdrawals_steady(papers.withdrawals, first, last)
+  require is_approved_on(first, papers, policy, plant)
+
+  claim every day: Day {
+    if first <= day <= last { is_approved_on(day, papers, policy, plant) }
+  }
+}
