@@ -17,7 +17,7 @@ pub data Offer { product: Product, sources: List<Source> }
 // may be approved. Those whose approval runs latest come first.
 pub fn offers(products: [Product], kind: Str, policy: Policy, today: Day) -> List<Offer> {
   claim every offer in result {
-    offer.product.kind == kind and every source in offer.sources {
+    products.has(offer.product) and offer.product.kind == kind and every source in offer.sources {
       are_approved(source.periods, offer.product.papers, policy, source.plant)
     }
   }

@@ -44,7 +44,7 @@ pub fn App.choose_product(edit self, take event: Event, take product: Product) {
 }
 
 pub fn App.look_up(edit self, take event: Event, take product: Product, today: Day) {
-  @step = :answered(Lookup(event, product, Code(@typed_code), today))
+  @step = :answered(Lookup(event, product, Code(@typed_code), @kitchen.products, today))
 }
 
 pub fn App.answer_mark(edit self, is_there: Bool) {

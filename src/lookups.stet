@@ -1,4 +1,5 @@
 // One carton at the door, from its first answer until its marks have been checked.
+import ./alternatives { Offer }
 import ./answers { Answer }
 import ./days { Day }
 import ./findings { Inspection }
@@ -12,25 +13,38 @@ pub type Lookup {
   pub readonly today: Day,
   pub readonly inspection: Inspection,
   pub readonly answer: Frozen<Answer>,
+  pub readonly offers: Frozen<List<Offer>>,
 }
+  // The answer is never left over from another carton, event or state of the marks.
+  claim @answer == Frozen.of(
+    answers.look_up(@product.maker, @product.papers, @event.policy, @code, @inspection, @today)
+  )
 
-// No mark carries over from another carton.
-pub fn Lookup.new(take event: Event, take product: Product, take code: Code, today: Day) -> Lookup {
-  claim result.inspection.seen.is_empty()
-
-  Lookup.judged(event, product, code, today, Inspection {})
-}
-
-fn Lookup.judged(
+pub fn Lookup.new(
   take event: Event,
   take product: Product,
   take code: Code,
+  catalog: [Product],
   today: Day,
-  take inspection: Inspection,
 ) -> Lookup {
+  // No mark carries over from another carton.
+  claim result.inspection.seen.is_empty()
+
+  inspection = Inspection {}
   answer = answers.look_up(product.maker, product.papers, event.policy, code, inspection, today)
-  Lookup { event, product, code, today, inspection, answer: Frozen.of(answer) }
+  offers = alternatives.offers(catalog, product.kind, event.policy, today)
+  Lookup {
+    event,
+    product,
+    code,
+    today,
+    inspection,
+    answer: Frozen.of(answer),
+    offers: Frozen.of(offers),
+  }
 }
+
+pub fn Lookup.needs_alternative(self) -> Bool { @answer.verdict is :not_approved | :referred }
 
 // The mark to ask about now, if the verdict is waiting on one.
 pub fn Lookup.next_mark(self) -> Text? {
@@ -45,7 +59,8 @@ pub fn Lookup.answer_mark(edit self, is_there: Bool) {
   }
 
   mark = @next_mark() else return
-  var inspection = copy @inspection
-  if is_there { inspection.seen.push(mark) } else { inspection.absent.push(mark) }
-  self = Lookup.judged(@event, @product, @code, @today, inspection)
+  if is_there { @inspection.seen.push(mark) } else { @inspection.absent.push(mark) }
+  @answer = Frozen.of(
+    answers.look_up(@product.maker, @product.papers, @event.policy, @code, @inspection, @today)
+  )
 }

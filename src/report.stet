@@ -1,4 +1,5 @@
 // Puts an answer into words.
+import ./alternatives { Offer }
 import ./answers { Answer, Judged }
 import ./days { Day }
 import ./findings { Finding, Inspection, Leaning, leaning }
@@ -199,4 +200,24 @@ fn opened(heading: Str, certificate: Certificate) -> Section {
 
 fn stated_day(day: Day?) -> Text {
   if day is some(stated) { days.shown(stated) } else { "(not stated)" }
+}
+
+pub fn offered(offers: [Offer]) -> List<Section> {
+  if offers.is_empty() { return [plain("No approved alternative is on file", [])] }
+  offers.map(offer => Section {
+    title: "Approved alternative: {offer.product.name}, by {offer.product.maker.name}",
+    lines: offer_lines(offer),
+  })
+}
+
+fn offer_lines(offer: Offer) -> List<Line> {
+  sources = offer.sources.map(source => {
+    periods = source.periods.reversed().map(period => days.shown_range(period.first, period.last))
+    Line { text: "{source.plant}, made {periods.join(" or ")}" }
+  })
+
+  exceptions = offer.product.papers.withdrawals
+    .filter(withdrawal => withdrawal.scope is :lots(_))
+    .map(withdrawal => Line { text: "But not {scope_words(withdrawal)}", leaning: :no })
+  sources + exceptions
 }

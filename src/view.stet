@@ -147,6 +147,10 @@ fn show_answer(edit state: App, lookup: Lookup, today: Day) {
     show_sections(report.reasons(lookup.answer, lookup.product))
     show_sections(report.marks(lookup.answer, lookup.inspection))
     show_sections(report.certificates(lookup.answer, lookup.product))
+    if lookup.needs_alternative() {
+      ui.separator()
+      show_sections(report.offered(lookup.offers))
+    }
   }))
 
   if ui.is_pressed(:enter, help: "next carton") {

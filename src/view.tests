@@ -106,3 +106,25 @@ test "seeing the marks doesn't settle a referral or lift a withdrawal" {
   expect verdict_on(door.press("\rchunks\ra031126\ryyy")) == "REFERRED TO THE SUPERVISOR"
   expect verdict_on(door.press("pcrushed\rsa26230b\ryyy")) == "NOT APPROVED"
 }
+
+test "alternatives are offered only when a case is refused or referred" {
+  var door = Door.new()
+  expect not door.press("\rcrushed\rsa26230a\r").text().contains("alternative")
+  expect not door.press("y").text().contains("alternative")
+  expect lines_of(door.press("\rfg26230a\r").text())[13..18] == [
+    "Approved alternative: Tomato passata, 12 jars, by Corvane",
+    "Parma, made 2026-07-01 to 2027-01-10",
+    "Approved alternative: Crushed tomatoes, 6 cans, by Fontevale",
+    "Salerno, made 2026-07-01 to 2026-10-31",
+    "But not lots SA26230B, SA26231A",
+  ]
+  expect door.press("\rsmudged\r").text().contains("Approved alternative")
+  expect door.press("\rsa26230a\rn").text().contains("Approved alternative")
+}
+
+test "it says so when nothing can stand in" {
+  var door = Door.new()
+  expect door.press("{down}{down}\rheavy\r3627a05\r")
+    .text()
+    .contains("No approved alternative is on file")
+}
