@@ -162,7 +162,7 @@ fn period_words(from: Day?, to: Day?) -> Text {
 // show what the lot falls outside.
 pub fn certificates(answer: Answer, product: Product) -> List<Section> {
   on_file = product.papers.certificates
-  cited = on_file.filter(certificate => answer.readings.any(one => cites(one.finding, certificate)))
+  cited = on_file.filter(certificate => answer.readings.any(one => cites(one, certificate)))
   if not cited.is_empty() {
     return cited.map(certificate => opened("Certificate", certificate))
   }
@@ -170,15 +170,16 @@ pub fn certificates(answer: Answer, product: Product) -> List<Section> {
   on_file.map(certificate => opened("On file: certificate", certificate))
 }
 
-fn cites(finding: Finding, certificate: Frozen<Certificate>) -> Bool {
-  match finding {
+fn cites(judged: Judged, certificate: Frozen<Certificate>) -> Bool {
+  match judged.finding {
     :approved(named)
       | :awaiting_marks(named)
       | :incomplete(named, _)
       | :mark_absent(named, _)
       | :not_accepted(named, _) => named == certificate
     :disputed(one, other) => one == certificate or other == certificate
-    :unknown_plant | :uncovered | :withdrawn(_) => false
+    :withdrawn(_) => certificate.may_cover(judged.reading)
+    :unknown_plant | :uncovered => false
   }
 }
 

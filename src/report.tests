@@ -88,3 +88,8 @@ test "the certificate that applies is opened, or else all that are on file" {
   ]
   expect certificates_for("CHIP-10", "L6307-T4").count(line => line.starts_with("On file")) == 2
 }
+
+test "a withdrawal opens the certificate that it overrides, and no other" {
+  opened_lines = certificates_for("CHIP-10", "L6287-N2")
+  expect opened_lines.size == 3 and opened_lines[0] == "Certificate HV-2611, Harbor Vaad"
+}
