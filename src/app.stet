@@ -3,6 +3,7 @@ import ./days { Day }
 import ./kitchen { Event, Kitchen, Product }
 import ./lookups { Lookup }
 import ./lot_code { Code }
+import ./sheet { Mistake }
 
 // Each step holds the choices that led to it.
 pub type Step =
@@ -19,6 +20,8 @@ pub data App {
   query: Text = "",
   product_row: Size = 0,
   typed_code: Text = "",
+  // Why the last reload didn't leave her where she was, until she goes on.
+  warning: Text? = none,
 }
 
 pub fn App.new(take records: Kitchen) -> App { App { kitchen: Frozen.of(records) } }
@@ -30,6 +33,7 @@ pub fn App.events(self, today: Day) -> List<Event> {
 
 pub fn App.choose_event(edit self, take event: Event) {
   @narrow("")
+  @warning = none
   @step = :choosing_product(event)
 }
 
@@ -40,11 +44,49 @@ pub fn App.narrow(edit self, query: Str) {
 
 pub fn App.choose_product(edit self, take event: Event, take product: Product) {
   @typed_code.clear()
+  @warning = none
   @step = :typing_code(event, product)
 }
 
-pub fn App.look_up(edit self, take event: Event, take product: Product, today: Day) {
-  @step = :answered(Lookup(event, product, Code(@typed_code), @kitchen.products, today))
+// The files are read again for each carton, so that a notice that was just added isn't missed.
+// While they have a mistake there's no answer.
+pub fn App.look_up(edit self, today: Day, load: fn() -> Kitchen fails Mistake) {
+  @reload(load)
+  if @warning is none and @step is :typing_code(event, product) {
+    @step = :answered(Lookup(event, product, Code(@typed_code), @kitchen.products, today))
+  }
+}
+
+// Takes any answer off the screen, and finds her choices again in the new records.
+pub fn App.reload(edit self, load: fn() -> Kitchen fails Mistake) {
+  if @step is :answered(_) { @go_back() }
+  records = load() catch mistake {
+    @warning = "No case can be looked up until this is mended: {mistake.describe()}"
+    return
+  }
+
+  (@step, @warning) = find_again(@step, records)
+  @kitchen = Frozen.of(records)
+}
+
+// If a choice is no longer on file, returns the step at which to make it again, and says so.
+fn find_again(step: Step, records: Kitchen) -> (Step, Text?) {
+  chosen = match step {
+    :choosing_event => return (:choosing_event, none)
+    :choosing_product(event) | :typing_code(event, _) => event
+    :answered(lookup) => lookup.event
+  }
+
+  event = records.events.first_where(other => other.is_same(chosen))
+    else return (:choosing_event, "{chosen.name} has been changed or removed in events.csv.")
+
+  :typing_code(_, before) = step else return (:choosing_product(event), none)
+  current = records.products.first_where(other => other.is_same(before))
+    else return (
+      :choosing_product(event),
+      "{before.name} has been changed or removed in products.csv.",
+    )
+  (:typing_code(event, current), none)
 }
 
 pub fn App.answer_mark(edit self, is_there: Bool) {

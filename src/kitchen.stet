@@ -7,6 +7,10 @@ import ./policies { Policy }
 
 pub data Event { name: Text, day: Day, policy: Policy }
 
+pub fn Event.is_same(self, other: Event) -> Bool {
+  unicode.name_key(@name) == unicode.name_key(other.name) and @day == other.day
+}
+
 // Products of one `kind` can stand in for each other.
 pub data Product {
   id: Text,
@@ -14,6 +18,11 @@ pub data Product {
   maker: Frozen<Maker>,
   kind: Text,
   papers: Papers = Papers {},
+}
+
+// A stock code that's been given to something else isn't the product that she chose.
+pub fn Product.is_same(self, other: Product) -> Bool {
+  @id == other.id and @name == other.name and @maker.name == other.maker.name
 }
 
 pub data Kitchen { events: List<Event>, products: List<Product> }

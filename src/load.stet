@@ -2,6 +2,7 @@
 // since the row that's wrong could be the one that withdraws a lot.
 import io
 import unicode { name_key }
+import ./days { Day }
 import ./kitchen { Event, Kitchen, Product }
 import ./lot_code { BadPattern, Code, Pattern }
 import ./makers { Maker, Plant, Scheme }
@@ -79,11 +80,17 @@ fn read_policies(files: Files, edit spellings: Spellings) -> Map<Text, Policy> {
 }
 
 fn read_events(files: Files, known_policies: Map<Text, Policy>) -> List<Event> {
-  rows_of(files, "events.csv", ["event", "date", "policy"]).map(row => {
-    name = row.required("policy")
-    policy = known_policies.get(name_key(name)) else fail row.mistake("{name} isn't in policy.csv")
-    Event { name: row.required("event"), day: row.day("date"), policy }
-  })
+  var events = Map<(Text, Day), Event>()
+  for row in rows_of(files, "events.csv", ["event", "date", "policy"]) {
+    (name, day) = (row.required("event"), row.day("date"))
+    if events.has((name_key(name), day)) { fail row.mistake("the event {name} is listed twice") }
+    wanted = row.required("policy")
+    policy =
+      known_policies.get(name_key(wanted)) else fail row.mistake("{wanted} isn't in policy.csv")
+    events[(name_key(name), day)] = Event { name, day, policy }
+  }
+
+  events.values()
 }
 
 // Returns the makers by the `name_key` of their names.

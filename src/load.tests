@@ -90,6 +90,7 @@ test "a mistake in a certificate, a policy or an event is refused" {
     ("certificates.csv", "X,A,BAR-2,,,,DE,,", `"status" should be meat, dairy or pareve, not DE`),
     ("policy.csv", "Meat,meat,A,", `"standards" is blank: write none if none are needed`),
     ("policy.csv", "Meat,meat,;,none", `"agencies" is blank`),
+    ("events.csv", "adler wedding,2027-01-10,Dairy", "the event adler wedding is listed twice"),
     ("events.csv", "Gala,2027-02-01,Fish", "Fish isn't in policy.csv"),
   )
   expect mistake_with(file, row) == message

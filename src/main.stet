@@ -39,10 +39,10 @@ fn Calendar.today(self) -> Day {
   }
 }
 
-fn run_on_screen(edit state: App, calendar: Calendar) -> ui.Ending {
+fn run_on_screen(edit state: App, folder: Path, calendar: Calendar) -> ui.Ending {
   (ending, received) = terminal.full_screen(time_to_stop, screen => with ScreenIo = screen.io() {
     ui.run(edit state, (edit draft, edit provider) => with ui.View = edit provider {
-      view.show(edit draft, calendar.today())
+      view.show(edit draft, calendar.today(), () => load.from_folder(folder))
     })
   })
 
@@ -54,12 +54,13 @@ fn run_on_screen(edit state: App, calendar: Calendar) -> ui.Ending {
 fn main() -> u8 {
   options = cli.read<Options>("case-approved") catch e { return cli.report(e) }
   calendar = Calendar.new(options.today) catch e { return io.report(1, "case-approved: {e}") }
-  records = load.from_folder(options.folder.path()) catch mistake {
+  folder = options.folder.path()
+  records = load.from_folder(folder) catch mistake {
     return io.report(1, "case-approved: {system.unquoted_line(mistake.describe())}")
   }
 
   var state = App.new(records)
-  ending = run_on_screen(edit state, calendar) catch e {
+  ending = run_on_screen(edit state, folder, calendar) catch e {
     return io.report(1, "case-approved: can't use the terminal: {e}")
   }
 

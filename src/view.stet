@@ -5,9 +5,10 @@ import ./answers { Verdict }
 import ./app { App }
 import ./days { Day }
 import ./findings { Leaning }
-import ./kitchen { Event, Product }
+import ./kitchen { Event, Kitchen, Product }
 import ./lookups { Lookup }
 import ./report { Section }
+import ./sheet { Mistake }
 
 const event_columns = [
   ui.TableColumn { title: "Event" },
@@ -22,13 +23,16 @@ const product_columns = [
   ui.TableColumn { title: "Stock code", width: :fixed(12) },
 ]
 
-pub fn show(edit state: App, today: Day) {
+// `load` reads the kitchen's files.
+pub fn show(edit state: App, today: Day, load: fn() -> Kitchen fails Mistake) {
   ui.column(padding: (1, 0), () => {
     title_bar(today)
     match state.step {
       :choosing_event => choose_event(edit state, today)
       :choosing_product(event) => choose_product(edit state, event, today)
-      :typing_code(event, product) => type_code(edit state, event, product, today)
+      :typing_code(event, product) => if type_code(edit state, event, product, today) {
+        state.look_up(today, load)
+      }
       :answered(lookup) => show_answer(edit state, lookup, today)
     }
 
@@ -36,6 +40,8 @@ pub fn show(edit state: App, today: Day) {
       state.go_back()
     }
 
+    if ui.is_pressed(:char('r'), mods: :ctrl, help: "reload") { state.reload(load) }
+    if state.warning is some(warning) { ui.text(warning, style: Style { color: :red, bold: true }) }
     ui.key_help()
   })
 }
@@ -111,24 +117,20 @@ fn choose_product(edit state: App, event: Event, today: Day) {
   )
 }
 
-fn type_code(edit state: App, event: Event, product: Product, today: Day) {
+// Returns true when a code is entered.
+fn type_code(edit state: App, event: Event, product: Product, today: Day) -> Bool {
   event_bar(event, today)
   product_bar(product)
-  ui.panel(
-    "What's the lot code on the carton? Type it and press Enter",
-    height: :fill,
-    padding: (1, 0),
-    () => {
-      is_entered = ui.text_input(
-        "code",
-        edit state.typed_code,
-        placeholder: "Capitals, spaces and - / . : don't matter",
-      )
-      ui.separator()
-      ui.scroll("background", takes_focus: false, () => show_sections(report.background(product)))
-      if is_entered and not state.typed_code.is_blank() { state.look_up(event, product, today) }
-    },
-  )
+  var is_entered = false
+  title = "What's the lot code on the carton? Type it and press Enter"
+  ui.panel(title, height: :fill, padding: (1, 0), () => {
+    hint = "Capitals, spaces and - / . : don't matter"
+    is_entered = ui.text_input("code", edit state.typed_code, placeholder: hint)
+    ui.separator()
+    ui.scroll("background", takes_focus: false, () => show_sections(report.background(product)))
+  })
+
+  is_entered and not state.typed_code.is_blank()
 }
 
 fn show_answer(edit state: App, lookup: Lookup, today: Day) {

@@ -1,10 +1,12 @@
 // A Session runs the view on the sample kitchen, with no terminal.
-import ./fixtures { sample_kitchen, sample_today }
+import ./fixtures { sample_files, sample_kitchen, sample_today }
+import ./load { Files, from_files }
 
 const down = "\x1b[B"
+const reload = "\x12"
 const escape = "\x1b"
 
-type Door { state: App, session: ui.Session }
+type Door { state: App, session: ui.Session, files: Files = sample_files() }
 
 fn Door.new() -> Door {
   Door { state: App.new(sample_kitchen()), session: ui.Session.new((80, 24)) }
@@ -13,8 +15,12 @@ fn Door.new() -> Door {
 fn Door.press(edit self, keys: Str) -> tui.Frame {
   @session.send_keys(keys)
   @session.render((edit provider) => with ui.View = edit provider {
-    show(edit @state, sample_today())
+    show(edit @state, sample_today(), () => from_files(@files))
   })
+}
+
+fn Door.edit_file(edit self, name: Str, before: Str, after: Str) {
+  @files[name] = @files[name].replace(before, after)
 }
 
 // The rows of the screen, without borders or extra spaces.
@@ -127,4 +133,47 @@ test "it says so when nothing can stand in" {
   expect door.press("{down}{down}\rheavy\r3627a05\r")
     .text()
     .contains("No approved alternative is on file")
+}
+
+test "a notice or a policy that's changed meanwhile applies to the next carton" {
+  var door = Door.new()
+  expect verdict_on(door.press("\rbars\r2640g1\r")) == "APPROVED"
+  (name, before, after) = each(
+    ("withdrawals.csv", "HV alert 31,", "CB 9,BAR-2,,,,2640G1,\nHV alert 31,"),
+    ("events.csv", "2027-01-10,Meat", "2027-01-10,Passover"),
+  )
+  door.edit_file(name, before, after)
+  expect verdict_on(door.press("\r2640g1\r")) == "NOT APPROVED"
+}
+
+test "there's no answer while a file has a mistake" {
+  var door = Door.new()
+  expect verdict_on(door.press("\rbars\r2640g1\r")) == "APPROVED"
+  door.edit_file("withdrawals.csv", "Newark", "Nwark")
+  screen = door.press(each(reload, "\r2640g1\r")).text()
+  expect screen.contains("withdrawals.csv, row 2") and not screen.contains("APPROVED")
+
+  door.edit_file("withdrawals.csv", "Nwark", "Newark")
+  frame = door.press("\r")
+  expect verdict_on(frame) == "APPROVED" and not frame.text().contains("withdrawals.csv")
+}
+
+test "an event or a product that has changed has to be chosen again" {
+  var door = Door.new()
+  _ = door.press("\rbars\r2640g1")
+  (name, before, after, question) = each(
+    ("events.csv", "Adler", "Baum", "Which event"),
+    ("products.csv", "Bittersweet", "Milk", "Which product"),
+  )
+  door.edit_file(name, before, after)
+  screen = door.press("\r").text()
+  expect screen.contains(question) and screen.contains("changed or removed in {name}")
+}
+
+test "Ctrl-R shows a product that was just added" {
+  var door = Door.new()
+  expect door.press("\rherring").text().contains("No product matches")
+  door.edit_file("products.csv", "TOM-6,", "H-1,Herring,Seaside,fish\nTOM-6,")
+  expect ui.highlighted_text(door.press(reload)).contains("Seaside")
+  expect verdict_on(door.press("\r26001\r")) == "REFERRED TO THE SUPERVISOR"
 }
