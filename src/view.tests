@@ -177,3 +177,22 @@ test "Ctrl-R shows a product that was just added" {
   expect ui.highlighted_text(door.press(reload)).contains("Seaside")
   expect verdict_on(door.press("\r26001\r")) == "REFERRED TO THE SUPERVISOR"
 }
+
+test "no keys or clicks cause a panic, or leave her with marks to check but no question" (
+  choices: List<u8>,
+) {
+  var door = Door.new()
+  _ = door.press("\rchips\rl6307n2\r")
+  for choice in choices.first_items(30) {
+    events = door.session.active_events()
+    door.session.send_event(events[choice % events.size])
+    screen = door.press("").text()
+    expect screen.contains("CHECK THE MARKS") == screen.contains("(y/n)")
+  }
+}
+
+test "each step can be drawn at any size" (columns: u8, rows: u8) {
+  var door = Door.new()
+  door.session.resize((Int(columns), Int(rows)))
+  for keys in ["", "\rchips", "\r", "l6307n2\r", "n"] { _ = door.press(keys) }
+}
