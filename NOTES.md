@@ -3,14 +3,16 @@
 ## Open questions
 The spec is silent on these. Each has the answer that the program uses until the owner gives another.
 
-- **What if two certificates cover a lot, and one says pareve and the other dairy?** The case is
-  referred, even if the kitchen doesn't accept one of the two agencies.
+- **What if two certificates cover a lot, and one says pareve and the other dairy?** A case that one of
+  them would approve is referred, even if the kitchen doesn't accept the other's agency.
 - **Is a date after today a possible reading?** No, since the carton is already at the door. So the
   computer's date has to be right, and the screen always shows it.
 - **What must readings agree on?** On approved or not approved. They may get there by different
   certificates, and then the marks of each have to be seen.
 - **Is a lot with no certificate refused or referred?** Refused. It's referred when a fact is
   missing: the code can't be read, its plant isn't on file, or a certificate leaves a blank.
+- **Does a referral need recording?** Nothing is saved. The screen shows each reading and how it was
+  judged, and the decision is the supervisor's own.
 
 ## Rules that must always hold
 1. A case is approved only if a certificate covers its plant and its production date, and the
@@ -21,3 +23,21 @@ The spec is silent on these. Each has the answer that the program uses until the
    or a mark that I haven't yet seen.
 5. A case that meets all of these is approved, so good food isn't sent back.
 6. What I'm offered in its place is approved for this event too.
+
+## Other rules
+- Only the production date counts, so a certificate that has run out still covers what was made
+  under it. The first and last days of a certificate or a notice are included.
+- One good certificate is enough. If its mark isn't on the carton, another's marks are asked for.
+- A certificate with blanks refers the case only if no other approves it, and only if what it does
+  say is acceptable. A blank in its `standards` means that it certifies none.
+- A year of one or two digits stands for every such year since the pattern's `used_from`. A week or
+  a month stands for each of its days, and a code with no date for every day.
+- A product whose maker has no pattern on file is referred, unless a notice names its code, and is
+  never offered as an alternative.
+- Alternatives include the same product's other plants and dates. Those whose approval runs latest
+  come first.
+- Any event can be chosen. Today's are listed first, and one on another day is shown in yellow.
+- If the chosen event or product is renamed or removed meanwhile, it has to be chosen again.
+- Names in the files are compared without regard to capitals, and extra columns are ignored.
+- A withdrawn lot that fits none of its maker's patterns is a mistake in the file, since it would
+  withdraw nothing. So is a plant or a product that isn't on file.
