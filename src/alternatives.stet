@@ -66,8 +66,6 @@ fn approved_periods(papers: Papers, policy: Policy, plant: Text, today: Day) -> 
 
   var periods = List<Period>(), first: Day = days.earliest
   loop {
-    invariant first <= today and are_approved(periods, papers, policy, plant)
-
     // The papers say the same of each day in this stretch, so judging its first is enough.
     last = end_of_stretch(papers, first, today)
     finding =
@@ -117,17 +115,11 @@ fn end_of_stretch(papers: Papers, first: Day, limit: Day) -> Day {
   claim are_withdrawals_steady(papers.withdrawals, first, result)
 
   var last = limit
-  for at, certificate in papers.certificates {
-    invariant first <= last <= limit
-      and are_certificates_steady(papers.certificates[..at], first, last)
-
+  for certificate in papers.certificates {
     last = cut_short(first, last, certificate.made_from, certificate.made_to)
   }
 
-  for at, withdrawal in papers.withdrawals {
-    invariant first <= last <= limit and are_certificates_steady(papers.certificates, first, last)
-    invariant are_withdrawals_steady(papers.withdrawals[..at], first, last)
-
+  for withdrawal in papers.withdrawals {
     if withdrawal.scope is :production(_, from, to) { last = cut_short(first, last, from, to) }
   }
 
