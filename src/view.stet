@@ -177,10 +177,9 @@ table banner_look(verdict: Verdict) -> (Str, Color) {
 
 fn banner(verdict: Verdict, sentence: Str) {
   (title, color) = banner_look(verdict)
-  style = Style { color, reverse: true }
-  ui.column(padding: (1, 0), style: style, () => {
-    ui.text(title, style: Style { ..style, bold: true }, align: :center)
-    ui.text(sentence, style: style, align: :center)
+  ui.column(padding: (1, 0), style: Style { color, reverse: true }, () => {
+    ui.text(title, style: Style { bold: true }, align: :center)
+    ui.text(sentence, align: :center)
   })
 }
 

@@ -57,6 +57,7 @@ test "a typed code gets its verdict and its certificate" {
   expect door.press("\rbars\r").text().contains("[YY][WW][P]#")
   frame = door.press("2640g1\r")
   expect verdict_on(frame) == "APPROVED"
+  expect ui.highlighted_text(frame).contains("APPROVED")
   expect frame.text().contains("Certificate CB-0912, Continental Beth Din")
   expect verdict_on(door.press("\r2640p1\r")) == "NOT APPROVED"
   expect verdict_on(door.press("\r2614g1\r")) == "REFERRED TO THE SUPERVISOR"
