@@ -7,6 +7,8 @@ The spec is silent on these. Each has the answer that the program uses until the
   them would approve is referred, even if the kitchen doesn't accept the other's agency.
 - **Is a date after today a possible reading?** No, since the carton is already at the door. So the
   computer's date has to be right, and the screen always shows it.
+- **May a notice name a lot that hasn't been made yet?** No, that's taken for a mistyped code. To
+  withdraw production ahead of time, give its plant and dates.
 - **What must readings agree on?** On approved or not approved. They may get there by different
   certificates, and then the marks of each have to be seen.
 - **Is a lot with no certificate refused or referred?** Refused. It's referred when a fact is
@@ -39,5 +41,6 @@ The spec is silent on these. Each has the answer that the program uses until the
 - Any event can be chosen. Today's are listed first, and one on another day is shown in yellow.
 - If the chosen event or product is renamed or removed meanwhile, it has to be chosen again.
 - Names in the files are compared without regard to capitals, and extra columns are ignored.
-- A withdrawn lot that fits none of its maker's patterns is a mistake in the file, since it would
-  withdraw nothing. So is a plant or a product that isn't on file.
+- A withdrawn lot that none of its maker's patterns reads as made by today, at a plant on file, is a
+  mistake in the file, since it would withdraw nothing. So is a plant or a product that isn't on
+  file. If the maker has no pattern, any code is taken.

@@ -14,11 +14,11 @@ pub fn sample_files() -> Files {
   Map.of(sample_folder, ((name, bytes)) => (Text(name), bytes.utf8_lossy()))
 }
 
-pub fn sample_kitchen() -> Kitchen { load.from_files(sample_files()) }
+pub fn sample_kitchen() -> Kitchen { load.from_files(sample_files(), sample_today()) }
 
 // The sample kitchen, with `row` added to one of its files.
 pub fn sample_with(file: Str, row: Str) -> Kitchen {
   var files = sample_files()
   files.get_or_insert(file, "").add("{row}\n")
-  load.from_files(files)
+  load.from_files(files, sample_today())
 }

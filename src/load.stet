@@ -18,7 +18,7 @@ const file_names = [
 // The text of each file, by its name.
 pub type Files = Map<Text, Text>
 
-pub fn from_folder(folder: Path) -> Kitchen {
+pub fn from_folder(folder: Path, today: Day) -> Kitchen {
   var files = Files()
   for name in file_names {
     files[name] = io.read_text("{folder}/{name}") catch e {
@@ -26,15 +26,15 @@ pub fn from_folder(folder: Path) -> Kitchen {
     }
   }
 
-  from_files(files)
+  from_files(files, today)
 }
 
-pub fn from_files(files: Files) -> Kitchen {
+pub fn from_files(files: Files, today: Day) -> Kitchen {
   var spellings = Spellings {}
   events = read_events(files, read_policies(files, edit spellings))
   var products = read_products(files, read_makers(files))
   add_certificates(files, edit products, edit spellings)
-  add_withdrawals(files, edit products)
+  add_withdrawals(files, edit products, today)
   Kitchen { events, products: products.values() }
 }
 
@@ -191,21 +191,21 @@ fn add_certificates(files: Files, edit products: Map<Text, Product>, edit spelli
   }
 }
 
-fn add_withdrawals(files: Files, edit products: Map<Text, Product>) {
+fn add_withdrawals(files: Files, edit products: Map<Text, Product>, today: Day) {
   columns = ["notice", "products", "plants", "made_from", "made_to", "lots", "reason"]
   for row in rows_of(files, "withdrawals.csv", columns) {
     for id in row.required_items("products") {
       edit product = products.get(name_key(id)) else fail row.mistake("{id} isn't in products.csv")
       product.papers.withdrawals.push(Frozen.of(Withdrawal {
         notice: row.required("notice"),
-        scope: read_scope(row, product.maker),
+        scope: read_scope(row, product.maker, today),
         reason: row.cell("reason"),
       }))
     }
   }
 }
 
-fn read_scope(row: Row, maker: Maker) -> Scope {
+fn read_scope(row: Row, maker: Maker, today: Day) -> Scope {
   plants = listed_plants(row, maker)
   (made_from, made_to) = row.day_range("made_from", "made_to")
   lots = row.items("lots")
@@ -214,16 +214,25 @@ fn read_scope(row: Row, maker: Maker) -> Scope {
     fail row.mistake("give \"lots\" in one row, and plants or dates in another")
   }
 
-  // A code that's cut short or mistyped would match no carton, and so withdraw nothing.
-  if lots.first_where(lot => is_misshapen(Code(lot), maker)) is some(lot) {
-    fail row.mistake(
-      "the lot {lot} fits no pattern of {maker.name}: give its whole code, or its plant and dates"
-    )
-  }
-
-  :lots(lots.map(lot => Code(lot)))
+  :lots(lots.map(lot => read_lot(row, lot, maker, today)))
 }
 
-fn is_misshapen(code: Code, maker: Maker) -> Bool {
-  not maker.schemes.is_empty() and maker.schemes.all(scheme => scheme.pattern.read(code) is none)
+// A code that's cut short or mistyped would match no carton, and so withdraw nothing.
+fn read_lot(row: Row, lot: Str, maker: Maker, today: Day) -> Code {
+  claim succeeds
+    == (maker.schemes.is_empty()
+      or any scheme in maker.schemes { makers.has_made(maker, scheme, Code(lot), today) })
+  claim if succeeds { result == Code(lot) }
+
+  code = Code(lot)
+  if maker.schemes.is_empty() or maker.could_have_made(code, today) { return code }
+  problem = if maker.schemes.all(scheme => scheme.pattern.read(code) is none) {
+    "fits no pattern of {maker.name}: give its whole code, or its plant and dates"
+  } else if maker.readings(code, today).is_empty() {
+    "stands for no day up to {days.shown(today)} when {maker.name} printed such codes"
+  } else {
+    "is from a plant that plants.csv doesn't have for {maker.name}"
+  }
+
+  fail row.mistake("the lot {lot} {problem}")
 }

@@ -83,6 +83,30 @@ test "a notice that might miss its lots is refused" {
   expect mistake_with("withdrawals.csv", row) == message
 }
 
+test "a withdrawn lot of the right shape is refused if no carton could bear it" {
+  no_day = "stands for no day up to 2027-01-10 when Alder Cocoa printed such codes"
+  (lot, problem) = each(
+    ("L6703N2", no_day),  // There's no day 703.
+    ("L6366N2", no_day),  // 2026 had 365 days.
+    ("L7011N2", no_day),  // This is tomorrow.
+    ("L0366N2", no_day),  // This is the day before the pattern came into use.
+    ("L6307N3", "is from a plant that plants.csv doesn't have for Alder Cocoa"),
+  )
+  expect mistake_with("withdrawals.csv", "W,CHIP-10,,,,L6307N2; {lot},")
+    == "the lot {lot} {problem}"
+}
+
+test "a lot can be withdrawn if it has any reading, or if its maker has no pattern" {
+  lots = each("CHIP-10,,,,L7010N2; L1001F1", "CHUNK-5,,,,A123126; A311226", "BAR-2,,,,2701G1")
+  expect mistake_with("withdrawals.csv", "W,{lots},") == "none"
+
+  var files = fixtures.sample_files()
+  files["products.csv"].add("H-1,Herring,Seaside,fish\n")
+  files["withdrawals.csv"].add("W,H-1,,,,77-x,\n")
+  herring = from_files(files, fixtures.sample_today()).products[8]
+  expect herring.papers.withdrawals[0].scope == :lots([Code("77X")])
+}
+
 test "a mistake in a certificate, a policy or an event is refused" {
   (file, row, message) = each(
     ("certificates.csv", "X,A,BAR-3,,,,,,", "BAR-3 isn't in products.csv"),

@@ -42,7 +42,8 @@ fn Calendar.today(self) -> Day {
 fn run_on_screen(edit state: App, folder: Path, calendar: Calendar) -> ui.Ending {
   (ending, received) = terminal.full_screen(time_to_stop, screen => with ScreenIo = screen.io() {
     ui.run(edit state, (edit draft, edit provider) => with ui.View = edit provider {
-      view.show(edit draft, calendar.today(), () => load.from_folder(folder))
+      today = calendar.today()
+      view.show(edit draft, today, () => load.from_folder(folder, today))
     })
   })
 
@@ -55,7 +56,7 @@ fn main() -> u8 {
   options = cli.read<Options>("case-approved") catch e { return cli.report(e) }
   calendar = Calendar.new(options.today) catch e { return io.report(1, "case-approved: {e}") }
   folder = options.folder.path()
-  records = load.from_folder(folder) catch mistake {
+  records = load.from_folder(folder, calendar.today()) catch mistake {
     return io.report(1, "case-approved: {system.unquoted_line(mistake.describe())}")
   }
 

@@ -52,6 +52,33 @@ pub fn Maker.readings(self, code: Code, today: Day) -> List<Reading> {
   found.keys()
 }
 
+// Whether the code has a reading at a plant that's on file. This is asked of every withdrawn lot at
+// each carton, so it doesn't list them all.
+pub fn Maker.could_have_made(self, code: Code, today: Day) -> Bool {
+  claim result == any scheme in @schemes { has_made(self, scheme, code, today) }
+
+  @schemes.any(scheme => @could_have_made_by(scheme, code, today))
+}
+
+pub spec fn has_made(maker: Maker, scheme: Scheme, code: Code, today: Day) -> Bool {
+  any reading: Reading {
+    reading.origin is :plant(_)
+      and reading.day <= today
+      and would_print(maker, scheme, code, reading)
+  }
+}
+
+fn Maker.could_have_made_by(self, scheme: Scheme, code: Code, today: Day) -> Bool {
+  claim result == has_made(self, scheme, code, today)
+
+  clues = scheme.pattern.read(code) else return false
+  origins = @origins(scheme, clues)
+  origin = origins.first_where(one => one is :plant(_)) else return false
+  day = scheme.latest_day(clues, today) else return false
+  prove would_print(self, scheme, code, Reading { origin, day })
+  true
+}
+
 fn add_each_pair(edit found: Set<Reading>, origins: [Origin], possible_days: [Day]) {
   claim every reading: Reading {
     found.has(reading)
@@ -80,6 +107,21 @@ fn Scheme.days(self, clues: Clues, today: Day) -> List<Day> {
   }
 
   found
+}
+
+fn Scheme.latest_day(self, clues: Clues, today: Day) -> Day? {
+  claim if result is some(day) { day <= today and was_in_use(self, day) and clues.fit(day) }
+  claim if result is none {
+    every day: Day {
+      not (day <= today and was_in_use(self, day) and clues.fit(day))
+    }
+  }
+
+  for day in reverse @used_from..min(@used_to else today, today) + 1 {
+    if clues.fit(day) { return day }
+  }
+
+  none
 }
 
 fn Maker.origins(self, scheme: Scheme, clues: Clues) -> List<Origin> {

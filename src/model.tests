@@ -104,7 +104,7 @@ test "every carton gets the model's verdict" (drawn: World, has_symbol: Bool) {
   // A period that ends before it begins is refused on loading, as load.tests shows.
   letters = drawn.letters.filter(letter => letter.from <= (letter.to else 3)).first_items(4).list()
   world = World { ..drawn, letters }
-  records = load.from_files(world.files())
+  records = load.from_files(world.files(), day("2026-04-01"))
   for lot in all_lots() {
     code = usual_code(lot)
     var lookup = Lookup(

@@ -15,7 +15,7 @@ fn Door.new() -> Door {
 fn Door.press(edit self, keys: Str) -> tui.Frame {
   @session.send_keys(keys)
   @session.render((edit provider) => with ui.View = edit provider {
-    show(edit @state, sample_today(), () => from_files(@files))
+    show(edit @state, sample_today(), () => from_files(@files, sample_today()))
   })
 }
 
@@ -157,6 +157,16 @@ test "there's no answer while a file has a mistake" {
   door.edit_file("withdrawals.csv", "Nwark", "Newark")
   frame = door.press("\r")
   expect verdict_on(frame) == "APPROVED" and not frame.text().contains("withdrawals.csv")
+}
+
+test "a notice with a mistyped lot doesn't leave the lot that was meant approved" {
+  var door = Door.new()
+  door.edit_file("withdrawals.csv", "HV alert 34,", "HV 35,CHIP-10,,,,L6703N2,\nHV alert 34,")
+  screen = door.press("\rchips\rl6307n2\r").text()
+  expect screen.contains("withdrawals.csv, row 3") and screen.contains("What's the lot code")
+
+  door.edit_file("withdrawals.csv", "L6703N2", "L6307N2")
+  expect verdict_on(door.press("\r")) == "NOT APPROVED"
 }
 
 test "an event or a product that has changed has to be chosen again" {

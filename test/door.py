@@ -1,7 +1,8 @@
 #!/usr/bin/env python3
 """Looks up cartons with the built program, $PROGRAM, on a pseudo-terminal.
 
-The kitchen is far larger than a real one: 5,000 products with ten years of certificates each.
+The kitchen is far larger than a real one: 5,000 products with ten years of certificates each, and
+a withdrawn lot from one of those years.
 """
 import fcntl
 import os
@@ -23,7 +24,8 @@ def write(name, heading, rows):
 
 
 def write_withdrawals(*rows):
-    write("withdrawals.csv", "notice,products,plants,made_from,made_to,lots,reason", rows)
+    lots = (f"Lot alert {p},P{p:04},,,,S{(2018 + p % 9) % 10}100," for p in PRODUCTS)
+    write("withdrawals.csv", "notice,products,plants,made_from,made_to,lots,reason", [*lots, *rows])
 
 
 os.mkdir("kitchen")
