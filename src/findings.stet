@@ -69,7 +69,7 @@ fn weigh(
   reading: Reading,
   inspection: Inspection,
 ) -> Finding {
-  status = certificate.status else return :incomplete(certificate, :status)
+  status = certificate.status
   if not policy.accepts(status, certificate.agency, certificate.standards) {
     return :not_accepted(
       certificate,
@@ -79,7 +79,7 @@ fn weigh(
 
   if certificate.first_blank() is some(blank) { return :incomplete(certificate, blank) }
   dissenting = papers.certificates.first_where(other => {
-    other.may_cover(reading) and other.status is some(stated) and stated != status
+    other.may_cover(reading) and other.status is not none and other.status != status
   })
 
   if dissenting is some(other) { return :disputed(certificate, other) }

@@ -6,6 +6,7 @@ const meat_meal = Policy {
   allowances: [
     Allowance { status: :pareve, agencies: ["A", "B"], standards: [] },
     Allowance { status: :meat, agencies: ["A"], standards: ["glatt"] },
+    Allowance { status: :pareve, agencies: ["P"], standards: ["Passover"] },
   ],
 }
 
@@ -55,11 +56,11 @@ test "a withdrawal overrides every certificate, but only within its scope" {
 
 test "the policy's objection is named" {
   expect finding([Certificate { ..good, status: :dairy }]) is :not_accepted(_, :status(:dairy))
-  expect finding([Certificate { ..good, agency: "C" }]) is :not_accepted(_, :agency(:pareve))
+  expect finding([Certificate { ..good, agency: "C" }]) is :not_accepted(_, :agency(some(:pareve)))
   expect finding([Certificate { ..good, status: :meat }]) is :not_accepted(_, :standard("glatt"))
   glatt = Certificate { ..good, status: :meat, standards: ["glatt"] }
   expect finding([glatt]) is :approved(_)
-  expect finding([Certificate { ..glatt, agency: "B" }]) is :not_accepted(_, :agency(:meat))
+  expect finding([Certificate { ..glatt, agency: "B" }]) is :not_accepted(_, :agency(some(:meat)))
 }
 
 test "a certificate with a blank approves nothing, and doesn't spoil a complete one" {
@@ -72,6 +73,15 @@ test "a certificate with a blank approves nothing, and doesn't spoil a complete 
   )
   expect finding([certificate]) is :incomplete(_, found) and found == blank
   expect finding([certificate, good]) is :approved(_)
+}
+
+test "a certificate with a blank is refused if what it does say isn't acceptable" {
+  unstated = Certificate { ..good, status: none }
+  expect finding([Certificate { ..unstated, agency: "C" }]) is :not_accepted(_, :agency(none))
+  expect finding([Certificate { ..unstated, agency: "P" }])
+    is :not_accepted(_, :standard("Passover"))
+  expect finding([Certificate { ..unstated, agency: "B" }]) is :incomplete(_, :status)
+  expect finding([Certificate { ..good, status: :dairy, marks: none }]) is :not_accepted(_, _)
 }
 
 test "a lot isn't pareve if another certificate may call it dairy" {

@@ -7,27 +7,31 @@ pub data Allowance { status: Status, agencies: List<Text>, standards: List<Text>
 // Whatever no allowance accepts is refused.
 pub data Policy { name: Text, allowances: List<Allowance> }
 
-pub type Objection = status(Status) | agency(Status) | standard(Text)
+// An agency may be objected to for one status, or whatever the status.
+pub type Objection = status(Status) | agency(Status?) | standard(Text)
 
-pub fn Policy.accepts(self, status: Status, agency: Str, standards: [Text]) -> Bool {
+// If the status isn't stated, this says whether the rest would be accepted for some status.
+pub fn Policy.accepts(self, status: Status?, agency: Str, standards: [Text]) -> Bool {
   @allowances.any(allowance => {
-    allowance.status == status
+    allowance.is_for(status)
       and allowance.agencies.has(agency)
       and allowance.standards.all(needed => standards.has(needed))
   })
 }
 
 // Says why `accepts` is false, by the allowance that comes closest.
-pub fn Policy.objection(self, status: Status, agency: Str, standards: [Text]) -> Objection {
+pub fn Policy.objection(self, status: Status?, agency: Str, standards: [Text]) -> Objection {
   for allowance in @allowances {
-    if allowance.status != status or not allowance.agencies.has(agency) { continue }
+    if not allowance.is_for(status) or not allowance.agencies.has(agency) { continue }
     lacking = allowance.standards.first_where(needed => not standards.has(needed)) else continue
     return :standard(lacking)
   }
 
-  if @allowances.any(allowance => allowance.status == status) {
-    :agency(status)
+  if status is some(stated) and not @allowances.any(allowance => allowance.status == stated) {
+    :status(stated)
   } else {
-    :status(status)
+    :agency(status)
   }
 }
+
+fn Allowance.is_for(self, status: Status?) -> Bool { status is none or status == @status }

@@ -96,7 +96,8 @@ fn objection_words(certificate: Certificate, objection: Objection) -> Text {
   match objection {
     :status(status) =>
       "{certificate.number} says it's {status.name}, which this event doesn't take."
-    :agency(status) => "{certificate.agency} isn't accepted for {status.name} at this event."
+    :agency(some(status)) => "{certificate.agency} isn't accepted for {status.name} at this event."
+    :agency(none) => "{certificate.agency} isn't accepted at this event."
     :standard(standard) =>
       "{certificate.number} doesn't certify it as {standard}, which this event needs."
   }

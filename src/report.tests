@@ -57,6 +57,10 @@ test "each reason is given in words" {
   expect reasons_for("CREAM-1", "36-27A05", "breakfast")[1]
     == "LK-4302 doesn't certify it as chalav Yisrael, which this event needs."
   expect reasons_for("CHUNK-5", "R121526")[1] == "LK-4415 doesn't say which plants it covers."
+  unsure =
+    sample_with("certificates.csv", "X-2,Far Kosher,CHIP-10,Tema,2026-01-01,2026-12-31,,,none")
+  expect reasons_for("CHIP-10", "L6307-T4", records: unsure)[1]
+    == "Far Kosher isn't accepted at this event."
   reissued = sample_with("certificates.csv", "X-1,Harbor Vaad,CHIP-10,Newark,2026-11-01,,dairy,,")
   expect reasons_for("CHIP-10", "L6307-N2", records: reissued)[1]
     == "HV-2611 and X-1 disagree on whether it's meat, dairy or pareve."
