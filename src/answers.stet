@@ -29,11 +29,42 @@ pub fn look_up(
 ) -> Answer {
   spec readings = maker.readings(code, today)
   spec is_named = rules.is_withdrawn_by_name(papers, code)
+  spec seen = inspection.seen
+  spec absent = inspection.absent
 
   claim (result.verdict is :approved)
     == (not is_named
       and readings.size > 0
       and every reading in readings { rules.is_approved(papers, policy, reading, inspection.seen) })
+
+  // She's sent to check the marks exactly when they're all that's left to know.
+  claim (result.verdict is :check_marks)
+    == (not is_named
+      and (every reading in readings { rules.is_in_order(papers, policy, reading, seen, absent) })
+      and any reading in readings { not rules.is_approved(papers, policy, reading, seen) })
+
+  // A case is refused only if no reading leaves any hope. Whatever is left is referred.
+  claim (result.verdict is :not_approved)
+    == (is_named
+      or (readings.size > 0 and every reading in readings {
+        not rules.is_in_order(papers, policy, reading, seen, absent)
+          and not rules.is_in_doubt(papers, policy, reading)
+      }))
+
+  // Food isn't sent back just because its plant isn't on file.
+  claim if not is_named and any reading in readings {
+    reading.origin is :unlisted(_) and not rules.is_withdrawn(papers, reading)
+  } {
+    result.verdict is :referred
+  }
+
+  // Nor is she asked to decide on food from a known plant that nobody has certified.
+  claim if readings.size > 0 and every reading in readings {
+    reading.origin is :plant(_)
+      and every certificate in papers.certificates { not rules.may_be_about(certificate, reading) }
+  } {
+    result.verdict is :not_approved
+  }
 
   // A withdrawn lot is refused outright.
   claim if is_named

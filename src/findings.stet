@@ -28,11 +28,17 @@ pub table leaning(finding: Finding) -> Leaning {
 }
 
 pub fn judge(papers: Papers, policy: Policy, reading: Reading, inspection: Inspection) -> Finding {
+  spec is_in_order = rules.is_in_order(papers, policy, reading, inspection.seen, inspection.absent)
+
   claim (result is :withdrawn(_)) == rules.is_withdrawn(papers, reading)
   claim (result is :approved(_)) == rules.is_approved(papers, policy, reading, inspection.seen)
   claim if inspection.absent.is_empty() {
     (leaning(result) is :yes) == rules.is_approved_on_paper(papers, policy, reading)
   }
+
+  claim (leaning(result) is :yes) == is_in_order
+  claim (leaning(result) is :unsure)
+    == (not is_in_order and rules.is_in_doubt(papers, policy, reading))
 
   // The certificate that's opened is one that supports the answer.
   claim if result is :approved(certificate) | :awaiting_marks(certificate) {

@@ -42,9 +42,7 @@ pub spec fn is_withdrawn_by_name(papers: Papers, code: Code) -> Bool {
 // Another certificate that could be about the same lot gives it a different status.
 pub spec fn is_disputed(certificate: Certificate, papers: Papers, reading: Reading) -> Bool {
   any other in papers.certificates {
-    not is_outside(reading, other.plants, other.made_from, other.made_to)
-      and other.status is not none
-      and other.status != certificate.status
+    may_be_about(other, reading) and other.status is not none and other.status != certificate.status
   }
 }
 
@@ -74,4 +72,54 @@ pub spec fn is_approved(papers: Papers, policy: Policy, reading: Reading, seen: 
   any certificate in papers.certificates {
     vouches(certificate, papers, policy, reading) and has_marks(certificate, seen)
   }
+}
+
+// A certificate vouches for the lot, and either has had all its marks seen or still may.
+pub spec fn is_in_order(
+  papers: Papers,
+  policy: Policy,
+  reading: Reading,
+  seen: [Text],
+  absent: [Text],
+) -> Bool {
+  any certificate in papers.certificates {
+    vouches(certificate, papers, policy, reading)
+      and (has_marks(certificate, seen) or not lacks_a_mark(certificate, absent))
+  }
+}
+
+pub spec fn lacks_a_mark(certificate: Certificate, absent: [Text]) -> Bool {
+  certificate.marks is some(marks) and any mark in marks { absent.has(mark) }
+}
+
+// Nothing that the certificate states leaves the lot out.
+pub spec fn may_be_about(certificate: Certificate, reading: Reading) -> Bool {
+  not is_outside(reading, certificate.plants, certificate.made_from, certificate.made_to)
+}
+
+pub spec fn has_blank(certificate: Certificate) -> Bool {
+  certificate.plants is none
+    or certificate.made_from is none
+    or certificate.made_to is none
+    or certificate.status is none
+    or certificate.marks is none
+}
+
+// The policy has no objection to anything that the certificate does say.
+pub spec fn may_be_accepted(certificate: Certificate, policy: Policy) -> Bool {
+  any allowance in policy.allowances {
+    (certificate.status is none or certificate.status == allowance.status)
+      and allowance.agencies.has(certificate.agency)
+      and every standard in allowance.standards { certificate.standards.has(standard) }
+  }
+}
+
+// A fact is missing or disputed, and the lot might be approved if it were settled.
+pub spec fn is_in_doubt(papers: Papers, policy: Policy, reading: Reading) -> Bool {
+  not is_withdrawn(papers, reading)
+    and (reading.origin is :unlisted(_) or any certificate in papers.certificates {
+      may_be_about(certificate, reading)
+        and may_be_accepted(certificate, policy)
+        and (has_blank(certificate) or is_disputed(certificate, papers, reading))
+    })
 }
