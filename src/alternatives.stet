@@ -17,9 +17,7 @@ pub data Offer { product: Product, sources: List<Source> }
 // may be approved. Those whose approval runs latest come first.
 pub fn offers(products: [Product], kind: Str, policy: Policy, today: Day) -> List<Offer> {
   claim every offer in result {
-    products.has(offer.product) and offer.product.kind == kind and every source in offer.sources {
-      are_approved(source.periods, offer.product.papers, policy, source.plant)
-    }
+    products.has(offer.product) and is_sound(offer, kind, policy, today)
   }
 
   // With no pattern on file, a product's cartons could only be referred.
@@ -30,6 +28,14 @@ pub fn offers(products: [Product], kind: Str, policy: Policy, today: Day) -> Lis
     .sorted_by(offer => -latest_day(offer))
 }
 
+// It's of the kind that's needed, and each plant and day in it is approved on paper.
+pub spec fn is_sound(offer: Offer, kind: Str, policy: Policy, today: Day) -> Bool {
+  offer.product.kind == kind and every source in offer.sources {
+    are_approved(source.periods, offer.product.papers, policy, source.plant)
+      and every period in source.periods { period.last <= today }
+  }
+}
+
 fn latest_day(offer: Offer) -> Int {
   offer.sources.flat_map(source => source.periods.map(period => period.last)).max()
     else panic("an offer has a period")
@@ -38,6 +44,7 @@ fn latest_day(offer: Offer) -> Int {
 fn sources_of(product: Product, policy: Policy, today: Day) -> List<Source> {
   claim every source in result {
     are_approved(source.periods, product.papers, policy, source.plant)
+      and every period in source.periods { period.last <= today }
   }
 
   product.maker.plants
@@ -63,6 +70,7 @@ spec fn are_approved(periods: [Period], papers: Papers, policy: Policy, plant: T
 // The periods up to today in which this plant's production is approved on paper, oldest first.
 fn approved_periods(papers: Papers, policy: Policy, plant: Text, today: Day) -> List<Period> {
   claim are_approved(result, papers, policy, plant)
+  claim every period in result { period.last <= today }
 
   var periods = List<Period>(), first: Day = days.earliest
   loop {

@@ -1,4 +1,5 @@
 // Where the supervisor is in a look-up, and what she can do next. This knows nothing of the screen.
+import ./alternatives
 import ./days { Day }
 import ./kitchen { Event, Kitchen, Product }
 import ./lookups { Lookup }
@@ -51,9 +52,33 @@ pub fn App.choose_product(edit self, take event: Event, take product: Product) {
 // The files are read again for each carton, so that a notice that was just added isn't missed.
 // While they have a mistake there's no answer.
 pub fn App.look_up(edit self, today: Day, load: fn() -> Kitchen fails Mistake) {
+  // There's an answer unless she's told why not.
+  claim if old @step is :typing_code(_, _) { (@step is :answered(_)) == (@warning is none) }
+
+  // It's a new one, for what she chose and typed, by the records that are now held.
+  claim if @step is :answered(lookup) {
+    is_about(old @step, lookup.event, lookup.product)
+      and @kitchen.events.has(lookup.event)
+      and @kitchen.products.has(lookup.product)
+      and lookup.code == Code(old @typed_code)
+      and lookup.today == today
+      and lookup.inspection.seen.is_empty()
+      and lookup.offers == Frozen.of(
+        alternatives.offers(@kitchen.products, lookup.product.kind, lookup.event.policy, today)
+      )
+  }
+
   @reload(load)
   if @warning is none and @step is :typing_code(event, product) {
     @step = :answered(Lookup(event, product, Code(@typed_code), @kitchen.products, today))
+  }
+}
+
+spec fn is_about(step: Step, event: Event, product: Product) -> Bool {
+  match step {
+    :choosing_event | :choosing_product(_) => false
+    :typing_code(chosen, before) => event.is_same(chosen) and product.is_same(before)
+    :answered(lookup) => event.is_same(lookup.event) and product.is_same(lookup.product)
   }
 }
 

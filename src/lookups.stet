@@ -19,6 +19,10 @@ pub type Lookup {
   claim @answer == Frozen.of(
     answers.look_up(@product.maker, @product.papers, @event.policy, @code, @inspection, @today)
   )
+  // Nor are the alternatives.
+  claim every offer in @offers {
+    alternatives.is_sound(offer, @product.kind, @event.policy, @today)
+  }
 
 pub fn Lookup.new(
   take event: Event,
@@ -27,8 +31,12 @@ pub fn Lookup.new(
   catalog: [Product],
   today: Day,
 ) -> Lookup {
+  claim result.event == event and result.product == product
+  claim result.code == code and result.today == today
+  claim result.offers == Frozen.of(alternatives.offers(catalog, product.kind, event.policy, today))
+
   // No mark carries over from another carton.
-  claim result.inspection.seen.is_empty()
+  claim result.inspection.seen.is_empty() and result.inspection.absent.is_empty()
 
   inspection = Inspection {}
   answer = answers.look_up(product.maker, product.papers, event.policy, code, inspection, today)
@@ -57,6 +65,9 @@ pub fn Lookup.answer_mark(edit self, is_there: Bool) {
   claim every mark in @inspection.seen {
     (old @inspection).seen.has(mark) or (is_there and (old self).next_mark() == mark)
   }
+
+  // It's still the same carton, for the same event.
+  claim identical(self, Lookup { ..old self, inspection: @inspection, answer: @answer })
 
   mark = @next_mark() else return
   if is_there { @inspection.seen.push(mark) } else { @inspection.absent.push(mark) }
