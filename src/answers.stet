@@ -37,11 +37,19 @@ pub fn look_up(
       and readings.size > 0
       and every reading in readings { rules.is_approved(papers, policy, reading, inspection.seen) })
 
+  // The readings that she's shown are those that were judged.
+  claim result.readings.size == readings.size and every at, one in result.readings {
+    one.reading == readings[at]
+      and one.finding == findings.judge(papers, policy, one.reading, inspection)
+  }
+
   // She's sent to check the marks exactly when they're all that's left to know.
   claim (result.verdict is :check_marks)
     == (not is_named
       and (every reading in readings { rules.is_in_order(papers, policy, reading, seen, absent) })
       and any reading in readings { not rules.is_approved(papers, policy, reading, seen) })
+
+  claim if result.verdict is :check_marks { has_marks_to_ask(result, papers, inspection) }
 
   // A case is refused only if no reading leaves any hope. Whatever is left is referred.
   claim (result.verdict is :not_approved)
@@ -103,6 +111,22 @@ pub fn look_up(
   Answer { verdict, lot_withdrawal, readings: judged }
 }
 
+// Some mark is unseen. Each is on one of the product's certificates, and none has been found
+// absent.
+pub spec fn has_marks_to_ask(answer: Answer, papers: Papers, inspection: Inspection) -> Bool {
+  (any one in answer.readings {
+    one.finding is :awaiting_marks(certificate)
+      and certificate.marks is some(marks)
+      and any mark in marks { not inspection.seen.has(mark) }
+  })
+    and every one in answer.readings {
+      one.finding is :approved(certificate) | :awaiting_marks(certificate)
+        and papers.certificates.has(certificate)
+        and (rules.has_marks(certificate, inspection.seen)
+          or not rules.lacks_a_mark(certificate, inspection.absent))
+    }
+}
+
 fn consensus(judged: [Judged]) -> Verdict {
   if judged.is_empty() { return :referred }
   if judged.all(one => one.finding is :approved(_)) { return :approved }
@@ -113,8 +137,16 @@ fn consensus(judged: [Judged]) -> Verdict {
 
 // The marks of each certificate that the readings rest on, once each.
 pub fn Answer.marks(self) -> List<Text> {
+  claim every mark: Text {
+    result.has(mark) == any one in @readings { rests_on_mark(one.finding, mark) }
+  }
+
   var marks = Set<Text>()
-  for one in @readings {
+  for at, one in @readings {
+    invariant every mark: Text {
+      marks.has(mark) == any done in @readings[..at] { rests_on_mark(done.finding, mark) }
+    }
+
     if one.finding is :approved(certificate)
         | :awaiting_marks(certificate)
         | :mark_absent(certificate, _) {
@@ -125,4 +157,9 @@ pub fn Answer.marks(self) -> List<Text> {
   }
 
   marks.keys()
+}
+
+spec fn rests_on_mark(finding: Finding, mark: Text) -> Bool {
+  finding is :approved(certificate) | :awaiting_marks(certificate) | :mark_absent(certificate, _)
+    and rules.needs_mark(certificate, mark)
 }

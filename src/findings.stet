@@ -45,6 +45,13 @@ pub fn judge(papers: Papers, policy: Policy, reading: Reading, inspection: Inspe
     papers.certificates.has(certificate) and rules.vouches(certificate, papers, policy, reading)
   }
 
+  claim if result is :awaiting_marks(certificate) {
+    not rules.has_marks(certificate, inspection.seen)
+      and not rules.lacks_a_mark(certificate, inspection.absent)
+  }
+
+  claim if result is :approved(certificate) { rules.has_marks(certificate, inspection.seen) }
+
   if papers.withdrawals.first_where(withdrawal => withdrawal.covers(reading)) is some(withdrawal) {
     return :withdrawn(withdrawal)
   }

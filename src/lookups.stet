@@ -5,6 +5,7 @@ import ./days { Day }
 import ./findings { Inspection }
 import ./kitchen { Event, Product }
 import ./lot_code { Code }
+import ./rules
 
 pub type Lookup {
   pub readonly event: Event,
@@ -22,6 +23,19 @@ pub type Lookup {
   // Nor are the alternatives.
   claim every offer in @offers {
     alternatives.is_sound(offer, @product.kind, @event.policy, @today)
+  }
+  // A mark that she found absent never counts as seen.
+  claim every mark in @inspection.absent { not @inspection.seen.has(mark) }
+  // What `look_up` says of a verdict that waits on the marks, kept for the proofs about asking.
+  claim if @answer.verdict is :check_marks {
+    answers.has_marks_to_ask(@answer, @product.papers, @inspection)
+      and not rules.is_withdrawn_by_name(@product.papers, @code)
+      and @product.maker.readings(@code, @today).size > 0
+      and every reading in @product.maker.readings(@code, @today) {
+        rules.is_in_order(
+          @product.papers, @event.policy, reading, @inspection.seen, @inspection.absent,
+        )
+      }
   }
 
 pub fn Lookup.new(
@@ -56,6 +70,14 @@ pub fn Lookup.needs_alternative(self) -> Bool { @answer.verdict is :not_approved
 
 // The mark to ask about now, if the verdict is waiting on one.
 pub fn Lookup.next_mark(self) -> Text? {
+  // There's a question for as long as the verdict waits, and it's never one that she has answered.
+  claim (result is not none) == (@answer.verdict is :check_marks)
+  claim if result is some(mark) {
+    not @inspection.seen.has(mark)
+      and not @inspection.absent.has(mark)
+      and any certificate in @product.papers.certificates { rules.needs_mark(certificate, mark) }
+  }
+
   if @answer.verdict is not :check_marks { return none }
   @answer.marks().first_where(mark => not @inspection.seen.has(mark))
 }
@@ -66,12 +88,67 @@ pub fn Lookup.answer_mark(edit self, is_there: Bool) {
     (old @inspection).seen.has(mark) or (is_there and (old self).next_mark() == mark)
   }
 
+  // Her answer is recorded, and no earlier one is lost.
+  claim @inspection == match ((old self).next_mark(), is_there) {
+    (none, _) => old @inspection
+    (some(mark), true) => Inspection { ..old @inspection, seen: old @inspection.seen + [mark] }
+    (some(mark), false) => Inspection { ..old @inspection, absent: old @inspection.absent + [mark] }
+  }
+
+  // A yes approves the case or leads to another question, and the questions run out. So a yes to
+  // each ends in approval.
+  claim if is_there and old @answer.verdict is :check_marks {
+    @answer.verdict is :approved | :check_marks and @marks_unseen() < (old self).marks_unseen()
+  }
+
   // It's still the same carton, for the same event.
   claim identical(self, Lookup { ..old self, inspection: @inspection, answer: @answer })
 
   mark = @next_mark() else return
-  if is_there { @inspection.seen.push(mark) } else { @inspection.absent.push(mark) }
+  if is_there {
+    prove all_marks(@product).has(mark)
+    prove all_marks(@product).count_of(mark) > 0
+    prove every reading in @product.maker.readings(@code, @today) {
+      rules.is_in_order(
+        @product.papers,
+        @event.policy,
+        reading,
+        @inspection.seen + [mark],
+        @inspection.absent,
+      )
+    }
+
+    proof one_fewer(all_marks(@product), @inspection.seen, mark)
+    @inspection.seen.push(mark)
+  } else {
+    @inspection.absent.push(mark)
+  }
+
   @answer = Frozen.of(
     answers.look_up(@product.maker, @product.papers, @event.policy, @code, @inspection, @today)
   )
+}
+
+// How many of the marks on the product's certificates she hasn't seen.
+spec fn Lookup.marks_unseen(self) -> Int {
+  claim result >= 0
+
+  all_marks(@product).count(mark => not @inspection.seen.has(mark))
+}
+
+spec fn all_marks(product: Product) -> [Text] {
+  claim every certificate in product.papers.certificates {
+    if certificate.marks is some(marks) {
+      every mark in marks { result.has(mark) }
+    }
+  }
+
+  product.papers.certificates.flat_map(certificate => certificate.marks else [])
+}
+
+proof fn one_fewer(marks: [Text], seen: [Text], next: Text) {
+  require not seen.has(next)
+
+  claim marks.count(mark => not (seen + [next]).has(mark)) + marks.count_of(next)
+    == marks.count(mark => not seen.has(mark))
 }

@@ -64,7 +64,7 @@ pub spec fn is_approved_on_paper(papers: Papers, policy: Policy, reading: Readin
   any certificate in papers.certificates { vouches(certificate, papers, policy, reading) }
 }
 
-spec fn has_marks(certificate: Certificate, seen: [Text]) -> Bool {
+pub spec fn has_marks(certificate: Certificate, seen: [Text]) -> Bool {
   certificate.marks is some(marks) and every mark in marks { seen.has(mark) }
 }
 
@@ -90,6 +90,10 @@ pub spec fn is_in_order(
 
 pub spec fn lacks_a_mark(certificate: Certificate, absent: [Text]) -> Bool {
   certificate.marks is some(marks) and any mark in marks { absent.has(mark) }
+}
+
+pub spec fn needs_mark(certificate: Certificate, mark: Text) -> Bool {
+  certificate.marks is some(marks) and marks.has(mark)
 }
 
 // Nothing that the certificate states leaves the lot out.
