@@ -1,4 +1,6 @@
 // The code on a carton, and the pattern that a maker prints it by, such as L[Y][DDD]-[PP]#.
+part printing
+
 import time
 import ./days { Day }
 
@@ -15,14 +17,16 @@ pub fn Code.new(typed: Str) -> Code {
 
 type DatePart = year | year_in_century | year_in_decade | month | day_of_month | day_of_year | week
 
+type Digits = Int where 1 <= it <= 4
+
 type Field =
   | exactly(u8)
   | any_digit
   | any_letter_or_digit
   | plant_character
-  | number(DatePart, digits: Size)
+  | number(DatePart, digits: Digits)
   | month_name
-  | month_letter(letters: Text)
+  | month_letter(skips_i: Bool)
 
 pub type Pattern { pub readonly text: Text, fields: List<Field> }
 
@@ -74,8 +78,8 @@ table date_field(name: Str) -> Field? {
   "Y"    => :number(:year_in_decade, 1)
   "MM"   => :number(:month, 2)
   "MMM"  => :month_name
-  "A-L"  => :month_letter("ABCDEFGHIJKL")
-  "A-M"  => :month_letter("ABCDEFGHJKLM")
+  "A-L"  => :month_letter(skips_i: false)
+  "A-M"  => :month_letter(skips_i: true)
   "DD"   => :number(:day_of_month, 2)
   "DDD"  => :number(:day_of_year, 3)
   "WW"   => :number(:week, 2)
@@ -101,8 +105,22 @@ pub type Clues {
 
 // Returns none if the code doesn't have this pattern's shape.
 pub fn Pattern.read(self, code: Code) -> Clues? {
+  claim every day: Day {
+    (result is some(clues) and clues.allow(day)) == @prints(code, day)
+  }
+
+  claim if result is some(clues) { clues.plant_code.bytes == @plant_code_in(code) }
+
   var clues = Clues { is_by_week: has_week(@fields) }, at = 0
-  for field in @fields {
+  for done, field in @fields {
+    invariant at == start_of(@fields, done) and at <= code.text.size
+    invariant clues.is_by_week == counts_weeks(@fields)
+    invariant clues.plant_code.bytes == plant_characters(@fields, done, code.text.bytes)
+    invariant every day: Day {
+      clues.allow(day)
+        == every earlier in 0..done { is_printed_at(@fields, earlier, code.text.bytes, day) }
+    }
+
     piece = try code.text.bytes.slice(at, at + field.width())
     if not clues.learn(field, piece) { return none }
     at += piece.size
@@ -121,6 +139,18 @@ fn Field.width(self) -> Size {
 
 // Returns false if `piece` can't stand in that field.
 fn Clues.learn(edit self, field: Field, piece: [u8]) -> Bool {
+  require piece.size == field.width()
+
+  claim every day: Day {
+    (result and @allow(day)) == ((old self).allow(day) and shows(piece, field, day, @is_by_week))
+  }
+
+  claim @is_by_week == old @is_by_week
+  claim if result {
+    @plant_code.bytes
+      == (old self).plant_code.bytes + if field is :plant_character { piece } else { [] }
+  }
+
   match field {
     :exactly(byte) => return piece[0] == byte
     :any_digit => return piece[0].is_digit()
@@ -130,19 +160,35 @@ fn Clues.learn(edit self, field: Field, piece: [u8]) -> Bool {
       @plant_code.push_char(Char(piece[0]))
     }
     :number(part, _) => @date_parts.push((part, Int(piece.parse_digits(10) else return false)))
-    :month_name => {
-      at = time.month_names.find_where(name => piece.equals_no_case_ascii(name.first_bytes(3)))
-      @date_parts.push((:month, 1 + (at else return false)))
-    }
-    :month_letter(letters) =>
-      @date_parts.push((:month, 1 + (letters.bytes.find(piece[0]) else return false)))
+    :month_name => @date_parts.push((:month, month_named(piece) else return false))
+    :month_letter(skips_i) =>
+      @date_parts.push((:month, month_lettered(piece[0], skips_i) else return false))
   }
 
   true
 }
 
+const month_names: [Str; 12] = [
+  "JAN", "FEB", "MAR", "APR", "MAY", "JUN", "JUL", "AUG", "SEP", "OCT", "NOV", "DEC",
+]
+
+fn month_named(piece: [u8]) -> Int? {
+  claim every month in 1..=12 { (result == month) == (piece == name_of(month)) }
+
+  1 + try month_names.find_where(name => piece == name.bytes)
+}
+
+fn month_lettered(letter: u8, skips_i: Bool) -> Int? {
+  claim every month in 1..=12 { (result == month) == (letter == letter_of(month, skips_i)) }
+
+  letters: Str = if skips_i { "ABCDEFGHJKLM" } else { "ABCDEFGHIJKL" }
+  1 + try letters.bytes.find(letter)
+}
+
 // Whether a lot that was made on this day would have been given the code.
 pub fn Clues.fit(self, day: Day) -> Bool {
+  claim result == @allow(day)
+
   date = time.Date.from_day_number(day)
 
   // Around New Year, a week belongs to one year, and some of its days to the other.

@@ -79,6 +79,21 @@ test "a printed date fits the day it was printed on, and not the next" (offset: 
   expect clues.fit(made) and not clues.fit(made + 1)
 }
 
+test "each month's name and letter is read" {
+  at = each(0..12)
+  (pattern, names) = each(
+    ("[YY][MMM][DD]", "jan feb mar apr may jun jul aug sep oct nov dec"),
+    ("[YY][A-L][DD]", "a b c d e f g h i j k l"),
+    ("[YY][A-M][DD]", "a b c d e f g h j k l m"),
+  )
+  expect dates(pattern, "26{names.words().list()[at]}05") == ["2026-{(at + 1).zero_pad(2)}-05"]
+}
+
+test "typing loses only the separators and the case" (typed: Text) {
+  kept = typed.bytes.filter(byte => not " -/.:".has(byte))
+  expect Code(typed).text.bytes == kept.map(byte => byte.upper_ascii())
+}
+
 test "no pattern or code causes a panic" (text: Text, typed: Text) {
   _ = Pattern.parse("[P][MMM][A-L][DD]").read(Code(typed))
   pattern = Pattern.parse(text) catch _ { return }

@@ -22,10 +22,23 @@ spec fn was_in_use(scheme: Scheme, day: Day) -> Bool {
 
 // The scheme was in use that day, and would have printed this code on a lot from that plant.
 pub spec fn would_print(maker: Maker, scheme: Scheme, code: Code, reading: Reading) -> Bool {
-  clues = scheme.pattern.read(code) else return false
   was_in_use(scheme, reading.day)
-    and clues.fit(reading.day)
-    and maker.origins(scheme, clues).has(reading.origin)
+    and scheme.pattern.prints(code, reading.day)
+    and is_origin(maker, scheme, scheme.pattern.plant_code_in(code), reading.origin)
+}
+
+// A plant code stands for each plant that has it, and is unlisted if there's none.
+spec fn is_origin(maker: Maker, scheme: Scheme, printed: [u8], origin: Origin) -> Bool {
+  if not scheme.pattern.prints_plant() { return origin is :plant(name) and scheme.plants.has(name) }
+  match origin {
+    :plant(name) => any plant in maker.plants { plant.name == name and has_code(plant, printed) }
+    :unlisted(code) => code.bytes == printed
+      and every plant in maker.plants { not has_code(plant, printed) }
+  }
+}
+
+spec fn has_code(plant: Plant, printed: [u8]) -> Bool {
+  any code in plant.codes { code.bytes == printed }
 }
 
 // Returns every reading of the code, once each. A carton that's at the door can't have been made
@@ -94,13 +107,13 @@ fn add_each_pair(edit found: Set<Reading>, origins: [Origin], possible_days: [Da
 // Trying every day can't overlook one, whichever parts of the date the code leaves out.
 fn Scheme.days(self, clues: Clues, today: Day) -> List<Day> {
   claim every day: Day {
-    result.has(day) == (day <= today and was_in_use(self, day) and clues.fit(day))
+    result.has(day) == (day <= today and was_in_use(self, day) and clues.allow(day))
   }
 
   var found = List<Day>()
   for day in @used_from..min(@used_to else today, today) + 1 {
     invariant every earlier: Day {
-      found.has(earlier) == (@used_from <= earlier < day and clues.fit(earlier))
+      found.has(earlier) == (@used_from <= earlier < day and clues.allow(earlier))
     }
 
     if clues.fit(day) { found.push(day) }
@@ -110,10 +123,10 @@ fn Scheme.days(self, clues: Clues, today: Day) -> List<Day> {
 }
 
 fn Scheme.latest_day(self, clues: Clues, today: Day) -> Day? {
-  claim if result is some(day) { day <= today and was_in_use(self, day) and clues.fit(day) }
+  claim if result is some(day) { day <= today and was_in_use(self, day) and clues.allow(day) }
   claim if result is none {
     every day: Day {
-      not (day <= today and was_in_use(self, day) and clues.fit(day))
+      not (day <= today and was_in_use(self, day) and clues.allow(day))
     }
   }
 
@@ -125,6 +138,10 @@ fn Scheme.latest_day(self, clues: Clues, today: Day) -> Day? {
 }
 
 fn Maker.origins(self, scheme: Scheme, clues: Clues) -> List<Origin> {
+  claim every origin: Origin {
+    result.has(origin) == is_origin(self, scheme, clues.plant_code.bytes, origin)
+  }
+
   if not scheme.pattern.tells_plant() { return scheme.plants.map(name => Origin.plant(name)) }
   named = @plants.filter(plant => plant.codes.has(clues.plant_code))
 
