@@ -20,6 +20,21 @@ pub fn offers(products: [Product], kind: Str, policy: Policy, today: Day) -> Lis
     products.has(offer.product) and is_sound(offer, kind, policy, today)
   }
 
+  // None is missed.
+  claim every product in products {
+    if product.kind == kind and product.maker.schemes.size > 0 {
+      every plant in product.maker.plants {
+        every day: Day {
+          if day <= today and is_approved_on(day, product.papers, policy, plant.name) {
+            any offer in result {
+              offer.product == product and lists(offer.sources, plant.name, day)
+            }
+          }
+        }
+      }
+    }
+  }
+
   // With no pattern on file, a product's cartons could only be referred.
   products
     .filter(product => product.kind == kind and not product.maker.schemes.is_empty())
@@ -28,12 +43,23 @@ pub fn offers(products: [Product], kind: Str, policy: Policy, today: Day) -> Lis
     .sorted_by(offer => -latest_day(offer))
 }
 
-// It's of the kind that's needed, and each plant and day in it is approved on paper.
+// It's of the kind that's needed, its codes can be read, and each plant and day in it is approved
+// on paper.
 pub spec fn is_sound(offer: Offer, kind: Str, policy: Policy, today: Day) -> Bool {
-  offer.product.kind == kind and every source in offer.sources {
-    are_approved(source.periods, offer.product.papers, policy, source.plant)
-      and every period in source.periods { period.last <= today }
-  }
+  offer.product.kind == kind
+    and offer.product.maker.schemes.size > 0
+    and every source in offer.sources {
+      are_approved(source.periods, offer.product.papers, policy, source.plant)
+        and every period in source.periods { period.last <= today }
+    }
+}
+
+spec fn lists(sources: [Source], plant: Text, day: Day) -> Bool {
+  any source in sources { source.plant == plant and includes(source.periods, day) }
+}
+
+spec fn includes(periods: [Period], day: Day) -> Bool {
+  any period in periods { period.first <= day <= period.last }
 }
 
 fn latest_day(offer: Offer) -> Int {
@@ -45,6 +71,14 @@ fn sources_of(product: Product, policy: Policy, today: Day) -> List<Source> {
   claim every source in result {
     are_approved(source.periods, product.papers, policy, source.plant)
       and every period in source.periods { period.last <= today }
+  }
+
+  claim every plant in product.maker.plants {
+    every day: Day {
+      if day <= today and is_approved_on(day, product.papers, policy, plant.name) {
+        lists(result, plant.name, day)
+      }
+    }
   }
 
   product.maker.plants
@@ -71,15 +105,24 @@ spec fn are_approved(periods: [Period], papers: Papers, policy: Policy, plant: T
 fn approved_periods(papers: Papers, policy: Policy, plant: Text, today: Day) -> List<Period> {
   claim are_approved(result, papers, policy, plant)
   claim every period in result { period.last <= today }
+  claim every day: Day {
+    if day <= today and is_approved_on(day, papers, policy, plant) { includes(result, day) }
+  }
 
   var periods = List<Period>(), first: Day = days.earliest
   loop {
+    invariant every day: Day {
+      if day < first and is_approved_on(day, papers, policy, plant) { includes(periods, day) }
+    }
+
+    invariant every period in periods { period.first <= period.last < first }
+
     // The papers say the same of each day in this stretch, so judging its first is enough.
     last = end_of_stretch(papers, first, today)
     finding =
       findings.judge(papers, policy, Reading { origin: :plant(plant), day: first }, Inspection {})
+    proof first_day_speaks_for_all(papers, policy, plant, first, last)
     if leaning(finding) is :yes {
-      proof first_day_speaks_for_all(papers, policy, plant, first, last)
       if periods.last() is some(before) and before.last + 1 == first {
         periods[periods.size - 1].last = last
       } else {
@@ -150,9 +193,10 @@ proof fn first_day_speaks_for_all(
 ) {
   require are_certificates_steady(papers.certificates, first, last)
   require are_withdrawals_steady(papers.withdrawals, first, last)
-  require is_approved_on(first, papers, policy, plant)
 
   claim every day: Day {
-    if first <= day <= last { is_approved_on(day, papers, policy, plant) }
+    if first <= day <= last {
+      is_approved_on(day, papers, policy, plant) == is_approved_on(first, papers, policy, plant)
+    }
   }
 }
