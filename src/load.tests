@@ -62,19 +62,40 @@ test "a certificate's blanks stay blank" {
   expect loaded.status is none and loaded.standards.is_empty() and loaded.marks is none
 }
 
+test "only the word none, by itself, says that no mark is needed" {
+  cell = each("No dairy sticker", "none yet", "none; Seal", "n/a", "-")
+  expect certificate_from("X,Harbor Vaad,CHIP-10,,,,,,{cell}").marks?.join("; ") == cell
+}
+
+test "capitals don't matter in names that have accents" {
+  var files = fixtures.sample_files()
+  files["policy.csv"].add("Fête,meat,Vaad Montréal,none\nFÊTE,pareve,VAAD MONTRÉAL,none\n")
+  files["events.csv"].add("Gala,2027-02-01,fête\n")
+  files["plants.csv"].add("Crémerie,Québec,Q\n")
+  files["products.csv"].add("É-1,Butter,CRÉMERIE,butter\n")
+  files["withdrawals.csv"].add("W,é-1,QUÉBEC,,,,\n")
+  records = from_files(files, fixtures.sample_today())
+  expect records.events[4].policy.allowances.flat_map(allowance => allowance.agencies)
+    == ["Vaad Montréal", "Vaad Montréal"]
+  expect records.products[8].papers.withdrawals[0].scope == :production(["Québec"], none, none)
+}
+
 test "a notice with only products withdraws all of each" {
   products = sample_with("withdrawals.csv", "W,BAR-2; CHUNK-5,,,,,").products
   expect products[each(1, 2)].papers.withdrawals[0].scope == :production(none, none, none)
 }
 
 test "a notice that might miss its lots is refused" {
+  apart = `give "lots" in one row, and plants or dates in another`
   (row, message) = each(
     ("W,,,,,,", `"products" is blank`),
     ("W,BAR-2; BAR-3,,,,,", "BAR-3 isn't in products.csv"),
     ("W,BAR-2,Gent,,,,", "plants.csv has no plant Gent for Corvane"),
     ("W,BAR-2,,2026-02-01,2026-01-01,,", `"made_from" is after "made_to"`),
     ("W,BAR-2,,1/2/26,,,", `"made_from" should be a date such as 2027-01-31, not 1/2/26`),
-    ("W,BAR-2,Ghent,,,2640G1,", `give "lots" in one row, and plants or dates in another`),
+    ("W,BAR-2,Ghent,,,2640G1,", apart),
+    ("W,BAR-2,,2026-01-01,,2640G1,", apart),
+    ("W,BAR-2,,,2026-01-01,2640G1,", apart),
     (
       "W,BAR-2,,,,2640G1; 2641G,",
       "the lot 2641G fits no pattern of Corvane: give its whole code, or its plant and dates",

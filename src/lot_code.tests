@@ -66,6 +66,11 @@ test "a pattern that can't be understood is refused" {
   expect Pattern.parse(text) fails BadPattern { .. }
 }
 
+test "a week can't be mixed with a month or a day" {
+  field = each("[MM]", "[MMM]", "[A-L]", "[A-M]", "[DD]", "[DDD]")
+  expect Pattern.parse("[YY][WW]{field}") fails BadPattern { .. }
+}
+
 test "a printed date fits the day it was printed on, and not the next" (offset: u16) {
   made = day("1990-01-01") + offset
   date = time.Date.from_day_number(made)

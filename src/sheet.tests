@@ -13,6 +13,12 @@ test "headings are found in any order or case, and cells are tidied" {
   expect found.map(row => row.cell("name")) == ["Rye flour"]
 }
 
+test "a row with a cell too many or too few, or a heading given twice, is refused" {
+  expect mistake_in(each("name,date\na,2027-01-10,b\n", "name,date\na\n"))
+    .starts_with("a.csv: on line 2, ")
+  expect mistake_in("name,date,Date\na,2027-01-10,\n").starts_with("a.csv: on line 1, ")
+}
+
 test "a mistake says where it is" {
   expect mistake_in("") == `a.csv: there's no column "name"`
   expect mistake_in("name,dat\n") == `a.csv: there's no column "date"`
