@@ -5,6 +5,19 @@ fn ids_for(query: Str) -> List<Text> {
   records.search(query).map(at => records.products[at].id)
 }
 
+test "a product is the same only if its stock code, name and maker all are" {
+  products = sample_kitchen().products
+  (chips, bars) = (products[0], products[2])
+  expect chips.is_same(Product { ..chips, papers: Papers {} })
+  expect not chips.is_same(
+    each(
+      Product { ..chips, id: bars.id },
+      Product { ..chips, name: bars.name },
+      Product { ..chips, maker: bars.maker },
+    )
+  )
+}
+
 test "each word narrows the products, in any order or case" {
   expect ids_for("").size == 8
   expect ids_for("CHOC") == ["CHIP-10", "CHUNK-5", "BAR-2"]

@@ -25,6 +25,15 @@ test "q quits, and the terminal is put back" {
   expect Stdout.out.contains("Adler wedding")
 }
 
+test "a carton is judged as of today, and not a day later" {
+  run_as_written()
+  Stdin.after(1s, "\rchips\rl7010n2\r")
+  Stdin.after(2s, "\rl7011n2\r")
+  Stdin.after(3s, "\x03")
+  expect main() == 130
+  expect Stdout.out.contains("Newark, made 2027-01-10") and not Stdout.out.contains("2027-01-11")
+}
+
 test "Ctrl-C isn't a success" {
   run_as_written()
   Stdin.after(1s, "\x03")

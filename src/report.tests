@@ -1,6 +1,8 @@
+import ./alternatives
 import ./findings { Inspection }
 import ./fixtures { sample_kitchen, sample_today, sample_with }
 import ./kitchen { Kitchen }
+import ./load
 import ./lot_code { Code }
 
 fn answer_for(id: Str, typed: Str, event: Str, records: Kitchen) -> (Answer, Product) {
@@ -75,6 +77,23 @@ test "the days of a week are grouped by how they were judged" {
   ]
 }
 
+test "readings that were judged alike are kept apart if their plants differ or a day is between" {
+  expect reasons_for("CHUNK-5", "A071126") == [
+    "Albany, made 2026-07-11",
+    "Covered by LK-4410.",
+    "Albany, made 2026-11-07",
+    "Covered by LK-4410.",
+  ]
+
+  var files = fixtures.sample_files()
+  files["lot_codes.csv"].add(
+    "Corvane,[YY],Ghent,2025-01-01,2025-01-01\nCorvane,[YY],Parma,2025-01-02,2025-01-02\n"
+  )
+  lines = reasons_for("BAR-2", "25", records: load.from_files(files, sample_today()))
+  expect lines.filter(line => line.contains("made"))
+    == ["Ghent, made 2025-01-01", "Parma, made 2025-01-02"]
+}
+
 test "a code that can't be read is shown the patterns and the withdrawals" {
   expect reasons_for("CHIP-10", "6307") == [
     "Lot code patterns of Alder Cocoa",
@@ -96,4 +115,39 @@ test "the certificate that applies is opened, or else all that are on file" {
 test "a withdrawal opens the certificate that it overrides, and no other" {
   opened_lines = certificates_for("CHIP-10", "L6287-N2")
   expect opened_lines.size == 3 and opened_lines[0] == "Certificate HV-2611, Harbor Vaad"
+}
+
+test "both sides of a dispute are opened, and a blank is never shown as a fact" {
+  records = sample_with("certificates.csv", "X-1,Far Kosher,CHIP-10,Newark,2026-11-01,,dairy,,")
+  (answer, product) = answer_for("CHIP-10", "L6307-N2", "wedding", records)
+  lines = flattened(certificates(answer, product))
+  expect lines[0] == "Certificate HV-2611, Harbor Vaad"
+  expect lines[3..] == [
+    "Certificate X-1, Far Kosher",
+    "Newark, made 2026-11-01 to (not stated): dairy",
+    "Marks: (not stated)",
+  ]
+}
+
+test "an alternative leaves out each withdrawn period, and names each withdrawn lot" {
+  records =
+    sample_with("withdrawals.csv", "W1,CHIP-10,,,,L6100N2; L6101N2,\nW2,CHIP-10,,,,L6200N2,")
+  offers = alternatives.offers(
+    records.products[..1],
+    "dark chocolate",
+    records.events[1].policy,
+    sample_today(),
+  )
+  expect flattened(offered(offers)) == [
+    "Approved alternative: Dark chocolate chips, 10 kg, by Alder Cocoa",
+    "Newark, made 2026-10-17 to 2027-01-10 or 2026-03-01 to 2026-10-11",
+    "But not lots L6100N2, L6101N2",
+    "But not lots L6200N2",
+  ]
+}
+
+test "a notice with blanks is shown as withdrawing more" {
+  records = sample_with("withdrawals.csv", "W1,BAR-2,,,,,\nW2,BAR-2,Ghent,,2026-05-01,,")
+  expect flattened(background(records.products[2]))[3..]
+    == ["W1: every plant, made at any time", "W2: Ghent, made up to 2026-05-01"]
 }

@@ -30,6 +30,10 @@ fn lines_of(text: Str) -> List<Text> {
 
 fn verdict_on(frame: tui.Frame) -> Text { lines_of(frame.text())[4] }
 
+fn color_of(frame: tui.Frame, words: Str) -> Color? {
+  frame.runs().flat_map(row => row).first_where(run => run.text.contains(words))?.style.color
+}
+
 test "today's event is first and selected, and past ones are last" {
   var door = Door.new()
   frame = door.press("")
@@ -75,6 +79,77 @@ test "Esc goes back to correct the code, and P to another product" {
   expect verdict_on(door.press("\x7f\x7fg1\r")) == "APPROVED"
   frame = door.press("P")
   expect frame.text().contains("Crushed tomatoes") and not frame.text().contains("APPROVED")
+}
+
+test "the product that's judged is the one that's selected" {
+  var door = Door.new()
+  expect verdict_on(door.press("\rchoc{down}{down}\r2640g1\r")) == "APPROVED"
+}
+
+test "every way to the next carton keeps the event" {
+  var door = Door.new()
+  _ = door.press("{down}{down}\rbars\r2640g1\r")
+  (key, rest) = each(("\r", "2640g1\r"), (escape, "\r"), (reload, "\r"), ("p", "bars\r2640g1\r"))
+  _ = door.press(key)
+  frame = door.press(rest)
+  expect verdict_on(frame) == "NOT APPROVED"
+  expect lines_of(frame.text())[..4] == [
+    "Is This Case Approved Today is 2027-01-10",
+    "Event Community seder (in 101 days), Passover policy",
+    "Product Bittersweet baking bars, 2 kg, by Corvane",
+    "Code 2640G1",
+  ]
+}
+
+test "each verdict has its own color and sentence" {
+  (keys, title, color, sentence) = each(
+    ("chips\rl6307n2\ryy", "APPROVED", Color.green, "This case may be used at this event."),
+    (
+      "chips\rl6307n2\r",
+      "CHECK THE MARKS",
+      Color.cyan,
+      "Is this on the carton? Harbor Vaad symbol (y/n)",
+    ),
+    ("chips\rl6307f1\r", "NOT APPROVED", Color.red, "Don't use this case at this event."),
+    ("crushed\rsa26230b\r", "NOT APPROVED", Color.red, "This lot is withdrawn by name."),
+    (
+      "chips\rl6307z9\r",
+      "REFERRED TO THE SUPERVISOR",
+      Color.yellow,
+      "The papers on file don't settle it.",
+    ),
+    (
+      "chunks\ra031126\r",
+      "REFERRED TO THE SUPERVISOR",
+      Color.yellow,
+      "The code has several readings, and they don't agree.",
+    ),
+    (
+      "chips\rl6703n2\r",
+      "REFERRED TO THE SUPERVISOR",
+      Color.yellow,
+      "None of the maker's patterns reads this code as a lot made by today.",
+    ),
+  )
+  var door = Door.new()
+  frame = door.press("\r{keys}")
+  expect lines_of(frame.text())[4..6] == [title, sentence]
+  expect color_of(frame, title) == color
+}
+
+test "each reading is in the color of its own finding" {
+  var door = Door.new()
+  frame = door.press("\rchunks\ra031126\r")
+  expect color_of(frame, "Covered by") == :green
+    and color_of(frame, "No certificate covers") == :red
+  expect color_of(door.press("\rr121526\r"), "doesn't say which plants") == :yellow
+}
+
+test "an event on another day stands out" {
+  var door = Door.new()
+  expect color_of(door.press("\r"), "Adler wedding") == :usual
+  _ = door.press(escape)
+  expect color_of(door.press("{down}\r"), "Day school breakfast") == :yellow
 }
 
 test "Enter does nothing until there's a product and a code" {
@@ -174,6 +249,7 @@ test "an event or a product that has changed has to be chosen again" {
   _ = door.press("\rbars\r2640g1")
   (name, before, after, question) = each(
     ("events.csv", "Adler", "Baum", "Which event"),
+    ("events.csv", "2027-01-10", "2027-01-11", "Which event"),
     ("products.csv", "Bittersweet", "Milk", "Which product"),
   )
   door.edit_file(name, before, after)
