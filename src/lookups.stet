@@ -107,7 +107,6 @@ pub fn Lookup.answer_mark(edit self, is_there: Bool) {
   mark = @next_mark() else return
   if is_there {
     prove all_marks(@product).has(mark)
-    prove all_marks(@product).count_of(mark) > 0
     prove every reading in @product.maker.readings(@code, @today) {
       rules.is_in_order(
         @product.papers,

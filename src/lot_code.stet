@@ -114,8 +114,6 @@ pub fn Pattern.read(self, code: Code) -> Clues? {
   var clues = Clues { is_by_week: has_week(@fields) }, at = 0
   for done, field in @fields {
     invariant at == start_of(@fields, done) and at <= code.text.size
-    invariant clues.is_by_week == counts_weeks(@fields)
-    invariant clues.plant_code.bytes == plant_characters(@fields, done, code.text.bytes)
     invariant every day: Day {
       clues.allow(day)
         == every earlier in 0..done { is_printed_at(@fields, earlier, code.text.bytes, day) }

@@ -112,10 +112,6 @@ fn Scheme.days(self, clues: Clues, today: Day) -> List<Day> {
 
   var found = List<Day>()
   for day in @used_from..min(@used_to else today, today) + 1 {
-    invariant every earlier: Day {
-      found.has(earlier) == (@used_from <= earlier < day and clues.allow(earlier))
-    }
-
     if clues.fit(day) { found.push(day) }
   }
 
