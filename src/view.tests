@@ -265,6 +265,17 @@ test "Ctrl-R shows a product that was just added" {
   expect verdict_on(door.press("\r26001\r")) == "REFERRED TO THE SUPERVISOR"
 }
 
+test "the selection stays in the list when a reload shortens it" {
+  var door = Door.new()
+  _ = door.press("\rtomato{down}")
+  door.edit_file(
+    "products.csv",
+    "Tomato passata, 12 jars\",Corvane,tomatoes",
+    "Passata\",Corvane,sauce",
+  )
+  expect door.press("{reload}\r").text().contains("Product  Crushed tomatoes")
+}
+
 test "no keys or clicks cause a panic, or leave her with marks to check but no question" (
   choices: List<u8>,
 ) {
