@@ -34,6 +34,17 @@ test "a carton is judged as of today, and not a day later" {
   expect Stdout.out.contains("Newark, made 2027-01-10") and not Stdout.out.contains("2027-01-11")
 }
 
+test "a screen that's left overnight moves on to the new day" {
+  run_as_written()
+  Env.arguments = ["kitchen"]
+  expect "{Clock.now()}".starts_with("2027-03-01T09:00")
+  Signals.after(15h + 1m, :term)
+  _ = main()
+
+  // The wedding was on January 10.
+  expect Stdout.out.contains("50 days ago") and Stdout.out.contains("51 days ago")
+}
+
 test "Ctrl-C isn't a success" {
   run_as_written()
   Stdin.after(1s, "\x03")

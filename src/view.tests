@@ -6,7 +6,12 @@ const down = "\x1b[B"
 const reload = "\x12"
 const escape = "\x1b"
 
-type Door { state: App, session: ui.Session, files: Files = sample_files() }
+type Door {
+  state: App,
+  session: ui.Session,
+  files: Files = sample_files(),
+  today: Day = sample_today(),
+}
 
 fn Door.new() -> Door {
   Door { state: App.new(sample_kitchen()), session: ui.Session.new((80, 24)) }
@@ -15,7 +20,7 @@ fn Door.new() -> Door {
 fn Door.press(edit self, keys: Str) -> tui.Frame {
   @session.send_keys(keys)
   @session.render((edit provider) => with ui.View = edit provider {
-    show(edit @state, sample_today(), () => from_files(@files, sample_today()))
+    show(edit @state, @today, () => from_files(@files, @today))
   })
 }
 
@@ -274,6 +279,20 @@ test "the selection stays in the list when a reload shortens it" {
     "Passata\",Corvane,sauce",
   )
   expect door.press("{reload}\r").text().contains("Product  Crushed tomatoes")
+}
+
+test "Enter in the morning takes the event that was highlighted the night before" {
+  var door = Door.new()
+  expect ui.highlighted_text(door.press(down)).contains("Day school breakfast")
+  door.today += 1
+  expect door.press("\r").text().contains("Event    Day school breakfast (in 1 day)")
+}
+
+test "the highlight stays on its product when a reload adds one above it" {
+  var door = Door.new()
+  expect ui.highlighted_text(door.press("\rchoc{down}")).contains("chunks")
+  door.edit_file("products.csv", "CHIP-10,", "MILK-1,Milk chocolate,Corvane,milk\nCHIP-10,")
+  expect door.press("{reload}\r").text().contains("Product  Dark chocolate chunks")
 }
 
 test "no keys or clicks cause a panic, or leave her with marks to check but no question" (
