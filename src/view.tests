@@ -295,6 +295,44 @@ test "the highlight stays on its product when a reload adds one above it" {
   expect door.press("{reload}\r").text().contains("Product  Dark chocolate chunks")
 }
 
+// What may happen while a list is on the screen. A row is moved to the top of its file, or removed.
+type Meanwhile = arrow_down | days_pass(u8) | row_moves(u8) | row_goes(u8)
+
+fn Door.rearrange(edit self, name: Str, choice: u8, keeps_row: Bool) {
+  var rows = @files[name].lines().map(line => Text(line))
+  if rows.size <= 2 { return }
+  row = rows.remove(1 + choice % (rows.size - 1))
+  if keeps_row { rows.insert(1, row) }
+  @files[name] = rows.join("\n")
+}
+
+// This much of a name tells the sample's events and products apart.
+fn highlighted_name(frame: tui.Frame) -> Text { ui.highlighted_text(frame).first_bytes(18).trim() }
+
+test "only she moves the highlight, and Enter takes what it's on" (happenings: List<Meanwhile>) {
+  (keys, file, bar) = each(("", "events.csv", "Event    "), ("\r", "products.csv", "Product  "))
+  var door = Door.new()
+  for name in ["certificates.csv", "withdrawals.csv"] {
+    door.files[name] = door.files[name].lines()[0]  // Any product can then be removed.
+  }
+
+  var shown = highlighted_name(door.press(keys))
+  for happening in happenings.first_items(12) {
+    match happening {
+      :arrow_down => shown = highlighted_name(door.press(down))
+      :days_pass(count) => door.today += count % 8
+      :row_moves(choice) | :row_goes(choice) => {
+        door.rearrange(file, choice, keeps_row: happening is :row_moves(_))
+        after = highlighted_name(door.press(reload))
+        if door.files[file].contains(shown) { expect after == shown }
+        shown = after
+      }
+    }
+  }
+
+  expect door.press("\r").text().contains("{bar}{shown}")
+}
+
 test "no keys or clicks cause a panic, or leave her with marks to check but no question" (
   choices: List<u8>,
 ) {
