@@ -39,6 +39,8 @@ The spec is silent on these. Each has the answer that the program uses until the
 - Alternatives include the same product's other plants and dates. Those whose approval runs latest
   come first.
 - Any event can be chosen. Today's are listed first, and one on another day is shown in yellow.
+- A highlight stays on its event or product when the list is reordered, at midnight or by a reload.
+  If that's no longer in the list, the highlight goes to the top.
 - If the chosen event or product is renamed or removed meanwhile, it has to be chosen again.
 - Names in the files are compared without regard to capitals, and extra columns are ignored.
 - A withdrawn lot that none of its maker's patterns reads as made by today, at a plant on file, is a

@@ -17,9 +17,10 @@ pub data App {
   // The state is copied at each key, and this keeps the records out of that copy.
   kitchen: Frozen<Kitchen>,
   step: Step = :choosing_event,
-  event_row: Size = 0,
+  // These aren't row numbers, since the rows move at midnight and at a reload. A none is the top.
+  highlighted_event: Event? = none,
+  highlighted_stock_code: Text? = none,
   query: Text = "",
-  product_row: Size = 0,
   typed_code: Text = "",
   // Why the last reload didn't leave her where she was, until she goes on.
   warning: Text? = none,
@@ -38,9 +39,9 @@ pub fn App.choose_event(edit self, take event: Event) {
   @step = :choosing_product(event)
 }
 
-// The selection goes back to the top whenever the list changes under it.
+// The highlight goes back to the top whenever the query changes.
 pub fn App.narrow(edit self, query: Str) {
-  if query != @query { (@query, @product_row) = (Text(query), 0) }
+  if query != @query { (@query, @highlighted_stock_code) = (Text(query), none) }
 }
 
 pub fn App.choose_product(edit self, take event: Event, take product: Product) {

@@ -31,7 +31,8 @@ fn Calendar.new(today: time.Date?) -> Calendar {
   if today is some(date) { :fixed(date) } else { :local(zone.local(system.time_zone())) }
 }
 
-// This is asked at each key, since the program may be left running overnight.
+// This is asked each time that the screen is drawn, since the program may be left running
+// overnight.
 fn Calendar.today(self) -> Day {
   match self {
     :fixed(date) => date.day_number()

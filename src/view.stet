@@ -47,6 +47,7 @@ pub fn show(edit state: App, today: Day, load: fn() -> Kitchen fails Mistake) {
 }
 
 fn title_bar(today: Day) {
+  _ = ui.every("clock", 1m)  // This redraws a screen that's left overnight.
   ui.row(() => {
     ui.label("Is This Case Approved", style: Style { bold: true })
     ui.spacer()
@@ -58,22 +59,16 @@ fn choose_event(edit state: App, today: Day) {
   events = state.events(today)
   ui.panel("Which event is this delivery for?", height: :fill, padding: (1, 0), () => {
     if events.is_empty() { return ui.text("There are no events in events.csv.") }
-    state.event_row = ui.table_list(
-      "events",
-      event_columns,
-      events.size,
-      state.event_row,
-      (row, column) => {
-        event = events[row]
-        cells = [event.name, event.policy.name, days.shown(event.day), how_soon(event.day, today)]
-        ui.label(cells[column], style: Style { dim: event.day < today })
-      },
-    )
-  })
+    before = events.find_where(event => state.highlighted_event?.is_same(event) else false) else 0
+    at = ui.table_list("events", event_columns, events.size, before, (row, column) => {
+      event = events[row]
+      cells = [event.name, event.policy.name, days.shown(event.day), how_soon(event.day, today)]
+      ui.label(cells[column], style: Style { dim: event.day < today })
+    })
 
-  if events.get(state.event_row) is some(event) and ui.is_pressed(:enter, help: "choose") {
-    state.choose_event(event)
-  }
+    state.highlighted_event = events[at]
+    if ui.is_pressed(:enter, help: "choose") { state.choose_event(events[at]) }
+  })
 
   if is_letter_pressed('q', "quit") { ui.quit() }
 }
@@ -99,20 +94,23 @@ fn choose_product(edit state: App, event: Event, today: Day) {
         return ui.text("No product matches. One that isn't on file isn't approved.")
       }
 
-      state.product_row = ui.table_list(
+      records = state.kitchen
+      before =
+        found.find_where(one => records.products[one].id == state.highlighted_stock_code) else 0
+      at = ui.table_list(
         "products",
         product_columns,
         found.size,
-        state.product_row,
+        before,
         takes_focus: false,
         (row, column) => {
-          product = state.kitchen.products[found[row]]
+          product = records.products[found[row]]
           ui.label([product.name, product.maker.name, product.id][column])
         },
       )
-      if is_entered {
-        state.choose_product(event, state.kitchen.products[found[state.product_row]])
-      }
+      highlighted = records.products[found[at]]
+      state.highlighted_stock_code = highlighted.id
+      if is_entered { state.choose_product(event, highlighted) }
     },
   )
 }
