@@ -249,6 +249,13 @@ test "a notice with a mistyped lot doesn't leave the lot that was meant approved
   expect verdict_on(door.press("\r")) == "NOT APPROVED"
 }
 
+test "a code that two plants share isn't approved because one's list of codes is mistyped" {
+  var door = Door.new()
+  door.edit_file("plants.csv", "Lille,F1", each(`Lille,"F1, N2"`, "Lille,F1 N2", "Lille,F1/N2"))
+  screen = door.press("\rchips\rl6307n2\ryy").text()
+  expect not screen.contains("APPROVED") and screen.contains("plants.csv, row 3")
+}
+
 test "an event or a product that has changed has to be chosen again" {
   var door = Door.new()
   _ = door.press("\rbars\r2640g1")
