@@ -21,6 +21,36 @@ test "a plant is listed once" {
   expect mistake_with("plants.csv", "CORVANE,ghent,H") == "the plant ghent is listed twice"
 }
 
+type CodeCharacter = letter | digit | semicolon | space | slash | comma | ampersand | accented
+
+table typed_as(character: CodeCharacter) -> Str {
+  :letter    => "n"
+  :digit     => "2"
+  :semicolon => ";"
+  :space     => " "
+  :slash     => "/"
+  :comma     => ","
+  :ampersand => "&"
+  :accented  => "é"
+}
+
+test "a plant is loaded exactly when a carton with each of its codes would be read as from it" (
+  characters: List<CodeCharacter>,
+) {
+  cell = characters.first_items(6).map(character => typed_as(character)).join("")
+  codes = cell.split(';').filter(code => not code.is_blank())
+
+  // Alder Cocoa's one pattern ends with the plant's code.
+  var maker = copy fixtures.sample_kitchen().products[0].maker.value
+  maker.plants = [Plant { name: "Lyon", codes: codes.map(code => Code(code).text) }]
+  are_all_read = codes.all(code => {
+    maker.readings(Code("L6307{code}"), fixtures.sample_today())
+      == [makers.Reading { origin: :plant("Lyon"), day: day("2026-11-03") }]
+  })
+
+  expect (mistake_with("plants.csv", "Alder Cocoa,Lyon,\"{cell}\"") == "none") == are_all_read
+}
+
 test "a pattern that might be left unused is refused" {
   either = `give either a [P] in the pattern or the "plants" that use it`
   (row, message) = each(
