@@ -9,6 +9,8 @@ The spec is silent on these. Each has the answer that the program uses until the
   computer's date has to be right, and the screen always shows it.
 - **May a notice name a lot that hasn't been made yet?** No, that's taken for a mistyped code. To
   withdraw production ahead of time, give its plant and dates.
+- **May a plant have a code that none of its maker's patterns prints?** No, that's taken for a
+  mistyped code, such as 7 for 07, once the maker has any pattern with a `[P]`. Add the pattern first.
 - **What must readings agree on?** On approved or not approved. They may get there by different
   certificates, and then the marks of each have to be seen.
 - **Is a lot with no certificate refused or referred?** Refused. It's referred when a fact is

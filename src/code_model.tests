@@ -106,6 +106,9 @@ fn plant_code(code: Str, stamp: Str) -> Text? {
 
 const plant_rows = "Acme,North,n; 1; N-1\nAcme,South,1; 11; 1N\nAcme,West,\n"
 
+// These let plant codes of both lengths be on file. No code that's drawn has an X.
+const other_patterns = "Acme,X[P],,2010-01-01,2010-12-31\nAcme,X[PP],,2010-01-01,2010-12-31\n"
+
 table plants_called(code: Str) -> List<Text> {
   ""           => ["North", "West"]
   "N" or "N1"  => ["North"]
@@ -159,6 +162,7 @@ test "a code has the model's readings, and can be withdrawn if one is on file" (
   if rng.below(2) == 0 { styles.push(second) }
 
   files["plants.csv"].add(plant_rows)
+  files["lot_codes.csv"].add(other_patterns)
   files["products.csv"].add("X,Flour,Acme,flour\n")
   for style in styles { files["lot_codes.csv"].add(style.row(edit rng)) }
   maker = load.from_files(files, sample_today()).products[8].maker

@@ -96,7 +96,8 @@ fn read_events(files: Files, known_policies: Map<Text, Policy>) -> List<Event> {
 // Returns the makers by the `name_key` of their names.
 fn read_makers(files: Files) -> Map<Text, Maker> {
   var found = Map<Text, Maker>()
-  for row in rows_of(files, "plants.csv", ["maker", "plant", "codes"]) {
+  plant_rows = rows_of(files, "plants.csv", ["maker", "plant", "codes"])
+  for row in plant_rows {
     name = row.required("maker")
     edit maker = found.get_or_insert(name_key(name), Maker { name })
     maker.plants.push(read_plant(row, maker))
@@ -110,7 +111,21 @@ fn read_makers(files: Files) -> Map<Text, Maker> {
     maker.schemes.push(read_scheme(row, maker))
   }
 
+  for row in plant_rows { check_codes(row, found[name_key(row.cell("maker"))]) }
+
   found
+}
+
+// A mistyped code would match no carton, and leave another plant that prints it to be judged alone.
+fn check_codes(row: Row, maker: Maker) {
+  if not maker.schemes.any(scheme => scheme.pattern.tells_plant()) { return }
+  for code in row.items("codes") {
+    if not maker.schemes.any(scheme => scheme.pattern.has_room_for(Code(code).text)) {
+      fail row.mistake(
+        "the code {code} fits no pattern of {maker.name}: put ; between codes, and keep any first 0"
+      )
+    }
+  }
 }
 
 fn read_plant(row: Row, maker: Maker) -> Plant {

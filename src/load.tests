@@ -21,6 +21,12 @@ test "a plant is listed once" {
   expect mistake_with("plants.csv", "CORVANE,ghent,H") == "the plant ghent is listed twice"
 }
 
+test "a plant's code has to fit a pattern, once its maker has one that prints the plant" {
+  expect mistake_with("plants.csv", "Elm Hollow,Utica,7")
+    == "the code 7 fits no pattern of Elm Hollow: put ; between codes, and keep any first 0"
+  expect mistake_with("plants.csv", each("Seaside,Hull,7", "Dunmere Dairy,Utica,7")) == "none"
+}
+
 type CodeCharacter = letter | digit | semicolon | space | slash | comma | ampersand | accented
 
 table typed_as(character: CodeCharacter) -> Str {

@@ -96,6 +96,13 @@ fn tells_month_or_day(field: Field) -> Bool {
 
 pub fn Pattern.tells_plant(self) -> Bool { @fields.has(:plant_character) }
 
+// Whether this plant code could stand where the pattern has its Ps.
+pub fn Pattern.has_room_for(self, plant_code: Str) -> Bool {
+  @tells_plant()
+    and plant_code.size == @fields.count(field => field is :plant_character)
+    and plant_code.bytes.all(byte => is_letter_or_digit(byte))
+}
+
 // What a code says when it's read by one pattern. `plant_code` is empty if the pattern has none.
 pub type Clues {
   pub readonly plant_code: Text = "",
