@@ -256,6 +256,22 @@ test "a code that two plants share isn't approved because one's list of codes is
   expect not screen.contains("APPROVED") and screen.contains("plants.csv, row 3")
 }
 
+test "an agency is accepted though its name was pasted from a letter" {
+  var door = Door.new()
+  door.edit_file("policy.csv", "Harbor Vaad", "Harbor Va'ad")
+  pasted = each("Harbor\u{a0}Va'ad", "Harbor Va\u{2019}ad", "Harbor Va'ad\u{200f}")
+  door.edit_file("certificates.csv", "Harbor Vaad", pasted)
+  expect verdict_on(door.press("\rchips\rl6307n2\ryy")) == "APPROVED"
+}
+
+test "a lot is withdrawn though the notice has a long dash in it" {
+  var door = Door.new()
+  door.files["products.csv"].add("H-1,Herring,Seaside,fish\n")
+  door.files["withdrawals.csv"].add("W,H-1,,,,77\u{2013}1,\n")
+  code = each("77-1", "77\u{2013}1")
+  expect verdict_on(door.press("{reload}\rherring\r{code}\r")) == "NOT APPROVED"
+}
+
 test "an event or a product that has changed has to be chosen again" {
   var door = Door.new()
   _ = door.press("\rbars\r2640g1")
