@@ -1,3 +1,4 @@
+import random
 import ./fixtures { day, sample_with }
 
 // What loading says when `row` is added to one of the sample's files.
@@ -175,4 +176,33 @@ test "a mistake in a certificate, a policy or an event is refused" {
     ("events.csv", "Gala,2027-02-01,Fish", "Fish isn't in policy.csv"),
   )
   expect mistake_with(file, row) == message
+}
+
+// What a word processor, a web page or a Hebrew keyboard may give for each of these.
+table look_alikes(character: Char) -> List<Text> {
+  ' '  => ["\u{a0}", "\u{202f}", "\u{2009} "]
+  '-'  => ["\u{2010}", "\u{2011}", "\u{2013}", "\u{2014}", "\u{2212}", "\u{5be}"]
+  '\'' => ["\u{2018}", "\u{2019}", "\u{2bc}", "\u{5f3}"]
+  else => []
+}
+
+const invisibles: List<Text> = ["\u{ad}", "\u{200b}", "\u{200f}", "\u{202b}", "\u{feff}"]
+
+fn as_if_pasted(text: Str, edit rng: random.Rng) -> Text {
+  var pasted = ""
+  for character in text.chars {
+    choices = ["{character}"] + look_alikes(character)
+    pasted.add(choices[rng.below(choices.size)])
+    if unicode.is_letter(character) and rng.below(10) == 0 {
+      pasted.add(invisibles[rng.below(invisibles.size)])
+    }
+  }
+
+  pasted
+}
+
+test "files that look the same are loaded the same" (seed: u64) {
+  var rng = random.new(seed), files = fixtures.sample_files()
+  for name in files.keys() { files[name] = as_if_pasted(files[name], edit rng) }
+  expect from_files(files, fixtures.sample_today()) == fixtures.sample_kitchen()
 }
