@@ -45,6 +45,8 @@ The spec is silent on these. Each has the answer that the program uses until the
   If that's no longer in the list, the highlight goes to the top.
 - If the chosen event or product is renamed or removed meanwhile, it has to be chosen again.
 - Names in the files are compared without regard to capitals, and extra columns are ignored.
+- In the files and in what's typed, every kind of space, dash, apostrophe or double quote counts as
+  the plain one, and is shown so from the files. Invisible characters are dropped.
 - A withdrawn lot that none of its maker's patterns reads as made by today, at a plant on file, is a
   mistake in the file, since it would withdraw nothing. So is a plant or a product that isn't on
   file. If the maker has no pattern, any code is taken.

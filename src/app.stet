@@ -5,6 +5,7 @@ import ./kitchen { Event, Kitchen, Product }
 import ./lookups { Lookup }
 import ./lot_code { Code }
 import ./sheet { Mistake }
+import ./wording { tidy }
 
 // Each step holds the choices that led to it.
 pub type Step =
@@ -61,7 +62,7 @@ pub fn App.look_up(edit self, today: Day, load: fn() -> Kitchen fails Mistake) {
     is_about(old @step, lookup.event, lookup.product)
       and @kitchen.events.has(lookup.event)
       and @kitchen.products.has(lookup.product)
-      and lookup.code == Code(old @typed_code)
+      and lookup.code == Code(tidy(old @typed_code))
       and lookup.today == today
       and lookup.inspection.seen.is_empty()
       and lookup.offers == Frozen.of(
@@ -71,7 +72,7 @@ pub fn App.look_up(edit self, today: Day, load: fn() -> Kitchen fails Mistake) {
 
   @reload(load)
   if @warning is none and @step is :typing_code(event, product) {
-    @step = :answered(Lookup(event, product, Code(@typed_code), @kitchen.products, today))
+    @step = :answered(Lookup(event, product, Code(tidy(@typed_code)), @kitchen.products, today))
   }
 }
 

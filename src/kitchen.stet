@@ -4,6 +4,7 @@ import ./days { Day }
 import ./makers { Maker }
 import ./papers { Papers }
 import ./policies { Policy }
+import ./wording { tidy }
 
 pub data Event { name: Text, day: Day, policy: Policy }
 
@@ -29,7 +30,7 @@ pub data Kitchen { events: List<Event>, products: List<Product> }
 
 // Returns the positions of the products that have every word of `query` somewhere in them.
 pub fn Kitchen.search(self, query: Str) -> List<Size> {
-  words = unicode.name_key(query)
+  words = unicode.name_key(tidy(query))
   var found = List<Size>()
   for at, product in @products {
     text = unicode.name_key("{product.id} {product.name} {product.maker.name} {product.kind}")

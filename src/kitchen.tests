@@ -25,3 +25,9 @@ test "each word narrows the products, in any order or case" {
   expect ids_for("tom-6") == ["TOM-6"]
   expect ids_for("herring").is_empty()
 }
+
+test "a product is found however the quote in its name is typed" {
+  quotes: List<Text> = ["\"", "\u{201c}", "\u{201d}", "\u{5f4}"]
+  records = fixtures.sample_with("products.csv", "W-1,Badat\u{5f4}z wine,Carmel,wine")
+  expect records.search("badat{each(quotes)}z") == [8]
+}

@@ -2,6 +2,7 @@
 import csv
 import unicode
 import ./days { Day }
+import ./wording { tidy }
 
 // `row` is the number that a spreadsheet shows, or none for a mistake in the file as a whole.
 pub data Mistake { file: Text, row: Size? = none, message: Text }
@@ -22,7 +23,7 @@ pub fn rows(file: Str, text: Str, columns: [Str]) -> List<Row> {
 
 fn read_rows(file: Str, text: Str, columns: [Str]) -> List<Row> {
   var reader = csv.named_reader(text, ','), found = List<Row>()
-  reader.rename_columns(name => unicode.name_key(name))
+  reader.rename_columns(name => unicode.name_key(tidy(name)))
   if columns.first_where(column => not reader.names.has(column)) is some(absent) {
     fail Mistake { file, message: "there's no column \"{absent}\"" }
   }
@@ -38,9 +39,6 @@ fn read_rows(file: Str, text: Str, columns: [Str]) -> List<Row> {
 
   found
 }
-
-// Trims a cell, and turns each run of spaces or line breaks in it into one space.
-fn tidy(cell: Str) -> Text { unicode.trim(cell).words().list().join(" ") }
 
 pub fn Row.mistake(self, message: Str) -> Mistake { Mistake { file: @file, row: @number, message } }
 
