@@ -19,6 +19,10 @@ test "a row with a cell too many or too few, or a heading given twice, is refuse
   expect mistake_in("name,date,Date\na,2027-01-10,\n").starts_with("a.csv: on line 1, ")
 }
 
+test "two columns of her own may have the same heading" {
+  expect mistake_in("name,Notes,date,Notes\na,x,2027-01-10,y\n") == "none"
+}
+
 test "a mistake says where it is" {
   expect mistake_in("") == `a.csv: there's no column "name"`
   expect mistake_in("name,dat\n") == `a.csv: there's no column "date"`
