@@ -23,6 +23,20 @@ test "two columns of her own may have the same heading" {
   expect mistake_in("name,Notes,date,Notes\na,x,2027-01-10,y\n") == "none"
 }
 
+test "other columns change nothing, whatever they're called and wherever they are" (
+  extras: List<(u8, u8)>,
+) {
+  own_headings: List<Text> = ["", " ", "notes", "Notes", "name 2"]
+  var columns: List<(Text, Text)> = [("name", "Rye"), ("date", "2027-01-10")]
+  for (choice, place) in extras.first_items(6) {
+    columns.insert(place % (columns.size + 1), (own_headings[choice % own_headings.size], "x"))
+  }
+
+  text = "{columns.map(column => column.0).join(",")}\n{columns.map(column => column.1).join(",")}"
+  expect rows("a.csv", text, ["name", "date"])
+    == rows("a.csv", "name,date\nRye,2027-01-10", ["name", "date"])
+}
+
 test "a mistake says where it is" {
   expect mistake_in("") == `a.csv: there's no column "name"`
   expect mistake_in("name,dat\n") == `a.csv: there's no column "date"`
