@@ -21,19 +21,27 @@ pub fn rows(file: Str, text: Str, columns: [Str]) -> List<Row> {
   }
 }
 
+// A `csv.named_reader` would refuse two of the owner's own columns that have the same heading.
 fn read_rows(file: Str, text: Str, columns: [Str]) -> List<Row> {
-  var reader = csv.named_reader(text, ','), found = List<Row>()
-  reader.rename_columns(name => unicode.name_key(tidy(name)))
-  if columns.first_where(column => not reader.names.has(column)) is some(absent) {
-    fail Mistake { file, message: "there's no column \"{absent}\"" }
-  }
+  var reader = csv.reader(text, ','), found = List<Row>()
+  headings = if reader.next() { reader.row.map(cell => unicode.name_key(tidy(cell))) } else { [] }
+  places = Map.of(columns, column => {
+    if headings.count(heading => heading == column) > 1 {
+      fail Mistake { file, message: "on line {reader.line}, two columns are called \"{column}\"" }
+    }
+
+    place = headings.find(column)
+      else fail Mistake { file, message: "there's no column \"{column}\"" }
+    (Text(column), place)
+  })
 
   while reader.next() {
-    if reader.row.all(cell => tidy(cell).is_empty()) { continue }
-    cells = Map.of(columns, column => {
-      (Text(column), tidy(reader.get(column) else panic("the columns were checked")))
-    })
+    if reader.row.size != headings.size {
+      fail Mistake { file, message: "on line {reader.line}, there isn't one cell for each heading" }
+    }
 
+    if reader.row.all(cell => tidy(cell).is_empty()) { continue }
+    cells = Map.of_pairs(places.map((column, place) => (column, tidy(reader.row[place]))))
     found.push(Row { file, number: reader.row_number, cells })
   }
 
