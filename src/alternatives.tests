@@ -1,5 +1,6 @@
 import ./fixtures { sample_kitchen, sample_today }
 import ./kitchen { Kitchen }
+import ./load
 import ./papers { Status }
 import ./policies { Allowance }
 
@@ -37,6 +38,22 @@ test "a product whose codes can't be read isn't offered" {
   var records = sample_kitchen()
   records.products[7].maker.edit_value(maker => maker.schemes.clear())
   expect offered("tomatoes", wedding, records) == ["TOM-6 Salerno 2026-07-01 to 2026-10-31"]
+}
+
+fn tomatoes_offered_with(file: Str, before: Str, after: Str) -> List<Text> {
+  var files = fixtures.sample_files()
+  files[file] = files[file].replace(before, after)
+  offered("tomatoes", wedding, load.from_files(files, sample_today()))
+}
+
+test "a plant whose code isn't on file isn't offered" {
+  expect tomatoes_offered_with("plants.csv", "Parma,P", "Parma,")
+    == ["TOM-6 Salerno 2026-07-01 to 2026-10-31"]
+}
+
+test "only the days when a pattern was in use are offered" {
+  expect tomatoes_offered_with("lot_codes.csv", "2023-01-01,", "2026-08-03,2026-09-27")
+    == ["TOM-6 Salerno 2026-07-01 to 2026-10-31", "PASS-12 Parma 2026-08-03 to 2026-09-27"]
 }
 
 // With so few days, the papers often overlap or touch.
