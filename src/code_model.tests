@@ -1,6 +1,7 @@
 // Compares the way from lot_codes.csv to a code's readings with a model that's written from
 // README.md's table. The model has its own calendar, and prints a code for each day in it.
 import random
+import ./alternatives
 import ./days
 import ./fixtures { day, sample_files, sample_today }
 import ./load
@@ -104,7 +105,7 @@ fn plant_code(code: Str, stamp: Str) -> Text? {
   found
 }
 
-const plant_rows = "Acme,North,n; 1; N-1\nAcme,South,1; 11; 1N\nAcme,West,\n"
+const plant_rows = "Acme,North,n; 1; N-1\nAcme,South,1; 11; 1N\nAcme,East,E\nAcme,West,\n"
 
 // These let plant codes of both lengths be on file. No code that's drawn has an X.
 const other_patterns = "Acme,X[P],,2010-01-01,2010-12-31\nAcme,X[PP],,2010-01-01,2010-12-31\n"
@@ -114,6 +115,7 @@ table plants_called(code: Str) -> List<Text> {
   "N" or "N1"  => ["North"]
   "11" or "1N" => ["South"]
   "1"          => ["North", "South"]
+  "E"          => ["East"]
   else         => []
 }
 
@@ -152,19 +154,29 @@ fn Style.draw_code(self, edit rng: random.Rng) -> Text {
   code
 }
 
-test "a code has the model's readings, and can be withdrawn if one is on file" (seed: u64) {
-  var rng = random.new(seed), files = sample_files()
-  var styles: List<Style> = [Style.draw(edit rng)]
+fn draw_styles(edit rng: random.Rng) -> List<Style> {
+  first = Style.draw(edit rng)
 
   // The second pattern has the same fields in another order, so that codes often fit both.
-  var second = Style { ..Style.draw(edit rng), fields: styles[0].fields }
+  var second = Style { ..Style.draw(edit rng), fields: first.fields }
   rng.shuffle(edit second.fields)
-  if rng.below(2) == 0 { styles.push(second) }
+  if rng.below(2) == 0 { [first, second] } else { [first] }
+}
 
+// The sample's files, and a product X whose maker prints in these styles.
+fn files_with(styles: [Style], edit rng: random.Rng) -> load.Files {
+  var files = sample_files()
   files["plants.csv"].add(plant_rows)
   files["lot_codes.csv"].add(other_patterns)
   files["products.csv"].add("X,Flour,Acme,flour\n")
   for style in styles { files["lot_codes.csv"].add(style.row(edit rng)) }
+  files
+}
+
+test "a code has the model's readings, and can be withdrawn if one is on file" (seed: u64) {
+  var rng = random.new(seed)
+  styles = draw_styles(edit rng)
+  var files = files_with(styles, edit rng)
   maker = load.from_files(files, sample_today()).products[8].maker
 
   code = styles[rng.below(styles.size)].draw_code(edit rng)
@@ -180,6 +192,44 @@ test "a code has the model's readings, and can be withdrawn if one is on file" (
   } else {
     expect load.from_files(files, sample_today()) fails Mistake { file: "withdrawals.csv", .. }
   }
+}
+
+// Each plant and day up to today that some carton's code would be read as.
+fn readable_lots(styles: [Style]) -> Set<Reading> {
+  var found = Set<Reading>()
+  for style in styles {
+    room = style.stamp(calendar[0]).count("@")
+    names = ["", "N", "1", "E", "N1", "11", "1N"]
+      .filter(printed => printed.size == room)
+      .flat_map(printed => plants_called(printed))
+    for at in style.from..min((style.to else calendar.size) + 1, calendar.size - 7) {
+      for name in names { found.add(Reading { origin: :plant(name), day: day_at(at) }) }
+    }
+  }
+
+  found
+}
+
+test "certified production is offered exactly where a carton of it could be read" (seed: u64) {
+  var rng = random.new(seed)
+  styles = List.filled_by(rng.below(4), _ => Style.draw(edit rng))
+  var files = files_with(styles, edit rng)
+  files["certificates.csv"].add(
+    "C,Harbor Vaad,X,North; South; East; West,2015-01-01,2028-01-01,pareve,none,none\n"
+  )
+
+  records = load.from_files(files, sample_today())
+  offers = alternatives.offers(records.products, "flour", records.events[1].policy, sample_today())
+  var offered = Set<Reading>()
+  for source in offers.flat_map(offer => offer.sources) {
+    for period in source.periods {
+      for made in period.first..=period.last {
+        offered.add(Reading { origin: :plant(source.plant), day: made })
+      }
+    }
+  }
+
+  expect offered == readable_lots(styles)
 }
 
 expect day_at(calendar.size - 8) == sample_today()
