@@ -36,8 +36,9 @@ The spec is silent on these. Each has the answer that the program uses until the
   say is acceptable. A blank in its `standards` means that it certifies none.
 - A year of one or two digits stands for every such year since the pattern's `used_from`. A week or
   a month stands for each of its days, and a code with no date for every day.
-- A product whose maker has no pattern on file is referred, unless a notice names its code, and is
-  never offered as an alternative.
+- A product whose maker has no pattern on file is referred, unless a notice names its code.
+- A plant and day are offered as an alternative only if a pattern on file could read a carton as
+  from there and then. So a plant with no code isn't offered, unless a pattern lists it.
 - Alternatives include the same product's other plants and dates. Those whose approval runs latest
   come first.
 - Any event can be chosen. Today's are listed first, and one on another day is shown in yellow.

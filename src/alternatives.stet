@@ -2,8 +2,8 @@
 import ./days { Day }
 import ./findings { Inspection, leaning }
 import ./kitchen { Product }
-import ./makers { Reading }
-import ./papers { Certificate, Papers, Withdrawal }
+import ./makers { Reading, Scheme }
+import ./papers { Certificate, Withdrawal }
 import ./policies { Policy }
 import ./rules
 
@@ -22,10 +22,10 @@ pub fn offers(products: [Product], kind: Str, policy: Policy, today: Day) -> Lis
 
   // None is missed.
   claim every product in products {
-    if product.kind == kind and product.maker.schemes.size > 0 {
+    if product.kind == kind {
       every plant in product.maker.plants {
         every day: Day {
-          if day <= today and is_approved_on(day, product.papers, policy, plant.name) {
+          if day <= today and is_offerable(day, product, policy, plant.name) {
             any offer in result {
               offer.product == product and lists(offer.sources, plant.name, day)
             }
@@ -35,23 +35,19 @@ pub fn offers(products: [Product], kind: Str, policy: Policy, today: Day) -> Lis
     }
   }
 
-  // With no pattern on file, a product's cartons could only be referred.
   products
-    .filter(product => product.kind == kind and not product.maker.schemes.is_empty())
+    .filter(product => product.kind == kind)
     .map(product => Offer { product, sources: sources_of(product, policy, today) })
     .filter(offer => not offer.sources.is_empty())
     .sorted_by(offer => -latest_day(offer))
 }
 
-// It's of the kind that's needed, its codes can be read, and each plant and day in it is approved
-// on paper.
+// It's of the kind that's needed, and each plant and day in it can be offered.
 pub spec fn is_sound(offer: Offer, kind: Str, policy: Policy, today: Day) -> Bool {
-  offer.product.kind == kind
-    and offer.product.maker.schemes.size > 0
-    and every source in offer.sources {
-      are_approved(source.periods, offer.product.papers, policy, source.plant)
-        and every period in source.periods { period.last <= today }
-    }
+  offer.product.kind == kind and every source in offer.sources {
+    are_offerable(source.periods, offer.product, policy, source.plant)
+      and every period in source.periods { period.last <= today }
+  }
 }
 
 spec fn lists(sources: [Source], plant: Text, day: Day) -> Bool {
@@ -69,13 +65,13 @@ fn latest_day(offer: Offer) -> Int {
 
 fn sources_of(product: Product, policy: Policy, today: Day) -> List<Source> {
   claim every source in result {
-    are_approved(source.periods, product.papers, policy, source.plant)
+    are_offerable(source.periods, product, policy, source.plant)
       and every period in source.periods { period.last <= today }
   }
 
   claim every plant in product.maker.plants {
     every day: Day {
-      if day <= today and is_approved_on(day, product.papers, policy, plant.name) {
+      if day <= today and is_offerable(day, product, policy, plant.name) {
         lists(result, plant.name, day)
       }
     }
@@ -84,45 +80,51 @@ fn sources_of(product: Product, policy: Policy, today: Day) -> List<Source> {
   product.maker.plants
     .map(plant => Source {
       plant: plant.name,
-      periods: approved_periods(product.papers, policy, plant.name, today),
+      periods: approved_periods(product, policy, plant.name, today),
     })
     .filter(source => not source.periods.is_empty())
 }
 
-spec fn is_approved_on(day: Day, papers: Papers, policy: Policy, plant: Text) -> Bool {
-  rules.is_approved_on_paper(papers, policy, Reading { origin: :plant(plant), day })
+// A carton that can't be traced to its plant and day could only be referred.
+spec fn is_offerable(day: Day, product: Product, policy: Policy, plant: Text) -> Bool {
+  rules.is_approved_on_paper(product.papers, policy, Reading { origin: :plant(plant), day })
+    and product.maker.can_trace(plant, day)
 }
 
-spec fn are_approved(periods: [Period], papers: Papers, policy: Policy, plant: Text) -> Bool {
+spec fn are_offerable(periods: [Period], product: Product, policy: Policy, plant: Text) -> Bool {
   every period in periods {
     every day: Day {
-      if period.first <= day <= period.last { is_approved_on(day, papers, policy, plant) }
+      if period.first <= day <= period.last { is_offerable(day, product, policy, plant) }
     }
   }
 }
 
-// The periods up to today in which this plant's production is approved on paper, oldest first.
-fn approved_periods(papers: Papers, policy: Policy, plant: Text, today: Day) -> List<Period> {
-  claim are_approved(result, papers, policy, plant)
+// The periods up to today in which this plant's production can be offered, oldest first.
+fn approved_periods(product: Product, policy: Policy, plant: Text, today: Day) -> List<Period> {
+  claim are_offerable(result, product, policy, plant)
   claim every period in result { period.last <= today }
   claim every day: Day {
-    if day <= today and is_approved_on(day, papers, policy, plant) { includes(result, day) }
+    if day <= today and is_offerable(day, product, policy, plant) { includes(result, day) }
   }
 
   var periods = List<Period>(), first: Day = days.earliest
   loop {
     invariant every day: Day {
-      if day < first and is_approved_on(day, papers, policy, plant) { includes(periods, day) }
+      if day < first and is_offerable(day, product, policy, plant) { includes(periods, day) }
     }
 
     invariant every period in periods { period.first <= period.last < first }
 
-    // The papers say the same of each day in this stretch, so judging its first is enough.
-    last = end_of_stretch(papers, first, today)
-    finding =
-      findings.judge(papers, policy, Reading { origin: :plant(plant), day: first }, Inspection {})
-    proof first_day_speaks_for_all(papers, policy, plant, first, last)
-    if leaning(finding) is :yes {
+    // The records say the same of each day in this stretch, so judging its first is enough.
+    last = end_of_stretch(product, first, today)
+    finding = findings.judge(
+      product.papers,
+      policy,
+      Reading { origin: :plant(plant), day: first },
+      Inspection {},
+    )
+    proof first_day_speaks_for_all(product, policy, plant, first, last)
+    if leaning(finding) is :yes and product.maker.can_trace(plant, first) {
       if periods.last() is some(before) and before.last + 1 == first {
         periods[periods.size - 1].last = last
       } else {
@@ -157,21 +159,30 @@ spec fn are_withdrawals_steady(withdrawals: [Frozen<Withdrawal>], first: Int, la
   }
 }
 
-// The last day, up to `limit`, before any certificate or notice begins or stops applying.
-fn end_of_stretch(papers: Papers, first: Day, limit: Day) -> Day {
+spec fn are_schemes_steady(schemes: [Scheme], first: Int, last: Int) -> Bool {
+  every scheme in schemes { is_steady(scheme.used_from, scheme.used_to, first, last) }
+}
+
+// The last day, up to `limit`, before any certificate, notice or pattern begins or stops applying.
+fn end_of_stretch(product: Product, first: Day, limit: Day) -> Day {
   require first <= limit
 
   claim first <= result <= limit
-  claim are_certificates_steady(papers.certificates, first, result)
-  claim are_withdrawals_steady(papers.withdrawals, first, result)
+  claim are_certificates_steady(product.papers.certificates, first, result)
+  claim are_withdrawals_steady(product.papers.withdrawals, first, result)
+  claim are_schemes_steady(product.maker.schemes, first, result)
 
   var last = limit
-  for certificate in papers.certificates {
+  for certificate in product.papers.certificates {
     last = cut_short(first, last, certificate.made_from, certificate.made_to)
   }
 
-  for withdrawal in papers.withdrawals {
+  for withdrawal in product.papers.withdrawals {
     if withdrawal.scope is :production(_, from, to) { last = cut_short(first, last, from, to) }
+  }
+
+  for scheme in product.maker.schemes {
+    last = cut_short(first, last, scheme.used_from, scheme.used_to)
   }
 
   last
@@ -185,18 +196,19 @@ fn cut_short(first: Day, last: Day, from: Day?, to: Day?) -> Day {
 }
 
 proof fn first_day_speaks_for_all(
-  papers: Papers,
+  product: Product,
   policy: Policy,
   plant: Text,
   first: Day,
   last: Day,
 ) {
-  require are_certificates_steady(papers.certificates, first, last)
-  require are_withdrawals_steady(papers.withdrawals, first, last)
+  require are_certificates_steady(product.papers.certificates, first, last)
+  require are_withdrawals_steady(product.papers.withdrawals, first, last)
+  require are_schemes_steady(product.maker.schemes, first, last)
 
   claim every day: Day {
     if first <= day <= last {
-      is_approved_on(day, papers, policy, plant) == is_approved_on(first, papers, policy, plant)
+      is_offerable(day, product, policy, plant) == is_offerable(first, product, policy, plant)
     }
   }
 }

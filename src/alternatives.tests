@@ -1,7 +1,9 @@
 import ./fixtures { sample_kitchen, sample_today }
 import ./kitchen { Kitchen }
 import ./load
-import ./papers { Status }
+import ./lot_code { Pattern }
+import ./makers { Maker }
+import ./papers { Papers, Status }
 import ./policies { Allowance }
 
 fn offered(kind: Str, event: Size, records: Kitchen = sample_kitchen()) -> List<Text> {
@@ -87,7 +89,16 @@ test "the periods are exactly the days that are approved one by one" (
     })),
   }
 
-  periods = approved_periods(on_file, policy, "North", today)
+  always_used = Scheme {
+    pattern: Pattern.parse("#"),
+    plants: ["North"],
+    used_from: -1,
+    used_to: none,
+  }
+
+  maker = Frozen.of(Maker { name: "M", schemes: [always_used] })
+  product = Product { id: "1", name: "N", maker, kind: "K", papers: on_file }
+  periods = approved_periods(product, policy, "North", today)
   for day in -1..=10 {
     finding =
       findings.judge(on_file, policy, Reading { origin: :plant("North"), day }, Inspection {})

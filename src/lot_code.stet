@@ -98,6 +98,16 @@ pub fn Pattern.tells_plant(self) -> Bool { @fields.has(:plant_character) }
 
 // Whether this plant code could stand where the pattern has its Ps.
 pub fn Pattern.has_room_for(self, plant_code: Str) -> Bool {
+  claim every code: Code {
+    every day: Day {
+      if @prints_plant() and @prints(code, day) and plant_code.bytes == @plant_code_in(code) {
+        result
+      }
+    }
+  } by {
+    plant_code_is_whole(@fields, @fields.size, code.text.bytes, day)
+  }
+
   @tells_plant()
     and plant_code.size == @fields.count(field => field is :plant_character)
     and plant_code.bytes.all(byte => is_letter_or_digit(byte))

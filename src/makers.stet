@@ -92,6 +92,27 @@ fn Maker.could_have_made_by(self, scheme: Scheme, code: Code, today: Day) -> Boo
   true
 }
 
+// Whether a pattern that was in use that day could tell that a carton is from this plant.
+pub fn Maker.can_trace(self, plant: Text, day: Day) -> Bool {
+  // It's true wherever some code has that reading.
+  claim every code: Code {
+    every scheme in @schemes {
+      if would_print(self, scheme, code, Reading { origin: :plant(plant), day }) { result }
+    }
+  }
+
+  @schemes.any(scheme => {
+    scheme.used_from <= day <= (scheme.used_to else day) and @can_name(scheme, plant)
+  })
+}
+
+fn Maker.can_name(self, scheme: Scheme, name: Text) -> Bool {
+  if not scheme.pattern.tells_plant() { return scheme.plants.has(name) }
+  @plants.any(
+    plant => plant.name == name and plant.codes.any(code => scheme.pattern.has_room_for(code))
+  )
+}
+
 fn add_each_pair(edit found: Set<Reading>, origins: [Origin], possible_days: [Day]) {
   claim every reading: Reading {
     found.has(reading)

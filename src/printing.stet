@@ -92,3 +92,18 @@ spec fn plant_characters(fields: [Field], count: Int, text: [u8]) -> [u8] {
     before
   }
 }
+
+// A printed code has a letter or a digit for each P.
+proof fn plant_code_is_whole(fields: [Field], count: Int, text: [u8], day: Day) {
+  require 0 <= count <= fields.size
+
+  claim if every index in 0..count { is_printed_at(fields, index, text, day) } {
+    plant_characters(fields, count, text).size
+        == fields[..count].count(field => field is :plant_character)
+      and every byte in plant_characters(fields, count, text) {
+        byte is '0'..='9' | 'A'..='Z' | 'a'..='z'
+      }
+  }
+
+  if count > 0 { plant_code_is_whole(fields, count - 1, text, day) }
+}
