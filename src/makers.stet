@@ -101,6 +101,18 @@ pub fn Maker.can_trace(self, plant: Text, day: Day) -> Bool {
     }
   }
 
+  // It's false if no pattern was in use then, or if nothing on file ties one to the plant.
+  claim if result {
+    any scheme in @schemes {
+      was_in_use(scheme, day)
+        and if scheme.pattern.prints_plant() {
+          any one in @plants { one.name == plant and one.codes.size > 0 }
+        } else {
+          scheme.plants.has(plant)
+        }
+    }
+  }
+
   @schemes.any(scheme => {
     scheme.used_from <= day <= (scheme.used_to else day) and @can_name(scheme, plant)
   })
