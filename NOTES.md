@@ -15,6 +15,18 @@ The spec is silent on these. Each has the answer that the program uses until the
   certificates, and then the marks of each have to be seen.
 - **Is a lot with no certificate refused or referred?** Refused. It's referred when a fact is
   missing: the code can't be read, its plant isn't on file, or a certificate leaves a blank.
+- **Should a notice that withdraws all of a product refuse a carton whose code can't be read?** It's
+  referred, like any such code, and the notice is listed below the verdict.
+- **Does a withdrawn lot take in other codes for the same plant and day?** No, only that very code.
+  With `SA 26230B` withdrawn, `S1 26230B` from the same plant is approved, and so is a code that
+  differs only in its time of day. To withdraw them all, give the plant and date.
+- **Should an alternative be left out if its cartons still wouldn't be approved?** Only if they
+  can't be read at all. It's offered if its code would have other readings, as one with no date does,
+  or if its only lot is withdrawn by name, which is then listed beside it.
+- **Does a notice that's saved while she's checking the marks count for that carton?** No, the files
+  are read when its code is entered. Ctrl-R and Enter judge it again.
+- **Should a notice that vanishes from withdrawals.csv be pointed out?** No. A file that has lost
+  whole rows, or is replaced by an older copy, is taken as it is, so those lots are approved again.
 - **Does a referral need recording?** Nothing is saved. The screen shows each reading and how it was
   judged, and the decision is the supervisor's own.
 
@@ -41,6 +53,7 @@ The spec is silent on these. Each has the answer that the program uses until the
   from there and then. So a plant with no code isn't offered, unless a pattern lists it.
 - Alternatives include the same product's other plants and dates. Those whose approval runs latest
   come first.
+- The search for a product ignores capitals but not accents, so `creme` doesn't find Crème.
 - Any event can be chosen. Today's are listed first, and one on another day is shown in yellow.
 - A highlight stays on its event or product when the list is reordered, at midnight or by a reload.
   If that's no longer in the list, the highlight goes to the top.
