@@ -1,34 +1,7 @@
 # Notes
 
 ## Open questions
-The spec is silent on these. Each has the answer that the program uses until the owner gives another.
-
-- **What if two certificates cover a lot, and one says pareve and the other dairy?** A case that one of
-  them would approve is referred, even if the kitchen doesn't accept the other's agency.
-- **Is a date after today a possible reading?** No, since the carton is already at the door. So the
-  computer's date has to be right, and the screen always shows it.
-- **May a notice name a lot that hasn't been made yet?** No, that's taken for a mistyped code. To
-  withdraw production ahead of time, give its plant and dates.
-- **May a plant have a code that none of its maker's patterns prints?** No, that's taken for a
-  mistyped code, such as 7 for 07, once the maker has any pattern with a `[P]`. Add the pattern first.
-- **What must readings agree on?** On approved or not approved. They may get there by different
-  certificates, and then the marks of each have to be seen.
-- **Is a lot with no certificate refused or referred?** Refused. It's referred when a fact is
-  missing: the code can't be read, its plant isn't on file, or a certificate leaves a blank.
-- **Should a notice that withdraws all of a product refuse a carton whose code can't be read?** It's
-  referred, like any such code, and the notice is listed below the verdict.
-- **Does a withdrawn lot take in other codes for the same plant and day?** No, only that very code.
-  With `SA 26230B` withdrawn, `S1 26230B` from the same plant is approved, and so is a code that
-  differs only in its time of day. To withdraw them all, give the plant and date.
-- **Should an alternative be left out if its cartons still wouldn't be approved?** Only if they
-  can't be read at all. It's offered if its code would have other readings, as one with no date does,
-  or if its only lot is withdrawn by name, which is then listed beside it.
-- **Does a notice that's saved while she's checking the marks count for that carton?** No, the files
-  are read when its code is entered. Ctrl-R and Enter judge it again.
-- **Should a notice that vanishes from withdrawals.csv be pointed out?** No. A file that has lost
-  whole rows, or is replaced by an older copy, is taken as it is, so those lots are approved again.
-- **Does a referral need recording?** Nothing is saved. The screen shows each reading and how it was
-  judged, and the decision is the supervisor's own.
+None.
 
 ## Rules that must always hold
 1. A case is approved only if a certificate covers its plant and its production date, and the
@@ -41,6 +14,18 @@ The spec is silent on these. Each has the answer that the program uses until the
 6. What I'm offered in its place is approved for this event too.
 
 ## Other rules
+- If two certificates cover a lot, and one says pareve and the other dairy, a case that one of them
+  would approve is referred, even if the kitchen doesn't accept the other's agency.
+- A date after today isn't a possible reading, since the carton is already at the door. So the
+  computer's date has to be right, and the screen always shows it.
+- Readings have to agree on approved or not approved. They may get there by different certificates,
+  and then the marks of each have to be seen.
+- A lot with no certificate is refused. It's referred when a fact is missing: the code can't be read,
+  its plant isn't on file, or a certificate leaves a blank.
+- A referral isn't recorded. The screen shows each reading and how it was judged, and the decision
+  is the supervisor's own.
+- A notice that's saved while she's checking the marks doesn't count for that carton, since the files
+  are read when its code is entered. Ctrl-R and Enter judge it again.
 - Only the production date counts, so a certificate that has run out still covers what was made
   under it. The first and last days of a certificate or a notice are included.
 - One good certificate is enough. If its mark isn't on the carton, another's marks are asked for.
@@ -51,6 +36,8 @@ The spec is silent on these. Each has the answer that the program uses until the
 - A product whose maker has no pattern on file is referred, unless a notice names its code.
 - A plant and day are offered as an alternative only if a pattern on file could read a carton as
   from there and then. So a plant with no code isn't offered, unless a pattern lists it.
+- An alternative is still offered if its code would have other readings, as one with no date does,
+  or if its only lot is withdrawn by name, which is then listed beside it.
 - Alternatives include the same product's other plants and dates. Those whose approval runs latest
   come first.
 - The search for a product ignores capitals but not accents, so `creme` doesn't find Crème.
@@ -64,3 +51,7 @@ The spec is silent on these. Each has the answer that the program uses until the
 - A withdrawn lot that none of its maker's patterns reads as made by today, at a plant on file, is a
   mistake in the file, since it would withdraw nothing. So is a plant or a product that isn't on
   file. If the maker has no pattern, any code is taken.
+- So a notice can't name a lot that hasn't been made yet. To withdraw production ahead of time, give
+  its plant and dates.
+- Once a maker has any pattern with a `[P]`, a plant code that none of its patterns prints is taken
+  for a mistyped one, such as 7 for 07. Add the pattern first.
