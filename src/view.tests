@@ -2,6 +2,7 @@
 import ./fixtures { sample_files, sample_kitchen, sample_today }
 import ./load { Files, from_files }
 
+const up = "\x1b[A"
 const down = "\x1b[B"
 const reload = "\x12"
 const escape = "\x1b"
@@ -316,6 +317,72 @@ test "the highlight stays on its product when a reload adds one above it" {
   expect ui.highlighted_text(door.press("\rchoc{down}")).contains("chunks")
   door.edit_file("products.csv", "CHIP-10,", "MILK-1,Milk chocolate,Corvane,milk\nCHIP-10,")
   expect door.press("{reload}\r").text().contains("Product  Dark chocolate chunks")
+}
+
+// The screen's text without spaces or borders, so that a name is found wherever its rows break.
+fn squeezed(text: Str) -> Text { text.replace("│", "").words().list().join("") }
+
+fn expect_shown(frame: tui.Frame, texts: [Str]) {
+  screen = squeezed(frame.text())
+  expect texts.filter(text => not screen.contains(squeezed(text))) == []
+}
+
+const margarine = "Golden Valley baking margarine, unsalted, 30 one-pound blocks, foil wrapped"
+
+fn Door.add_margarines(edit self) {
+  @files["products.csv"].add("""
+    MARG-1,"{margarine}, original",Alder Cocoa,margarine
+    MARG-2,"{margarine}, buttermilk",Alder Cocoa,margarine
+    """)
+  @files["certificates.csv"].add("""
+    HV-2700,Harbor Vaad,MARG-1,Newark,2026-03-01,2027-02-28,pareve,none,Harbor Vaad symbol
+    HV-2701,Harbor Vaad,MARG-2,Newark,2026-03-01,2027-02-28,dairy,none,Harbor Vaad symbol
+    """)
+}
+
+test "two products whose names differ only at the end can be told apart" {
+  var door = Door.new()
+  door.add_margarines()
+  expect_shown(door.press("{reload}\rmarg"), ["{margarine}, original", "MARG-1"])
+  buttermilk: List<Str> = ["{margarine}, buttermilk", "Alder Cocoa", "MARG-2"]
+  listed = door.press(down)
+  expect_shown(listed, buttermilk)
+  expect not listed.text().contains("original")
+  expect_shown(door.press("\r"), buttermilk + ["What's the lot code"])
+  expect_shown(door.press("L6307-N2\r"), buttermilk + ["NOT APPROVED", "says it's dairy"])
+}
+
+test "two events whose names differ only at the end can be told apart" {
+  weekend = "Rosenbaum and Goldschmidt wedding weekend at the Lakeside Hotel"
+  (dinner, lunch) = ("{weekend}, Friday night dinner", "{weekend}, Friday lunch")
+  var door = Door.new()
+  door.add_margarines()
+  door.files["events.csv"].add("\"{dinner}\",2027-01-15,Meat\n\"{lunch}\",2027-01-15,Dairy\n")
+  expect_shown(door.press("{reload}{down}{down}{down}"), [lunch, "Dairy policy"])
+  expect_shown(door.press(up), [dinner, "Meat policy"])
+
+  chosen: List<Str> = [dinner, "in 5 days", "Meat policy", "{margarine}, original", "MARG-1"]
+  question = "Is this on the carton? Harbor Vaad symbol (y/n)"
+  expect_shown(door.press("\rmarg\rL6307-N2\r"), chosen + ["CHECK THE MARKS", question])
+  frame = door.press("y")
+  expect_shown(frame, chosen)
+  expect lines_of(frame.text()).has("APPROVED")
+}
+
+test "names of 120 characters are whole, with or without spaces" {
+  (event, product) = ("{"Adler wedding, ".repeat(7)}the last dinner", "{"chips".repeat(23)}-dark")
+  expect event.size == 120 and product.size == 120
+  var door = Door.new()
+  door.edit_file("events.csv", "Adler wedding", "\"{event}\"")
+  door.edit_file("products.csv", "Dark chocolate chips, 10 kg", product)
+  expect_shown(door.press(reload), [event])
+  expect_shown(door.press("\r"), [event, product])
+  expect_shown(door.press("\rL6307-N2\r"), [
+    event,
+    product,
+    "CHECK THE MARKS",
+    "Is this on the carton? Harbor Vaad symbol (y/n)",
+  ])
 }
 
 // What may happen while a list is on the screen. A row is moved to the top of its file, or removed.
