@@ -12,6 +12,8 @@ None.
    or a mark that I haven't yet seen.
 5. A case that meets all of these is approved, so good food isn't sent back.
 6. What I'm offered in its place is approved for this event too.
+7. Before I choose a product or an event, and whenever I'm given an answer, I can read just which
+   one it is.
 
 ## Other rules
 - If two certificates cover a lot, and one says pareve and the other dairy, a case that one of them

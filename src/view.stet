@@ -1,4 +1,5 @@
 // What the screen shows, and what each key does.
+import unicode
 import extra/term_ui as ui
 import extra/tui { Color, Style }
 import ./answers { Verdict }
@@ -9,6 +10,9 @@ import ./kitchen { Event, Kitchen, Product }
 import ./lookups { Lookup }
 import ./report { Section }
 import ./sheet { Mistake }
+
+// A longer name is cut, so that it can't push the verdict off a screen of 80 by 24.
+const longest_whole_name = 120
 
 const event_columns = [
   ui.TableColumn { title: "Event" },
@@ -57,6 +61,7 @@ fn title_bar(today: Day) {
 
 fn choose_event(edit state: App, today: Day) {
   events = state.events(today)
+  var selected: Text? = none
   ui.panel("Which event is this delivery for?", height: :fill, padding: (1, 0), () => {
     if events.is_empty() { return ui.text("There are no events in events.csv.") }
     before = events.find_where(event => state.highlighted_event?.is_same(event) else false) else 0
@@ -66,15 +71,18 @@ fn choose_event(edit state: App, today: Day) {
       ui.label(cells[column], style: Style { dim: event.day < today })
     })
 
+    selected = event_words(events[at], today)
     state.highlighted_event = events[at]
     if ui.is_pressed(:enter, help: "choose") { state.choose_event(events[at]) }
   })
 
+  if selected is some(words) { bar("Selected", words) }
   if is_letter_pressed('q', "quit") { ui.quit() }
 }
 
 fn choose_product(edit state: App, event: Event, today: Day) {
   event_bar(event, today)
+  var selected: Text? = none
   ui.panel(
     "Which product? Choose with the arrows and Enter",
     height: :fill,
@@ -110,9 +118,13 @@ fn choose_product(edit state: App, event: Event, today: Day) {
       )
       highlighted = records.products[found[at]]
       state.highlighted_stock_code = highlighted.id
+      selected = product_words(highlighted)
       if is_entered { state.choose_product(event, highlighted) }
     },
   )
+
+  // This is outside the panel so that the list gives way to it when rows are short.
+  if selected is some(words) { bar("Selected", words) }
 }
 
 // Returns true when a code is entered.
@@ -143,15 +155,19 @@ fn show_answer(edit state: App, lookup: Lookup, today: Day) {
     banner(lookup.answer.verdict, report.summary(lookup.answer))
   }
 
-  ui.panel("", height: :fill, padding: (1, 0), () => ui.scroll("answer", () => {
-    show_sections(report.reasons(lookup.answer, lookup.product))
-    show_sections(report.marks(lookup.answer, lookup.inspection))
-    show_sections(report.certificates(lookup.answer, lookup.product))
-    if lookup.needs_alternative() {
-      ui.separator()
-      show_sections(report.offered(lookup.offers))
-    }
-  }))
+  // This gets only the rows that are left. A bare panel would take three from the names or the
+  // question.
+  ui.with_size((_, _) => {
+    ui.panel("", height: :fill, padding: (1, 0), () => ui.scroll("answer", () => {
+      show_sections(report.reasons(lookup.answer, lookup.product))
+      show_sections(report.marks(lookup.answer, lookup.inspection))
+      show_sections(report.certificates(lookup.answer, lookup.product))
+      if lookup.needs_alternative() {
+        ui.separator()
+        show_sections(report.offered(lookup.offers))
+      }
+    }))
+  })
 
   if ui.is_pressed(:enter, help: "next carton") {
     state.choose_product(lookup.event, lookup.product)
@@ -199,15 +215,32 @@ fn show_sections(sections: [Section]) {
   }
 }
 
-fn product_bar(product: Product) { ui.label("Product  {product.name}, by {product.maker.name}") }
+fn product_bar(product: Product) { bar("Product", product_words(product)) }
 
 // An event on another day stands out, in case it's left over from yesterday.
 fn event_bar(event: Event, today: Day) {
-  style = Style { color: if event.day == today { :usual } else { :yellow } }
-  ui.label(
-    "Event    {event.name} ({how_soon(event.day, today)}), {event.policy.name} policy",
-    style: style,
-  )
+  bar("Event", event_words(event, today), color: if event.day == today { :usual } else { :yellow })
+}
+
+// The words take as many rows as they need, since names often differ only at the end.
+fn bar(title: Str, words: Str, color: Color = :usual) {
+  ui.row(style: Style { color }, () => {
+    ui.label(title, width: :fixed(9))
+    ui.text(words, width: :fill)
+  })
+}
+
+fn product_words(product: Product) -> Text {
+  "{shown_name(product.name)}, by {shown_name(product.maker.name)} ({shown_name(product.id)})"
+}
+
+fn event_words(event: Event, today: Day) -> Text {
+  "{shown_name(event.name)} ({how_soon(event.day, today)}), {shown_name(event.policy.name)} policy"
+}
+
+fn shown_name(name: Str) -> Text {
+  kept = unicode.first_graphemes(name, longest_whole_name)
+  if kept == name { name } else { "{kept}…" }
 }
 
 fn how_soon(day: Day, today: Day) -> Text {

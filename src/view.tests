@@ -102,7 +102,7 @@ test "every way to the next carton keeps the event" {
   expect lines_of(frame.text())[..4] == [
     "Is This Case Approved Today is 2027-01-10",
     "Event Community seder (in 101 days), Passover policy",
-    "Product Bittersweet baking bars, 2 kg, by Corvane",
+    "Product Bittersweet baking bars, 2 kg, by Corvane (BAR-2)",
     "Code 2640G1",
   ]
 }
@@ -383,6 +383,40 @@ test "names of 120 characters are whole, with or without spaces" {
     "CHECK THE MARKS",
     "Is this on the carton? Harbor Vaad symbol (y/n)",
   ])
+}
+
+test "the reasons give way to five long names and the question" {
+  var door = Door.new()
+  (name_start, mark) = each(
+    ("{"a".repeat(35)} ".repeat(3) + "a".repeat(11), "{"m".repeat(39)} ".repeat(3)),
+    ("菓".repeat(119), "Harbor Vaad symbol"),
+  )
+  names = ["1", "2", "3", "4", "5"].map(last => name_start + last)
+  for file in door.files.keys() {
+    for at, before in [
+      "Adler wedding",
+      "Meat",
+      "Dark chocolate chips, 10 kg",
+      "Alder Cocoa",
+      "CHIP-10",
+    ] {
+      door.edit_file(file, before, names[at])
+    }
+  }
+
+  door.edit_file("certificates.csv", "Harbor Vaad symbol", mark)
+  frame = door.press("{reload}\r\rL6307-N2\r")
+  expect_shown(frame, names.map(name => name[..]))
+  expect_shown(frame, ["CHECK THE MARKS", "Is this on the carton? {mark} (y/n)"])
+}
+
+test "the arrows scroll what long names leave no room for" {
+  var door = Door.new()
+  name = "chips".repeat(24)
+  door.edit_file("products.csv", "Dark chocolate chips, 10 kg", name)
+  door.edit_file("events.csv", "Adler wedding", "wedding".repeat(17))
+  expect not door.press("{reload}\r\rL63\r").text().contains("baking bars")
+  expect_shown(door.press(down.repeat(10)), [name, "REFERRED TO THE SUPERVISOR", "baking bars"])
 }
 
 // What may happen while a list is on the screen. A row is moved to the top of its file, or removed.
