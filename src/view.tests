@@ -319,6 +319,55 @@ test "the highlight stays on its product when a reload adds one above it" {
   expect door.press("{reload}\r").text().contains("Product  Dark chocolate chunks")
 }
 
+fn Door.add_row(edit self, name: Str, row: Str) { @files[name].add("{row}\n") }
+
+test "a product that's withdrawn altogether is refused though its code is smudged" {
+  var door = Door.new()
+  door.add_row("withdrawals.csv", "HV alert 40,CHIP-10,,,,,Certification ended")
+  frame = door.press("\rchips\rL63\r")
+  expect verdict_on(frame) == "NOT APPROVED" and not frame.text().contains("(y/n)")
+  lines = lines_of(frame.text())
+  expect lines.has("Withdrawn by HV alert 40. Certification ended")
+  expect lines.filter(line => line.starts_with("Approved alternative")) == [
+    "Approved alternative: Dark chocolate chunks, 5 kg, by Brightwater",
+    "Approved alternative: Bittersweet baking bars, 2 kg, by Corvane",
+  ]
+  expect verdict_on(door.press("pchunks\rL63\r")) == "REFERRED TO THE SUPERVISOR"
+}
+
+test "a notice withdraws every carton until its last day has passed" {
+  var door = Door.new()
+  door.add_row("withdrawals.csv", "HV alert 40,CHIP-10,,,2027-03-31,,Certification ended")
+  expect verdict_on(door.press("\rchips\rL63\r")) == "NOT APPROVED"
+  door.edit_file("withdrawals.csv", "2027-03-31", "2027-01-10")
+  expect verdict_on(door.press("\rL63\r")) == "NOT APPROVED"
+  door.edit_file("withdrawals.csv", "2027-01-10", "2027-01-09")
+  expect verdict_on(door.press("\rL63\r")) == "REFERRED TO THE SUPERVISOR"
+  expect verdict_on(door.press("\rL7010-N2\ry")) == "CHECK THE MARKS"
+  expect verdict_on(door.press("y")) == "APPROVED"
+}
+
+test "a smudged code is still referred under a notice with plants or a first day" {
+  var door = Door.new()
+  scope = each("Newark; Lille; Tema,,", ",2026-01-01,")
+  door.add_row("withdrawals.csv", "HV alert 40,CHIP-10,{scope},,Certification ended")
+  expect verdict_on(door.press("\rchips\rL63\r")) == "REFERRED TO THE SUPERVISOR"
+}
+
+test "a product can be withdrawn altogether though its maker has no pattern" {
+  var door = Door.new()
+  door.add_row("products.csv", `OIL-20,"Canola oil, 20 L",Prairie Gold,oil`)
+  door.add_row("plants.csv", "Prairie Gold,Regina,")
+  door.add_row("withdrawals.csv", "HV alert 41,OIL-20,,,,,Symbol used without permission")
+  frame = door.press("{reload}\rcanola\r7731\r")
+  expect verdict_on(frame) == "NOT APPROVED"
+  expect frame.text().contains("HV alert 41. Symbol used without permission")
+
+  door.edit_file("withdrawals.csv", "OIL-20,,,,,", "OIL-20,,,,7731,")
+  expect verdict_on(door.press("\r7731\r")) == "NOT APPROVED"
+  expect verdict_on(door.press("\r7732\r")) == "REFERRED TO THE SUPERVISOR"
+}
+
 // The screen's text without spaces or borders, so that a name is found wherever its rows break.
 fn squeezed(text: Str) -> Text { text.replace("│", "").words().list().join("") }
 
