@@ -29,6 +29,7 @@ pub fn look_up(
 ) -> Answer {
   spec readings = maker.readings(code, today)
   spec is_named = rules.is_withdrawn_by_name(papers, code)
+  spec is_all_withdrawn = rules.is_withdrawn_altogether(papers, today)
   spec seen = inspection.seen
   spec absent = inspection.absent
 
@@ -54,6 +55,7 @@ pub fn look_up(
   // A case is refused only if no reading leaves any hope. Whatever is left is referred.
   claim (result.verdict is :not_approved)
     == (is_named
+      or is_all_withdrawn
       or (readings.size > 0 and every reading in readings {
         not rules.is_in_order(papers, policy, reading, seen, absent)
           and not rules.is_in_doubt(papers, policy, reading)
@@ -74,14 +76,27 @@ pub fn look_up(
     result.verdict is :not_approved
   }
 
-  // A withdrawn lot is refused outright.
+  // A withdrawn lot is refused outright, and so is any carton of a withdrawn product.
   claim if is_named
+      or is_all_withdrawn
       or (readings.size > 0 and every reading in readings { rules.is_withdrawn(papers, reading) }) {
     result.verdict is :not_approved
   }
 
-  // A code that can't be read is referred, and so is one whose readings disagree on paper.
-  claim if not is_named and readings.size == 0 { result.verdict is :referred }
+  // Food isn't sent back for a smudged code if it could be from any plant and day, on file or not,
+  // that isn't withdrawn.
+  claim if not is_named and readings.size == 0 and any reading: Reading {
+    reading.day <= today and not rules.is_withdrawn(papers, reading)
+  } {
+    result.verdict is :referred
+  }
+
+  // A code that can't be read is referred under any narrower notice, and so is one whose readings
+  // disagree on paper.
+  claim if not is_named and not is_all_withdrawn and readings.size == 0 {
+    result.verdict is :referred
+  }
+
   claim if not is_named
       and inspection.absent.is_empty()
       and (any reading in readings { rules.is_approved_on_paper(papers, policy, reading) })

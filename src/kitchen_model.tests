@@ -138,6 +138,14 @@ fn Reach.has(self, lot: Lot) -> Bool {
     and (@from else 1) <= lot.day <= (@to else 9)
 }
 
+fn Notice.withdraws_all_of(self, product: Str) -> Bool {
+  @reach.products.has(product)
+    and @codes.is_empty()
+    and @reach.factories is none
+    and @reach.from is none
+    and (@reach.to else 4) >= 4
+}
+
 // What she may make of one lot, if the carton has just the marks in `present`.
 fn World.verdict_for(self, event: Str, lot: Lot, present: [Text]) -> Verdict {
   if @notices.any(notice => notice.codes.is_empty() and notice.reach.has(lot)) {
@@ -178,6 +186,8 @@ fn World.verdict(self, event: Str, product: Str, code: Str, present: [Text]) -> 
   if @notices.any(notice => notice.reach.products.has(product) and notice.codes.has(code)) {
     return :not_approved
   }
+
+  if @notices.any(notice => notice.withdraws_all_of(product)) { return :not_approved }
 
   made = code[1..].to_int() else panic("a code ends with its day")
   if made > 4 { return :referred }

@@ -39,6 +39,13 @@ pub spec fn is_withdrawn_by_name(papers: Papers, code: Code) -> Bool {
   any withdrawal in papers.withdrawals { withdrawal.scope is :lots(codes) and codes.has(code) }
 }
 
+// A notice gives no lots, no plants and no first day, and any last day is today or later.
+pub spec fn is_withdrawn_altogether(papers: Papers, today: Int) -> Bool {
+  any withdrawal in papers.withdrawals {
+    withdrawal.scope is :production(none, none, to) and not (to is some(last) and last < today)
+  }
+}
+
 // Another certificate that could be about the same lot gives it a different status.
 pub spec fn is_disputed(certificate: Certificate, papers: Papers, reading: Reading) -> Bool {
   any other in papers.certificates {
