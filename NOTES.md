@@ -14,6 +14,7 @@ None.
 6. What I'm offered in its place is approved for this event too.
 7. Before I choose a product or an event, and whenever I'm given an answer, I can read just which
    one it is.
+8. A carton of a product that's withdrawn altogether is always refused, whatever I type.
 
 ## Other rules
 - If two certificates cover a lot, and one says pareve and the other dairy, a case that one of them
@@ -35,7 +36,12 @@ None.
   say is acceptable. A blank in its `standards` means that it certifies none.
 - A year of one or two digits stands for every such year since the pattern's `used_from`. A week or
   a month stands for each of its days, and a code with no date for every day.
-- A product whose maker has no pattern on file is referred, unless a notice names its code.
+- A product whose maker has no pattern on file is referred, unless a notice names its code or
+  withdraws it altogether.
+- Enter does nothing while the code is blank, unless the product was withdrawn altogether when the
+  files were last read. Then it's refused.
+- It takes one notice to withdraw a product altogether. Several narrower ones don't, even if they
+  leave no day between them. If there are two that do, the first in the file is the one that's shown.
 - A plant and day are offered as an alternative only if a pattern on file could read a carton as
   from there and then. So a plant with no code isn't offered, unless a pattern lists it.
 - An alternative is still offered if its code would have other readings, as one with no date does,

@@ -14,6 +14,8 @@ pub data Judged { reading: Reading, finding: Finding }
 // Only `look_up` can make one.
 pub type Answer {
   pub readonly verdict: Verdict,
+  // A notice that withdraws the product altogether, and so holds whatever the code is.
+  pub readonly product_withdrawal: Frozen<Withdrawal>?,
   // A notice that names this very code, and so holds however the code is read.
   pub readonly lot_withdrawal: Frozen<Withdrawal>?,
   pub readonly readings: List<Judged>,
@@ -122,8 +124,10 @@ pub fn look_up(
   })
 
   lot_withdrawal = papers.withdrawals.first_where(withdrawal => withdrawal.names_lot(code))
-  verdict = if lot_withdrawal is none { consensus(judged) } else { Verdict.not_approved }
-  Answer { verdict, lot_withdrawal, readings: judged }
+  product_withdrawal = papers.product_withdrawal(today)
+  is_refused_outright = product_withdrawal is not none or lot_withdrawal is not none
+  verdict = if is_refused_outright { Verdict.not_approved } else { consensus(judged) }
+  Answer { verdict, product_withdrawal, lot_withdrawal, readings: judged }
 }
 
 // Some mark is unseen. Each is on one of the product's certificates, and none has been found

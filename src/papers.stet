@@ -59,3 +59,11 @@ pub data Papers {
   certificates: List<Frozen<Certificate>> = [],
   withdrawals: List<Frozen<Withdrawal>> = [],
 }
+
+// A notice that withdraws every carton that could be at the door. One that lists plants never does,
+// since a carton could be from a plant that isn't on file.
+pub fn Papers.product_withdrawal(self, today: Day) -> Frozen<Withdrawal>? {
+  @withdrawals.first_where(withdrawal => {
+    withdrawal.scope is :production(none, none, to) and today <= (to else today)
+  })
+}

@@ -18,6 +18,10 @@ fn plain(title: Str, texts: [Text]) -> Section {
 
 // One sentence on why the verdict is what it is.
 pub fn summary(answer: Answer) -> Text {
+  if answer.product_withdrawal is not none {
+    return "This product is withdrawn altogether, whatever its code."
+  }
+
   if answer.lot_withdrawal is not none { return "This lot is withdrawn by name." }
   if answer.readings.is_empty() {
     return "None of the maker's patterns reads this code as a lot made by today."
@@ -35,17 +39,19 @@ pub fn summary(answer: Answer) -> Text {
 
 // What the code means, and what follows from that.
 pub fn reasons(answer: Answer, product: Product) -> List<Section> {
-  if answer.lot_withdrawal is some(withdrawal) {
-    return [
-      Section {
-        title: "Withdrawal",
-        lines: [Line { text: withdrawn_words(withdrawal), leaning: :no }],
-      },
-    ]
+  notices = [answer.product_withdrawal, answer.lot_withdrawal].filter_map(notice => {
+    Line { text: withdrawn_words(try notice), leaning: :no }
+  })
+
+  outright: List<Section> = if notices.is_empty() {
+    []
+  } else {
+    [Section { title: "Withdrawal", lines: notices }]
   }
 
-  if answer.readings.is_empty() { return background(product) }
-  spans_of(answer.readings).map(span => Section {
+  if answer.lot_withdrawal is not none { return outright }
+  if answer.readings.is_empty() and outright.is_empty() { return background(product) }
+  outright + spans_of(answer.readings).map(span => Section {
     title: "{origin_words(span.origin)}, made {days.shown_range(span.first, span.last)}",
     lines: [Line { text: finding_words(span.finding), leaning: leaning(span.finding) }],
   })

@@ -103,6 +103,17 @@ test "a code that can't be read is shown the patterns and the withdrawals" {
   ]
 }
 
+test "a withdrawn product's notice comes before the readings, and in place of the patterns" {
+  records = sample_with("withdrawals.csv", "W1,CHIP-10,,,,,Ended")
+  expect reasons_for("CHIP-10", "L63", records: records) == ["Withdrawal", "Withdrawn by W1. Ended"]
+  expect reasons_for("CHIP-10", "L6287-N2", records: records) == [
+    "Withdrawal",
+    "Withdrawn by W1. Ended",
+    "Newark, made 2026-10-14",
+    "Withdrawn by HV alert 31. Run on the milk chocolate line by mistake",
+  ]
+}
+
 test "the certificate that applies is opened, or else all that are on file" {
   expect certificates_for("CHUNK-5", "R121526") == [
     "Certificate LK-4415, Lakeside Kashrus",

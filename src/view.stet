@@ -140,7 +140,9 @@ fn type_code(edit state: App, event: Event, product: Product, today: Day) -> Boo
     ui.scroll("background", takes_focus: false, () => show_sections(report.background(product)))
   })
 
-  is_entered and not state.typed_code.is_blank()
+  // A product that's withdrawn altogether is refused even if none of its code can be made out.
+  needs_code = product.papers.product_withdrawal(today) is none
+  is_entered and not (needs_code and state.typed_code.is_blank())
 }
 
 fn show_answer(edit state: App, lookup: Lookup, today: Day) {

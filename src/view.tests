@@ -335,6 +335,25 @@ test "a product that's withdrawn altogether is refused though its code is smudge
   expect verdict_on(door.press("pchunks\rL63\r")) == "REFERRED TO THE SUPERVISOR"
 }
 
+test "the notice that withdraws a product is given for any code, beside one that names the lot" {
+  var door = Door.new()
+  door.add_row("withdrawals.csv", "HV alert 40,CHIP-10; TOM-6,,,,,Certification ended")
+  whole = "Withdrawn by HV alert 40. Certification ended"
+  frame = door.press("\rchips\r{each("L6307-N2", "L6287-N2", "L6307-Z9", "L7011-N2", "-")}\r")
+  expect lines_of(frame.text())[4..6]
+    == ["NOT APPROVED", "This product is withdrawn altogether, whatever its code."]
+  expect lines_of(frame.text())[7..9] == ["Withdrawal", whole]
+  expect lines_of(door.press("pcrushed\rsa26230b\r").text())[8..10]
+    == [whole, "Withdrawn by HV alert 34. Symbol printed on cans from an unsupervised"]
+}
+
+test "Enter with no code refuses a product that's known to be withdrawn altogether" {
+  var door = Door.new()
+  door.add_row("withdrawals.csv", "HV alert 40,CHIP-10,,,,,Certification ended")
+  expect door.press("\rchips\r\r").text().contains("What's the lot code")
+  expect verdict_on(door.press("{reload}\r")) == "NOT APPROVED"
+}
+
 test "a notice withdraws every carton until its last day has passed" {
   var door = Door.new()
   door.add_row("withdrawals.csv", "HV alert 40,CHIP-10,,,2027-03-31,,Certification ended")

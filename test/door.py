@@ -78,6 +78,11 @@ try:
     press("\r", "Lot code patterns")
     press("n6307\r", "Withdrawn by Alert 1")
 
+    write_withdrawals("Alert 2,P4999,,,,,Certification ended")
+    for code in ["smudged", "n42"]:
+        press("\r", "Lot code patterns")
+        press(f"{code}\r", "NOT APPROVED", "Withdrawn by Alert 2. Certification ended")
+
     press("p", "Which product")
     press("\x1b", "Which event")
     os.write(keyboard, b"q")
