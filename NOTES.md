@@ -1,7 +1,12 @@
 # Notes
 
 ## Open questions
-None.
+- Should a delivery be in the warning when its event's row is gone, its date has passed, and an event
+  of the same name is still to come? For now it is, since that may be the same event, postponed. But
+  then deleting last week's row of a weekly event puts its deliveries in the warning too.
+- Should a carton be acceptable when its plant code isn't on file, and a notice withdraws that day at
+  a named plant? `L6287-Z9` is one. For now it is, since its one reading isn't withdrawn, though Z9
+  could turn out to be Newark. Once plants.csv says so, the delivery is PULL.
 
 ## Rules that must always hold
 1. A case is approved only if a certificate covers its plant and its production date, and the
@@ -15,6 +20,10 @@ None.
 7. Before I choose a product or an event, and whenever I'm given an answer, I can read just which
    one it is.
 8. A carton of a product that's withdrawn altogether is always refused, whatever I type.
+9. Until I remove it, a delivery that the files would now refuse, or that has a withdrawn reading,
+   never shows as standing.
+10. Nothing is let in that the files refuse at that moment.
+11. A delivery that I was told is recorded is never lost.
 
 ## Other rules
 - If two certificates cover a lot, and one says pareve and the other dairy, a case that one of them
@@ -25,10 +34,10 @@ None.
   and then the marks of each have to be seen.
 - A lot with no certificate is refused. It's referred when a fact is missing: the code can't be read,
   its plant isn't on file, or a certificate leaves a blank.
-- A referral isn't recorded. The screen shows each reading and how it was judged, and the decision
-  is the supervisor's own.
-- A notice that's saved while she's checking the marks doesn't count for that carton, since the files
-  are read when its code is entered. Ctrl-R and Enter judge it again.
+- At a referral, the screen shows each reading and how it was judged, and the decision is the
+  supervisor's own. It's recorded only if she accepts the carton.
+- A notice that's saved while she's checking the marks doesn't change that answer, since the files
+  are read when its code is entered. It counts once she lets the carton in, or presses Ctrl-R and Enter.
 - Only the production date counts, so a certificate that has run out still covers what was made
   under it. The first and last days of a certificate or a notice are included.
 - One good certificate is enough. If its mark isn't on the carton, another's marks are asked for.
@@ -63,3 +72,30 @@ None.
   its plant and dates.
 - Once a maker has any pattern with a `[P]`, a plant code that none of its patterns prints is taken
   for a mistyped one, such as 7 for 07. Add the pattern first.
+
+### Letting cartons in
+- `+` lets in 1 to 999 cartons at APPROVED. At REFERRED it also needs a reason that isn't blank, and
+  the delivery is ACCEPTED, which changes no later look-up. At any other verdict it does nothing.
+- A carton can't be accepted if any of its readings is withdrawn, or if it has none and any notice
+  names its product. `+` then gives those notices.
+- One answer makes one delivery at most. A count that isn't taken is cleared, to be typed again.
+- Just before recording, the carton is judged again by the files, with her answers about the marks.
+  If the verdict has changed, even for the better, or it can no longer be accepted, nothing is
+  recorded and she's shown the new answer.
+- If a delivery can't be saved she's told so, and can press `+` again at the same answer.
+
+### Judging deliveries again
+- Whenever the files are read, each delivery is judged for its own event, with the marks as she
+  answered, and as on the day that it came in. The first of these that applies is what it shows:
+  1. LOOK AGAIN, if its event or product has been renamed or removed, or the event's date has changed.
+  2. PULL, if it would now be NOT APPROVED.
+  3. LOOK AGAIN, if it was approved and would now be referred or need an unseen mark, or if it was
+     accepted and couldn't be now because of a notice.
+  4. APPROVED or ACCEPTED, as it was recorded.
+- A product counts as renamed if its stock code, name or maker has changed, other than in capitals.
+- Every screen warns how many are PULL or LOOK AGAIN for events today or later.
+- While a file has a mistake the list isn't shown, and the warning is as the files last stood.
+- The list has those in the warning first, PULL before LOOK AGAIN, and then the rest. In each group
+  the latest recorded is first, which is the one lowest in the sheet.
+- A REMOVED delivery stays in the sheet and the list, with the day that it was first removed, and is
+  no longer judged or counted.
