@@ -154,6 +154,11 @@ fn consensus(judged: [Judged]) -> Verdict {
   :referred
 }
 
+// The notices that keep the supervisor from accepting this carton on her own word.
+pub fn Answer.possible_withdrawals(self, papers: Papers) -> List<Frozen<Withdrawal>> {
+  papers.possible_withdrawals(@readings.map(one => one.reading))
+}
+
 // The marks of each certificate that the readings rest on, once each.
 pub fn Answer.marks(self) -> List<Text> {
   claim every mark: Text {

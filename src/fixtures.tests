@@ -1,5 +1,7 @@
 // The sample kitchen, and other helpers that several modules' tests share.
 import ./days { Day }
+import ./deliveries { Delivery }
+import ./findings { Inspection }
 import ./kitchen { Kitchen }
 import ./load { Files }
 
@@ -21,4 +23,34 @@ pub fn sample_with(file: Str, row: Str) -> Kitchen {
   var files = sample_files()
   files.get_or_insert(file, "").add("{row}\n")
   load.from_files(files, sample_today())
+}
+
+// Twelve cartons of chips that were approved for the wedding, on its day.
+pub fn chips_delivery() -> Delivery {
+  Delivery {
+    day: sample_today(),
+    event_name: "Adler wedding",
+    event_day: sample_today(),
+    stock_code: "CHIP-10",
+    product_name: "Dark chocolate chips, 10 kg",
+    maker_name: "Alder Cocoa",
+    typed_code: "L6307-N2",
+    count: 12,
+    inspection: Inspection { seen: ["Harbor Vaad symbol", "The word PAREVE beside the symbol"] },
+    basis: :approved("HV-2611"),
+  }
+}
+
+// Four cartons of chunks that were referred, since they're from 11 March or 3 November.
+pub fn chunks_delivery() -> Delivery {
+  Delivery {
+    ..chips_delivery(),
+    stock_code: "CHUNK-5",
+    product_name: "Dark chocolate chunks, 5 kg",
+    maker_name: "Brightwater",
+    typed_code: "A031126",
+    count: 4,
+    inspection: Inspection {},
+    basis: :accepted(`Agency says "3 November", by phone`),
+  }
 }

@@ -2,6 +2,7 @@
 import ./days { Day }
 import ./lot_code { Code }
 import ./makers { Origin, Reading }
+import ./rules
 
 pub type Status = meat | dairy | pareve
 
@@ -65,5 +66,14 @@ pub data Papers {
 pub fn Papers.product_withdrawal(self, today: Day) -> Frozen<Withdrawal>? {
   @withdrawals.first_where(withdrawal => {
     withdrawal.scope is :production(none, none, to) and today <= (to else today)
+  })
+}
+
+// The notices that could cover a code that has these readings. One with none could be any lot.
+pub fn Papers.possible_withdrawals(self, readings: [Reading]) -> List<Frozen<Withdrawal>> {
+  claim (result.size > 0) == rules.could_be_withdrawn(self, readings)
+
+  @withdrawals.filter(withdrawal => {
+    readings.is_empty() or readings.any(reading => withdrawal.covers(reading))
   })
 }

@@ -46,6 +46,12 @@ pub spec fn is_withdrawn_altogether(papers: Papers, today: Int) -> Bool {
   }
 }
 
+// A notice could cover a code that has these readings.
+pub spec fn could_be_withdrawn(papers: Papers, readings: [Reading]) -> Bool {
+  (readings.size == 0 and papers.withdrawals.size > 0)
+    or any reading in readings { is_withdrawn(papers, reading) }
+}
+
 // Another certificate that could be about the same lot gives it a different status.
 pub spec fn is_disputed(certificate: Certificate, papers: Papers, reading: Reading) -> Bool {
   any other in papers.certificates {

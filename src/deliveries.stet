@@ -1,0 +1,84 @@
+// What's recorded when cartons are let in, and how that stands by the files as they are now.
+import unicode { name_key }
+import ./answers { Answer }
+import ./days { Day }
+import ./findings { Inspection }
+import ./kitchen { Event, Product }
+import ./lot_code { Code }
+import ./rules
+
+pub type Count = Int where 1 <= it <= 999
+
+pub fn parse_count(text: Str) -> Count? { Count.of(try text.parse_digits(10)) }
+
+// Why the cartons were let in: on the papers, or on the supervisor's own word.
+pub type Basis = approved(certificates: Text) | accepted(reason: Text)
+
+// It holds names and not the records themselves, which may since have changed or gone.
+pub data Delivery {
+  day: Day,
+  event_name: Text,
+  event_day: Day,
+  stock_code: Text,
+  product_name: Text,
+  maker_name: Text,
+  typed_code: Text,
+  count: Count,
+  inspection: Inspection,
+  basis: Basis,
+}
+
+pub fn Delivery.code(self) -> Code { Code(@typed_code) }
+
+pub fn Delivery.is_for(self, event: Event) -> Bool {
+  name_key(@event_name) == name_key(event.name) and @event_day == event.day
+}
+
+pub fn Delivery.is_of(self, product: Product) -> Bool {
+  name_key(@stock_code) == name_key(product.id)
+    and name_key(@product_name) == name_key(product.name)
+    and name_key(@maker_name) == name_key(product.maker.name)
+}
+
+// It's judged as on the day that it came in, since it wasn't made later.
+pub fn Delivery.answer(self, event: Event, product: Product) -> Answer {
+  answers.look_up(product.maker, product.papers, event.policy, @code(), @inspection, @day)
+}
+
+pub type Doubt = event_changed | product_changed | referred | unseen_mark | notice
+pub type Standing = stands | pull | look_again(Doubt) | removed(Day)
+
+// How a delivery stands, given that its event and its product are still on file.
+pub fn Delivery.standing(self, event: Event, product: Product) -> Standing {
+  spec verdict = @answer(event, product).verdict
+  spec readings = product.maker.readings(@code(), @day)
+
+  claim result is :stands | :pull | :look_again(_)
+  claim (result is :pull) == (verdict is :not_approved)
+  claim (result is :stands) == match @basis {
+    :approved(_) => verdict is :approved
+    :accepted(_) =>
+      verdict is not :not_approved and not rules.could_be_withdrawn(product.papers, readings)
+  }
+
+  // Whatever the rule above says, nothing that may have been withdrawn is left to be cooked.
+  claim if result is :stands { is_clear_of_notices(self, product) }
+
+  answer = @answer(event, product)
+  match (@basis, answer.verdict) {
+    (_, :not_approved) => :pull
+    (:approved(_), :approved) => :stands
+    (:approved(_), :referred) => :look_again(:referred)
+    (:approved(_), :check_marks) => :look_again(:unseen_mark)
+    (:accepted(_), _) if answer.possible_withdrawals(product.papers).is_empty() => :stands
+    (:accepted(_), _) => :look_again(:notice)
+  }
+}
+
+pub spec fn is_clear_of_notices(delivery: Delivery, product: Product) -> Bool {
+  not rules.is_withdrawn_by_name(product.papers, delivery.code())
+    and not rules.is_withdrawn_altogether(product.papers, delivery.day)
+    and every reading in product.maker.readings(delivery.code(), delivery.day) {
+      not rules.is_withdrawn(product.papers, reading)
+    }
+}
