@@ -54,3 +54,12 @@ pub fn chunks_delivery() -> Delivery {
     basis: :accepted(`Agency says "3 November", by phone`),
   }
 }
+
+pub const deliveries_heading = "day,event,event_date,product,name,maker,code,count,"
+  + "marks_seen,marks_absent,let_in_as,certificates,reason,removed\n"
+
+// A row of deliveries.csv that's like `chips_delivery`.
+pub fn chips_row(code: Str = "L6307-N2", event: Str = "Adler wedding,2027-01-10") -> Text {
+  "2027-01-10,{event},CHIP-10,\"Dark chocolate chips, 10 kg\",Alder Cocoa,{code},12,"
+    + "Harbor Vaad symbol; The word PAREVE beside the symbol,,APPROVED,HV-2611,,\n"
+}

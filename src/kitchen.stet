@@ -1,6 +1,7 @@
 // Everything that the supervisor has loaded.
 import unicode
 import ./days { Day }
+import ./ledger { Entry }
 import ./makers { Maker }
 import ./papers { Papers }
 import ./policies { Policy }
@@ -26,7 +27,7 @@ pub fn Product.is_same(self, other: Product) -> Bool {
   @id == other.id and @name == other.name and @maker.name == other.maker.name
 }
 
-pub data Kitchen { events: List<Event>, products: List<Product> }
+pub data Kitchen { events: List<Event>, products: List<Product>, deliveries: List<Entry> }
 
 // Returns the positions of the products that have every word of `query` somewhere in them.
 pub fn Kitchen.search(self, query: Str) -> List<Size> {

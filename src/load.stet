@@ -3,7 +3,9 @@
 import io
 import unicode { name_key }
 import ./days { Day }
+import ./delivery_sheet
 import ./kitchen { Event, Kitchen, Product }
+import ./ledger { Recorded }
 import ./lot_code { BadPattern, Code, Pattern }
 import ./makers { Maker, Plant, Scheme }
 import ./papers { Certificate, Scope, Status, Withdrawal }
@@ -15,13 +17,14 @@ const file_names = [
   "withdrawals.csv",
 ]
 
-// The text of each file, by its name.
+// The text of each file, by its name. There's no deliveries.csv until something is let in.
 pub type Files = Map<Text, Text>
 
 pub fn from_folder(folder: Path, today: Day) -> Kitchen {
   var files = Files()
-  for name in file_names {
+  for name in file_names[..] + [delivery_sheet.file_name] {
     files[name] = io.read_text("{folder}/{name}") catch e {
+      if name == delivery_sheet.file_name and e.reason is :missing { continue }
       fail Mistake { file: name, message: "{e.reason}" }
     }
   }
@@ -35,7 +38,14 @@ pub fn from_files(files: Files, today: Day) -> Kitchen {
   var products = read_products(files, read_makers(files))
   add_certificates(files, edit products, edit spellings)
   add_withdrawals(files, edit products, today)
-  Kitchen { events, products: products.values() }
+  catalog = products.values()
+  entries = ledger.judge_all(read_deliveries(files, edit spellings), events, catalog)
+  Kitchen { events, products: catalog, deliveries: entries }
+}
+
+fn read_deliveries(files: Files, edit spellings: Spellings) -> List<Recorded> {
+  text = files.get(delivery_sheet.file_name) else return []
+  delivery_sheet.read_all(text, mark => spellings.usual(mark))
 }
 
 fn rows_of(files: Files, name: Str, columns: [Str]) -> List<Row> {

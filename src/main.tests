@@ -70,6 +70,12 @@ test "it doesn't start without every one of its files" {
   expect main() == 1 and Log.lines == ["case-approved: {name}: no such file or folder"]
 }
 
+test "it doesn't start with a sheet of deliveries that can't be read" {
+  Terminal.attached = false
+  Fs.files["kitchen/deliveries.csv"] = [0xff]
+  expect main() == 1 and Log.lines[0].starts_with("case-approved: deliveries.csv: ")
+}
+
 test "today is the date in the kitchen's own time zone" {
   east = zone.parse_posix("EAST-14") else panic("that's a zone")
   expect Calendar.local(east).today() == time.date(Clock.now() + 14h).day_number()

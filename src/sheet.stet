@@ -11,7 +11,7 @@ pub fn Mistake.describe(self) -> Text {
   if @row is some(row) { "{@file}, row {row}: {@message}" } else { "{@file}: {@message}" }
 }
 
-pub type Row { file: Text, number: Size, cells: Map<Text, Text> }
+pub type Row { file: Text, pub readonly number: Size, cells: Map<Text, Text> }
 
 // Returns the rows that aren't blank. Every one of `columns` has to be there, since a misspelled
 // heading would otherwise read as a column of blanks. Other columns are the owner's own notes.
@@ -46,6 +46,13 @@ fn read_rows(file: Str, text: Str, columns: [Str]) -> List<Row> {
   }
 
   found
+}
+
+// Drops each ' that was written to keep a spreadsheet from running or converting a cell.
+pub fn Row.unescaped(self) -> Row {
+  var row = copy self
+  for _, edit cell in row.cells { cell = csv.unescape_formula(cell) }
+  row
 }
 
 pub fn Row.mistake(self, message: Str) -> Mistake { Mistake { file: @file, row: @number, message } }
