@@ -1,44 +1,5 @@
 // A Session runs the view on the sample kitchen, with no terminal.
-import ./fixtures { sample_files, sample_kitchen, sample_today }
-import ./load { Files, from_files }
-
-const up = "\x1b[A"
-const down = "\x1b[B"
-const reload = "\x12"
-const escape = "\x1b"
-
-type Door {
-  state: App,
-  session: ui.Session,
-  files: Files = sample_files(),
-  today: Day = sample_today(),
-}
-
-fn Door.new() -> Door {
-  Door { state: App.new(sample_kitchen()), session: ui.Session.new((80, 24)) }
-}
-
-fn Door.press(edit self, keys: Str) -> tui.Frame {
-  @session.send_keys(keys)
-  @session.render((edit provider) => with ui.View = edit provider {
-    show(edit @state, @today, () => from_files(@files, @today))
-  })
-}
-
-fn Door.edit_file(edit self, name: Str, before: Str, after: Str) {
-  @files[name] = @files[name].replace(before, after)
-}
-
-// The rows of the screen, without borders or extra spaces.
-fn lines_of(text: Str) -> List<Text> {
-  text.lines().map(line => line.replace("│", " ").words().list().join(" "))
-}
-
-fn verdict_on(frame: tui.Frame) -> Text { lines_of(frame.text())[4] }
-
-fn color_of(frame: tui.Frame, words: Str) -> Color? {
-  frame.runs().flat_map(row => row).first_where(run => run.text.contains(words))?.style.color
-}
+import ./door { Door, color_of, down, escape, expect_shown, lines_of, reload, up, verdict_on }
 
 test "today's event is first and selected, and past ones are last" {
   var door = Door.new()
@@ -319,8 +280,6 @@ test "the highlight stays on its product when a reload adds one above it" {
   expect door.press("{reload}\r").text().contains("Product  Dark chocolate chunks")
 }
 
-fn Door.add_row(edit self, name: Str, row: Str) { @files[name].add("{row}\n") }
-
 test "a product that's withdrawn altogether is refused though its code is smudged" {
   var door = Door.new()
   door.add_row("withdrawals.csv", "HV alert 40,CHIP-10,,,,,Certification ended")
@@ -385,14 +344,6 @@ test "a product can be withdrawn altogether though its maker has no pattern" {
   door.edit_file("withdrawals.csv", "OIL-20,,,,,", "OIL-20,,,,7731,")
   expect verdict_on(door.press("\r7731\r")) == "NOT APPROVED"
   expect verdict_on(door.press("\r7732\r")) == "REFERRED TO THE SUPERVISOR"
-}
-
-// The screen's text without spaces or borders, so that a name is found wherever its rows break.
-fn squeezed(text: Str) -> Text { text.replace("│", "").words().list().join("") }
-
-fn expect_shown(frame: tui.Frame, texts: [Str]) {
-  screen = squeezed(frame.text())
-  expect texts.filter(text => not screen.contains(squeezed(text))) == []
 }
 
 const margarine = "Golden Valley baking margarine, unsalted, 30 one-pound blocks, foil wrapped"

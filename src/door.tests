@@ -1,0 +1,56 @@
+// Runs the view on the sample kitchen, with no terminal or disk, for the tests of the screens.
+import extra/term_ui as ui
+import extra/tui { Color }
+import ./app { App }
+import ./fixtures { sample_files, sample_kitchen, sample_today }
+import ./days { Day }
+import ./load { Files, from_files }
+import ./view
+
+pub const up = "\x1b[A"
+pub const down = "\x1b[B"
+pub const reload = "\x12"
+pub const escape = "\x1b"
+
+pub data Door {
+  state: App,
+  session: ui.Session,
+  files: Files = sample_files(),
+  today: Day = sample_today(),
+}
+
+pub fn Door.new() -> Door {
+  Door { state: App.new(sample_kitchen()), session: ui.Session.new((80, 24)) }
+}
+
+pub fn Door.press(edit self, keys: Str) -> tui.Frame {
+  @session.send_keys(keys)
+  @session.render((edit provider) => with ui.View = edit provider {
+    view.show(edit @state, @today, () => from_files(@files, @today))
+  })
+}
+
+pub fn Door.edit_file(edit self, name: Str, before: Str, after: Str) {
+  @files[name] = @files[name].replace(before, after)
+}
+
+pub fn Door.add_row(edit self, name: Str, row: Str) { @files[name].add("{row}\n") }
+
+// The rows of the screen, without borders or extra spaces.
+pub fn lines_of(text: Str) -> List<Text> {
+  text.lines().map(line => line.replace("│", " ").words().list().join(" "))
+}
+
+pub fn verdict_on(frame: tui.Frame) -> Text { lines_of(frame.text())[4] }
+
+pub fn color_of(frame: tui.Frame, words: Str) -> Color? {
+  frame.runs().flat_map(row => row).first_where(run => run.text.contains(words))?.style.color
+}
+
+// The screen's text without spaces or borders, so that a name is found wherever its rows break.
+fn squeezed(text: Str) -> Text { text.replace("│", "").words().list().join("") }
+
+pub fn expect_shown(frame: tui.Frame, texts: [Str]) {
+  screen = squeezed(frame.text())
+  expect texts.filter(text => not screen.contains(squeezed(text))) == []
+}
