@@ -54,3 +54,19 @@ pub fn expect_shown(frame: tui.Frame, texts: [Str]) {
   screen = squeezed(frame.text())
   expect texts.filter(text => not screen.contains(squeezed(text))) == []
 }
+
+// A door whose kitchen has these rows in deliveries.csv.
+pub fn Door.with_deliveries(rows: [Text]) -> Door {
+  var door = Door.new()
+  door.files["deliveries.csv"] = fixtures.deliveries_heading + rows.join("")
+  _ = door.press(reload)
+  door
+}
+
+// What the top row says between the title and the date.
+pub fn warning_on(frame: tui.Frame) -> Text {
+  lines_of(frame.text())[0].trim_prefix("Is This Case Approved").cut_text("Today is").0.trim()
+}
+
+pub const alert_42 =
+  "HV alert 42,CHIP-10,Newark,2026-11-02,2026-11-04,,Shared a line with milk chocolate"

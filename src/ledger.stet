@@ -86,3 +86,18 @@ fn judge(recorded: Recorded, index: Index, events: [Event], products: [Product])
 
   Entry { recorded, standing, event_at, product_at, needed_until }
 }
+
+// The groups of the list, in their order. The first two are those that every screen warns of.
+pub type Urgency = pull | look_again | other
+
+pub fn Entry.urgency(self, today: Day) -> Urgency {
+  claim (result is :pull) == (@standing is :pull and @needed_until >= today)
+  claim (result is :look_again) == (@standing is :look_again(_) and @needed_until >= today)
+
+  if @needed_until < today { return :other }
+  match @standing {
+    :pull => :pull
+    :look_again(_) => :look_again
+    :stands | :removed(_) => :other
+  }
+}

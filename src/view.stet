@@ -5,6 +5,7 @@ import extra/tui { Color, Style }
 import ./answers { Verdict }
 import ./app { App }
 import ./days { Day }
+import ./delivery_report
 import ./findings { Leaning }
 import ./kitchen { Event, Kitchen, Product }
 import ./lookups { Lookup }
@@ -30,7 +31,7 @@ const product_columns = [
 // `load` reads the kitchen's files.
 pub fn show(edit state: App, today: Day, load: fn() -> Kitchen fails Mistake) {
   ui.column(padding: (1, 0), () => {
-    title_bar(today)
+    title_bar(state.kitchen, today)
     match state.step {
       :choosing_event => choose_event(edit state, today)
       :choosing_product(event) => choose_product(edit state, event, today)
@@ -50,11 +51,15 @@ pub fn show(edit state: App, today: Day, load: fn() -> Kitchen fails Mistake) {
   })
 }
 
-fn title_bar(today: Day) {
+// The warning goes here because the longest names leave it no row of its own.
+fn title_bar(records: Kitchen, today: Day) {
   _ = ui.every("clock", 1m)  // This redraws a screen that's left overnight.
-  ui.row(() => {
-    ui.label("Is This Case Approved", style: Style { bold: true })
-    ui.spacer()
+  ui.row(gap: 1, () => {
+    ui.label("Is This Case Approved", style: Style { bold: true }, width: :fill)
+    if delivery_report.warning(records.deliveries, today) is some(warning) {
+      ui.label(" {warning} ", style: Style { color: :red, bold: true, reverse: true })
+    }
+
     ui.label("Today is {days.shown(today)}")
   })
 }
