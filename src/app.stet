@@ -2,6 +2,7 @@
 import ./alternatives
 import ./days { Day }
 import ./kitchen { Event, Kitchen, Product }
+import ./ledger { Recorded }
 import ./lookups { Lookup }
 import ./lot_code { Code }
 import ./sheet { Mistake }
@@ -14,10 +15,14 @@ pub type Step =
   | typing_code(Event, Product)
   | answered(Lookup)
 
+// The list of deliveries, which is shown in front of the step that she's at.
+pub data Listing { highlighted: Recorded? = none }
+
 pub data App {
   // The state is copied at each key, and this keeps the records out of that copy.
   kitchen: Frozen<Kitchen>,
   step: Step = :choosing_event,
+  listing: Listing? = none,
   // These aren't row numbers, since the rows move at midnight and at a reload. A none is the top.
   highlighted_event: Event? = none,
   highlighted_stock_code: Text? = none,
@@ -89,11 +94,17 @@ pub fn App.reload(edit self, load: fn() -> Kitchen fails Mistake) {
   if @step is :answered(_) { @go_back() }
   records = load() catch mistake {
     @warning = "No case can be looked up until this is mended: {mistake.describe()}"
+    @listing = none  // It could show a delivery as standing that the files now refuse.
     return
   }
 
   (@step, @warning) = find_again(@step, records)
   @kitchen = Frozen.of(records)
+}
+
+pub fn App.list_deliveries(edit self, load: fn() -> Kitchen fails Mistake) {
+  if @listing is none { @listing = Listing {} }
+  @reload(load)
 }
 
 // If a choice is no longer on file, returns the step at which to make it again, and says so.

@@ -1,5 +1,8 @@
 // The warning and the list, for deliveries that are already in the sheet.
-import ./door { Door, alert_42, color_of, reload, warning_on }
+import ./door {
+  Door, alert_42, color_of, down, escape, expect_shown, lines_of, list, listed_on, reload,
+  verdict_on, warning_on,
+}
 import ./fixtures { chips_row }
 
 test "every screen warns of a delivery once a notice for it has been read" {
@@ -37,4 +40,121 @@ test "the title gives way to a long warning, and the date doesn't" {
     .lines()[0]
     .trim()
     .ends_with("200 deliveries: 100 PULL, 100 LOOK AGAIN  Today is 2027-01-10")
+}
+
+test "the list opens at any step, and Esc goes back to it without the answer" {
+  (keys, question) = each(
+    ("", "Which event"),
+    ("\rchips", "Which product"),
+    ("\rchips\rL63", "What's the lot code"),
+    ("\rchips\rL6307-N2\ry", "What's the lot code"),
+    ("\rchips\rL6307-N2\ryy", "What's the lot code"),
+  )
+  var door = Door.new()
+  expect door.press(keys + list).text().contains("Nothing has been let in yet.")
+  expect door.press(escape).text().contains(question)
+}
+
+test "what was typed is still there after the list" {
+  var door = Door.with_deliveries([chips_row()])
+  _ = door.press("\rbars\r2640{list}abc")
+  _ = door.press(escape)
+  expect verdict_on(door.press("g1\r")) == "APPROVED"
+}
+
+test "those in the warning come first, and each group has the latest recorded first" {
+  past = "Levy bar mitzvah lunch,2027-01-03"
+  var door = Door.with_deliveries([
+    chips_row("L6287-N2"),
+    chips_row("L6301-Z9"),
+    chips_row("L6301-N2"),
+    chips_row("L6288-N2"),
+    chips_row("L6302-Z9"),
+    chips_row("L6289-N2", past),
+    chips_row("L6302-N2"),
+  ])
+  expect listed_on(door.press(list)) == [
+    "PULL L6288-N2",
+    "PULL L6287-N2",
+    "LOOK AGAIN L6302-Z9",
+    "LOOK AGAIN L6301-Z9",
+    "APPROVED L6302-N2",
+    "PULL L6289-N2",
+    "APPROVED L6301-N2",
+  ]
+}
+
+test "the highlighted delivery is shown whole, with why it's PULL" {
+  var door = Door.with_deliveries([chips_row()])
+  door.add_row("withdrawals.csv", alert_42)
+  frame = door.press(list)
+  expect lines_of(frame.text())[14..23] == [
+    "Status PULL, since the files would now refuse it",
+    "Event Adler wedding, on 2027-01-10",
+    "Product Dark chocolate chips, 10 kg, by Alder Cocoa (CHIP-10)",
+    "Code L6307-N2",
+    "Came in 2027-01-10, 12 cartons, approved by HV-2611",
+    "Mark [yes] Harbor Vaad symbol",
+    "Mark [yes] The word PAREVE beside the symbol",
+    "Newark, made 2026-11-03",
+    "Withdrawn by HV alert 42. Shared a line with milk chocolate",
+  ]
+  expect not frame.text().contains("APPROVED")
+}
+
+test "each change to the files shows at Ctrl-L, until it's undone" {
+  (name, before, after, status, why) = each(
+    ("certificates.csv", "02-28,pareve", "02-28,dairy", "PULL", "HV-2611 says it's dairy"),
+    ("events.csv", "10,Meat", "10,Passover", "PULL", "doesn't certify it as Passover"),
+    ("certificates.csv", "02-28,pareve", "02-28,", "LOOK AGAIN", "HV-2611 doesn't say whether"),
+    ("certificates.csv", "the symbol", "the symbol; Hologram", "LOOK AGAIN", "[ ] Hologram"),
+    ("events.csv", "Adler", "Baum", "LOOK AGAIN", "its event has been renamed"),
+    ("products.csv", "chips", "drops", "LOOK AGAIN", "its product has been renamed"),
+    ("lot_codes.csv", "L[Y]", "M[Y]", "LOOK AGAIN", "None of the maker's patterns reads"),
+  )
+  var door = Door.with_deliveries([chips_row()])
+  _ = door.press("\rchips\r")
+  unchanged = copy door.files
+  door.edit_file(name, before, after)
+  frame = door.press(list)
+  expect listed_on(frame) == ["{status} L6307-N2"] and warning_on(frame) == "1 delivery is {status}"
+  expect_shown(frame, [why])
+
+  door.files = unchanged
+  expect listed_on(door.press(list)) == ["APPROVED L6307-N2"]
+}
+
+test "a notice is given even if the delivery's event or product has been renamed" {
+  var door = Door.with_deliveries([chips_row()])
+  (name, before) = each(("events.csv", "Adler"), ("products.csv", "chips"))
+  door.edit_file(name, before, "Other")
+  door.add_row("withdrawals.csv", each(alert_42, "HV alert 42,CHIP-10,,,,L6307N2,Shared a line"))
+  expect_shown(door.press(list), ["LOOK AGAIN", "HV alert 42", "Shared a line"])
+}
+
+test "there's no list while a file has a mistake" {
+  var door = Door.with_deliveries([chips_row()])
+  _ = door.press(each("", list))
+  door.add_row("withdrawals.csv", alert_42.replace("Newark", "Nwark"))
+  screen = door.press(each(list, reload)).text()
+  expect screen.contains("withdrawals.csv, row 4") and not screen.contains("APPROVED")
+}
+
+test "the highlight stays on its delivery when the list is reordered or the sheet is sorted" {
+  rows = ["L6307-N2", "L6310-N2", "L6311-N2"].map(code => chips_row(code))
+  var door = Door.with_deliveries(rows)
+  expect_shown(door.press(list + down), ["Code L6310-N2"])
+  door.add_row("withdrawals.csv", alert_42)
+  expect_shown(door.press(list), ["Code L6310-N2"])
+  door.files["deliveries.csv"] = fixtures.deliveries_heading + rows[1] + rows[2] + rows[0]
+  expect_shown(door.press(reload), ["Code L6310-N2"])
+}
+
+test "Right reads on through a delivery that doesn't fit" {
+  reason = "{"word ".repeat(400)}the end"
+  var door = Door.with_deliveries([chips_row().replace("APPROVED,HV-2611,", "ACCEPTED,,{reason}")])
+  frame = door.press(list)
+  expect listed_on(frame) == ["ACCEPTED L6307-N2"] and not frame.text().contains("the end")
+  expect_shown(door.press("\x1b[C".repeat(30)), ["the end", "The word PAREVE"])
+  expect_shown(door.press("\x1b[D".repeat(30)), ["ACCEPTED by the supervisor"])
 }

@@ -1,6 +1,9 @@
 // Puts deliveries into words.
 import ./days { Day }
+import ./deliveries { Delivery, Doubt }
+import ./kitchen { Kitchen }
 import ./ledger { Entry }
+import ./report { Section }
 
 // Returns none if there's nothing to warn of.
 pub fn warning(entries: [Entry], today: Day) -> Text? {
@@ -14,4 +17,69 @@ pub fn warning(entries: [Entry], today: Day) -> Text? {
 
   subject = if total == 1 { "1 delivery is" } else { "{total} deliveries are" }
   "{subject} {if to_pull > 0 { "PULL" } else { "LOOK AGAIN" }}"
+}
+
+pub fn status(entry: Entry) -> Text {
+  match (entry.standing, entry.recorded.delivery.basis) {
+    (:stands, :approved(_)) => "APPROVED"
+    (:stands, :accepted(_)) => "ACCEPTED"
+    (:pull, _) => "PULL"
+    (:look_again(_), _) => "LOOK AGAIN"
+    (:removed(_), _) => "REMOVED"
+  }
+}
+
+pub fn status_sentence(entry: Entry) -> Text {
+  rest: Text = match (entry.standing, entry.recorded.delivery.basis) {
+    (:stands, :approved(certificates)) => " by {certificates}"
+    (:stands, :accepted(_)) => " by the supervisor"
+    (:pull, _) => ", since the files would now refuse it"
+    (:look_again(doubt), _) => ", since {doubt_words(doubt)}"
+    (:removed(day), _) => " on {days.shown(day)}"
+  }
+
+  status(entry) + rest
+}
+
+table doubt_words(doubt: Doubt) -> Str {
+  :event_changed   => "its event has been renamed, removed or given another date"
+  :product_changed => "its product has been renamed or removed"
+  :referred        => "it would now be referred"
+  :unseen_mark     => "it now needs a mark that hasn't been seen"
+  :notice          => "a notice could now cover it"
+}
+
+// This has no capitals, so that a delivery that no longer stands can't be taken for one that does.
+pub fn arrival(delivery: Delivery) -> Text {
+  how: Text = match delivery.basis {
+    :approved(certificates) => "approved by {certificates}"
+    :accepted(_) => "accepted by the supervisor"
+  }
+
+  "{days.shown(delivery.day)}, {delivery.count.with_noun("carton", "cartons")}, {how}"
+}
+
+// What the files now say of a delivery that's PULL or LOOK AGAIN.
+pub fn reasons(entry: Entry, records: Kitchen) -> List<Section> {
+  if entry.standing is :stands | :removed(_) { return [] }
+  delivery = entry.recorded.delivery
+  product = records.products[entry.product_at else return []]
+
+  // It can't be judged, but a notice for its stock code may still be about it.
+  if entry.standing is :look_again(:event_changed | :product_changed) {
+    readings = product.maker.readings(delivery.code(), delivery.day)
+    named = product.papers.withdrawals.filter(notice => notice.names_lot(delivery.code()))
+    return report.possible_withdrawals(
+      Set.of(named + product.papers.possible_withdrawals(readings)).keys()
+    )
+  }
+
+  answer = delivery.answer(records.events[entry.event_at else panic("it was judged")], product)
+  if answer.verdict is :check_marks { return report.marks(answer, delivery.inspection) }
+  if answer.verdict is :referred and answer.readings.is_empty() {
+    unread = Section { title: "None of the maker's patterns reads its code.", lines: [] }
+    return [unread] + report.possible_withdrawals(answer.possible_withdrawals(product.papers))
+  }
+
+  report.reasons(answer, product)
 }

@@ -10,6 +10,7 @@ import ./view
 pub const up = "\x1b[A"
 pub const down = "\x1b[B"
 pub const reload = "\x12"
+pub const list = "\x0c"
 pub const escape = "\x1b"
 
 pub data Door {
@@ -66,6 +67,14 @@ pub fn Door.with_deliveries(rows: [Text]) -> Door {
 // What the top row says between the title and the date.
 pub fn warning_on(frame: tui.Frame) -> Text {
   lines_of(frame.text())[0].trim_prefix("Is This Case Approved").cut_text("Today is").0.trim()
+}
+
+// The status and the code in each row of the list of deliveries.
+pub fn listed_on(frame: tui.Frame) -> List<Text> {
+  frame.text().lines().filter_map(line => {
+    (status, rest) = (try line.strip_prefix(" │ ")).cut_text(" 2027-")
+    "{status.trim()} {try (try rest).words().get(1)}"
+  })
 }
 
 pub const alert_42 =

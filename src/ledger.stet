@@ -101,3 +101,26 @@ pub fn Entry.urgency(self, today: Day) -> Urgency {
     :stands | :removed(_) => :other
   }
 }
+
+// The positions of the entries, in the order of the list.
+pub fn listed(entries: [Entry], today: Day) -> List<Size> {
+  claim result.size == entries.size and every at in 0..entries.size { result.has(at) }
+
+  positions = List.filled_by(entries.size, at => Size(at))
+  positions.sorted_by(at => (Int(entries[at].urgency(today)), -at))
+}
+
+// Finds a delivery in a sheet that has been read again. Two may be alike in all but their rows, so
+// its row is tried first.
+pub fn find_again(entries: [Entry], before: Recorded) -> Size? {
+  claim if result is some(at) {
+    at < entries.size and entries[at].recorded.delivery == before.delivery
+  }
+
+  entries.find_where(entry => {
+    entry.recorded.row == before.row and entry.recorded.delivery == before.delivery
+  })
+    else entries.find_where(
+      entry => entry.recorded == Recorded { ..before, row: entry.recorded.row }
+    )
+}

@@ -113,6 +113,16 @@ fn withdrawn_words(withdrawal: Withdrawal) -> Text {
   "Withdrawn by {withdrawal.notice}. {withdrawal.reason}".trim()
 }
 
+pub fn possible_withdrawals(withdrawals: [Frozen<Withdrawal>]) -> List<Section> {
+  if withdrawals.is_empty() { return [] }
+  lines = withdrawals.map(withdrawal => Line {
+    text: "{withdrawal.notice}: {scope_words(withdrawal)}. {withdrawal.reason}".trim(),
+    leaning: :no,
+  })
+
+  [Section { title: "Notices that could cover it", lines }]
+}
+
 // The checklist, with what she has found so far.
 pub fn marks(answer: Answer, inspection: Inspection) -> List<Section> {
   lines = answer.marks().map(mark => {

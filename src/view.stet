@@ -1,13 +1,17 @@
 // What the screen shows, and what each key does.
+part delivery_list
+
 import unicode
 import extra/term_ui as ui
 import extra/tui { Color, Style }
 import ./answers { Verdict }
 import ./app { App }
 import ./days { Day }
+import ./deliveries { Standing }
 import ./delivery_report
 import ./findings { Leaning }
 import ./kitchen { Event, Kitchen, Product }
+import ./ledger { Entry }
 import ./lookups { Lookup }
 import ./report { Section }
 import ./sheet { Mistake }
@@ -32,23 +36,34 @@ const product_columns = [
 pub fn show(edit state: App, today: Day, load: fn() -> Kitchen fails Mistake) {
   ui.column(padding: (1, 0), () => {
     title_bar(state.kitchen, today)
-    match state.step {
-      :choosing_event => choose_event(edit state, today)
-      :choosing_product(event) => choose_product(edit state, event, today)
-      :typing_code(event, product) => if type_code(edit state, event, product, today) {
-        state.look_up(today, load)
-      }
-      :answered(lookup) => show_answer(edit state, lookup, today)
+    if state.listing is none {
+      show_step(edit state, today, load)
+    } else {
+      show_deliveries(edit state, today)
     }
 
-    if state.step is not :choosing_event and ui.is_pressed(:escape, help: "back") {
-      state.go_back()
+    if ui.is_pressed(:char('l'), mods: :ctrl, help: "list") {
+      state.list_deliveries(load)
+      ui.repaint()  // Ctrl-L does this too, as in other programs.
     }
 
     if ui.is_pressed(:char('r'), mods: :ctrl, help: "reload") { state.reload(load) }
     if state.warning is some(warning) { ui.text(warning, style: Style { color: :red, bold: true }) }
-    ui.key_help()
+    ui.key_help()  // Its words are short, since the longest names leave it only one row.
   })
+}
+
+fn show_step(edit state: App, today: Day, load: fn() -> Kitchen fails Mistake) {
+  match state.step {
+    :choosing_event => choose_event(edit state, today)
+    :choosing_product(event) => choose_product(edit state, event, today)
+    :typing_code(event, product) => if type_code(edit state, event, product, today) {
+      state.look_up(today, load)
+    }
+    :answered(lookup) => show_answer(edit state, lookup, today)
+  }
+
+  if state.step is not :choosing_event and ui.is_pressed(:escape, help: "back") { state.go_back() }
 }
 
 // The warning goes here because the longest names leave it no row of its own.
@@ -176,11 +191,9 @@ fn show_answer(edit state: App, lookup: Lookup, today: Day) {
     }))
   })
 
-  if ui.is_pressed(:enter, help: "next carton") {
-    state.choose_product(lookup.event, lookup.product)
-  }
+  if ui.is_pressed(:enter, help: "next") { state.choose_product(lookup.event, lookup.product) }
 
-  if is_letter_pressed('p', "another product") { state.choose_event(lookup.event) }
+  if is_letter_pressed('p', "products") { state.choose_event(lookup.event) }
 }
 
 // Caps Lock may well be on, for the lot codes.
