@@ -82,3 +82,49 @@ pub spec fn is_clear_of_notices(delivery: Delivery, product: Product) -> Bool {
       not rules.is_withdrawn(product.papers, reading)
     }
 }
+
+// Judges a delivery that she has asked to let in. Returns it with the certificates that it now
+// rests on, or none if the verdict is no longer the one that she saw, or it can't be accepted.
+pub fn Delivery.admitted(self, event: Event, product: Product) -> Delivery? {
+  spec verdict = @answer(event, product).verdict
+  spec readings = product.maker.readings(@code(), @day)
+
+  claim (result is not none) == match @basis {
+    :approved(_) => verdict is :approved
+    :accepted(_) => verdict is :referred and not rules.could_be_withdrawn(product.papers, readings)
+  }
+
+  // It's what she gave, and what she accepts is never recorded as approved.
+  claim if result is some(delivery) {
+    delivery == Delivery { ..self, basis: delivery.basis }
+      and if @basis is :accepted(_) {
+        delivery.basis == @basis
+      } else {
+        delivery.basis is :approved(_)
+      }
+  }
+
+  // Nothing is let in that may have been withdrawn, or that she'd at once be told to look at.
+  claim if result is some(delivery) {
+    is_clear_of_notices(delivery, product) and delivery.standing(event, product) is :stands
+  }
+
+  answer = @answer(event, product)
+  match (@basis, answer.verdict) {
+    (:approved(_), :approved) => Delivery { ..self, basis: approval(answer) }
+    (:accepted(_), :referred) if answer.possible_withdrawals(product.papers).is_empty() => self
+    else => none
+  }
+}
+
+// Names the certificates that approve the readings, once each.
+pub fn approval(answer: Answer) -> Basis {
+  claim result is :approved(_)
+
+  var numbers = List<Text>()
+  for one in answer.readings {
+    if one.finding is :approved(certificate) { numbers.push_unique(certificate.number) }
+  }
+
+  :approved(numbers.join("; "))
+}

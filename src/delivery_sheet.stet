@@ -1,5 +1,7 @@
 // The layout of deliveries.csv, which is the one file that this program writes.
+import csv
 import unicode { name_key }
+import ./days
 import ./deliveries { Basis, Delivery }
 import ./findings { Inspection }
 import ./ledger { Recorded }
@@ -58,4 +60,55 @@ fn read_basis(row: Row) -> Basis {
     "accepted" => :accepted(row.required("reason"))
     else => fail row.mistake("\"let_in_as\" should be APPROVED or ACCEPTED, not {word}")
   }
+}
+
+// Excel needs the byte-order mark, to read the sheet as UTF-8.
+pub fn empty() -> Text { "\u{feff}{columns.join(",")}\r\n" }
+
+// Adds a row to a sheet that has been read with no mistake.
+pub fn with_delivery(text: Str, delivery: Delivery) -> Text {
+  cells = cells_of(delivery)
+  changed(text, headings => :append(headings.map(heading => cells.get(heading) else "")))
+}
+
+fn cells_of(delivery: Delivery) -> Map<Text, Text> {
+  var cells: Map<Text, Text> = Map.of_pairs([
+    ("day", days.shown(delivery.day)),
+    ("event", delivery.event_name),
+    ("event_date", days.shown(delivery.event_day)),
+    ("product", delivery.stock_code),
+    ("name", delivery.product_name),
+    ("maker", delivery.maker_name),
+    ("code", delivery.typed_code),
+    ("count", "{delivery.count}"),
+    ("marks_seen", delivery.inspection.seen.join("; ")),
+    ("marks_absent", delivery.inspection.absent.join("; ")),
+  ])
+  match delivery.basis {
+    :approved(certificates) =>
+      (cells["let_in_as"], cells["certificates"]) = ("APPROVED", certificates)
+    :accepted(reason) => (cells["let_in_as"], cells["reason"]) = ("ACCEPTED", reason)
+  }
+
+  cells
+}
+
+// She may have moved the columns or added her own, so `change` is given the headings. All else is
+// kept byte for byte.
+fn changed(text: Str, change: fn([Text]) -> csv.Change) -> Text {
+  {
+    var reader = csv.reader(text, ',')
+    headings = sheet.read_headings(edit reader)
+    writer = csv.Writer.for_people(',', headings.map(heading => format_of(heading)))
+    csv.with_changes(text, writer, [change(headings)])
+  } catch _ {
+    panic("the sheet has just been read")
+  }
+}
+
+// Left to itself, a spreadsheet would turn a code such as 03NOV26 into a date.
+table format_of(heading: Str) -> csv.ColumnFormat {
+  "code"                             => :codes
+  "day" or "event_date" or "removed" => :general
+  else                               => :words
 }

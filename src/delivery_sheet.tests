@@ -1,4 +1,5 @@
-import ./fixtures { chips_delivery, chips_row, day, deliveries_heading }
+import ./wording { tidy }
+import ./fixtures { chips_delivery, chunks_delivery, chips_row, day, deliveries_heading }
 
 fn read_text(text: Str) -> List<Recorded> { read_all(text, mark => Text(mark)) }
 
@@ -34,4 +35,67 @@ test "a mistake is reported with its row" {
 test "a sheet that has lost its headings isn't taken for one with no deliveries" {
   expect read_text(each("", chips_row())) fails sheet.Mistake { row: none, .. }
   expect read_text(deliveries_heading) == []
+}
+
+test "a new sheet has a row for each delivery, which a spreadsheet won't convert or run" {
+  sly = Delivery { ..chunks_delivery(), typed_code: "03NOV26", basis: :accepted("=1+1") }
+  expect csv.rows(with_delivery(with_delivery(empty(), chips_delivery()), sly), ',')[1..]
+      .map(row => row.join("|"))
+    == [
+      "2027-01-10|Adler wedding|2027-01-10|CHIP-10|Dark chocolate chips, 10 kg|Alder Cocoa|'L6307-N2|12"
+        + "|Harbor Vaad symbol; The word PAREVE beside the symbol||APPROVED|HV-2611||",
+      "2027-01-10|Adler wedding|2027-01-10|CHUNK-5|Dark chocolate chunks, 5 kg|Brightwater|'03NOV26|4"
+        + "|||ACCEPTED||'=1+1|",
+    ]
+}
+
+test "her own columns and rows are kept as they are, even with no last line break" {
+  before = "Shelf,{deliveries_heading.upper_ascii()}\"top,  left\",{chips_row().trim()}"
+  after = with_delivery(before, chunks_delivery())
+  expect after.starts_with(before)
+  expect read_text(after).map(one => one.delivery) == [chips_delivery(), chunks_delivery()]
+}
+
+const awkward: [Str; 18] = [
+  "a",
+  "0",
+  "7",
+  " ",
+  ",",
+  ";",
+  "\"",
+  "'",
+  "=",
+  "+",
+  "-",
+  "@",
+  "\n",
+  "é",
+  "none",
+  "1E5",
+  "\u{0}",
+  "\u{feff}",
+]
+
+fn awkward_text(choices: [u8]) -> Text {
+  tidy(choices.first_items(8).map(choice => awkward[choice % awkward.size]).join(""))
+}
+
+test "whatever she types or names things, it's read back the same" (
+  typed: List<u8>,
+  named: List<u8>,
+  is_accepted: Bool,
+) {
+  name = if awkward_text(named).is_empty() { "x" } else { awkward_text(named) }
+  marks = name.split(';').map(mark => tidy(mark)).filter(mark => not mark.is_empty())
+  delivery = Delivery {
+    ..chips_delivery(),
+    event_name: name,
+    stock_code: name,
+    typed_code: awkward_text(typed),
+    inspection: if is_accepted { Inspection { absent: marks } } else { Inspection { seen: marks } },
+    basis: if is_accepted { :accepted(name) } else { :approved(name) },
+  }
+
+  expect read_text(with_delivery(empty(), delivery)).map(one => one.delivery) == [delivery]
 }

@@ -1,4 +1,5 @@
 // The sample kitchen, and other helpers that several modules' tests share.
+import system { FakeDisk }
 import ./days { Day }
 import ./deliveries { Delivery }
 import ./findings { Inspection }
@@ -62,4 +63,11 @@ pub const deliveries_heading = "day,event,event_date,product,name,maker,code,cou
 pub fn chips_row(code: Str = "L6307-N2", event: Str = "Adler wedding,2027-01-10") -> Text {
   "2027-01-10,{event},CHIP-10,\"Dark chocolate chips, 10 kg\",Alder Cocoa,{code},12,"
     + "Harbor Vaad symbol; The word PAREVE beside the symbol,,APPROVED,HV-2611,,\n"
+}
+
+// The sample is in the folder kitchen/.
+pub fn disk_with_sample() -> FakeDisk {
+  var disk = FakeDisk.new()
+  for name, text in sample_files() { disk.files["kitchen/{name}"] = copy text.bytes }
+  disk
 }

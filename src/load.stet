@@ -21,15 +21,30 @@ const file_names = [
 pub type Files = Map<Text, Text>
 
 pub fn from_folder(folder: Path, today: Day) -> Kitchen {
+  name = delivery_sheet.file_name
+  contents = io.read("{folder}/{name}") catch e {
+    if e.reason is :missing { return from_files(read_files(folder, none), today) }
+    fail Mistake { file: name, message: "{e.reason}" }
+  }
+
+  from_files(read_files(folder, contents), today)
+}
+
+// The caller reads deliveries.csv, since it may be about to replace it.
+pub fn read_files(folder: Path, deliveries: [u8]?) -> Files {
   var files = Files()
-  for name in file_names[..] + [delivery_sheet.file_name] {
+  for name in file_names {
     files[name] = io.read_text("{folder}/{name}") catch e {
-      if name == delivery_sheet.file_name and e.reason is :missing { continue }
       fail Mistake { file: name, message: "{e.reason}" }
     }
   }
 
-  from_files(files, today)
+  if deliveries is some(contents) {
+    name = delivery_sheet.file_name
+    files[name] = contents.utf8() else fail Mistake { file: name, message: "it isn't UTF-8" }
+  }
+
+  files
 }
 
 pub fn from_files(files: Files, today: Day) -> Kitchen {

@@ -1,14 +1,8 @@
 // These tests run the real main on a fake terminal and disk.
 import sockets { FakeSignals }
-import system { FakeDisk, FakeEnv, FakeLog, FakeStdin, FakeStdout }
+import system { FakeEnv, FakeLog, FakeStdin, FakeStdout }
 import unix { FakeTerminal }
-import ./fixtures
-
-fn disk_with_sample() -> FakeDisk {
-  var disk = FakeDisk.new()
-  for name, text in fixtures.sample_files() { disk.files["kitchen/{name}"] = copy text.bytes }
-  disk
-}
+import ./fixtures { disk_with_sample }
 
 with Env = FakeEnv { vars: Map(), arguments: ["kitchen", "--today", "2027-01-10"] },
   Fs, Disk = disk_with_sample(),

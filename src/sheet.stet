@@ -24,7 +24,7 @@ pub fn rows(file: Str, text: Str, columns: [Str]) -> List<Row> {
 // A `csv.named_reader` would refuse two of the owner's own columns that have the same heading.
 fn read_rows(file: Str, text: Str, columns: [Str]) -> List<Row> {
   var reader = csv.reader(text, ','), found = List<Row>()
-  headings = if reader.next() { reader.row.map(cell => unicode.name_key(tidy(cell))) } else { [] }
+  headings = read_headings(edit reader)
   places = Map.of(columns, column => {
     if headings.count(heading => heading == column) > 1 {
       fail Mistake { file, message: "on line {reader.line}, two columns are called \"{column}\"" }
@@ -46,6 +46,11 @@ fn read_rows(file: Str, text: Str, columns: [Str]) -> List<Row> {
   }
 
   found
+}
+
+// Returns the `name_key` of each heading.
+pub fn read_headings(edit reader: csv.Reader) -> List<Text> {
+  if reader.next() { reader.row.map(cell => unicode.name_key(tidy(cell))) } else { [] }
 }
 
 // Drops each ' that was written to keep a spreadsheet from running or converting a cell.

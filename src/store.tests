@@ -1,0 +1,84 @@
+import tasks
+import ./fixtures { chips_delivery, chunks_delivery, disk_with_sample, sample_files, sample_today }
+
+with Fs, Disk, FileInfo, FileControl = disk_with_sample()
+
+fn let_in(delivery: Delivery) -> Outcome { save("kitchen", :let_in(delivery), sample_today()) }
+
+fn recorded() -> List<Delivery> {
+  load.from_folder("kitchen", sample_today()).deliveries.map(entry => entry.recorded.delivery)
+}
+
+fn edit_file(name: Str, before: Str, after: Str) {
+  io.save("kitchen/{name}", io.read_text("kitchen/{name}").replace(before, after))
+}
+
+test "deliveries go in one new sheet, and the others are as they were" {
+  expect let_in(chips_delivery()) == :saved and let_in(chunks_delivery()) == :saved
+  expect recorded() == [chips_delivery(), chunks_delivery()]
+  expect io.list_names("kitchen") == (sample_files().keys() + ["deliveries.csv"]).sorted()
+  for name, text in sample_files() { expect io.read_text("kitchen/{name}") == text }
+}
+
+test "nothing is let in if the files no longer give the verdict that she saw" {
+  (delivery, name, before, after) = each(
+    (chips_delivery(), "withdrawals.csv", "2026-10-16", "2026-11-03"),
+    (chips_delivery(), "certificates.csv", "02-28,pareve", "02-28,"),
+    (chips_delivery(), "certificates.csv", "beside the symbol", "beside the symbol; Hologram"),
+    (chips_delivery(), "events.csv", "Adler", "Baum"),
+    (chips_delivery(), "products.csv", "chips", "drops"),
+    (chunks_delivery(), "certificates.csv", "Albany,2026-06-01", "Albany,2026-01-01"),
+    (chunks_delivery(), "certificates.csv", "Albany,2026-06-01", "Albany,2026-12-01"),
+    (chunks_delivery(), "withdrawals.csv", "CHIP-10,Newark,2026-10-12", "CHUNK-5,Albany,"),
+  )
+  edit_file(name, before, after)
+  expect let_in(delivery) == :refused and not io.exists("kitchen/deliveries.csv")
+}
+
+test "the certificate that's recorded is the one that approves it at that moment" {
+  edit_file("certificates.csv", "HV-2611", "HV-2711")
+  expect let_in(chips_delivery()) == :saved and recorded()[0].basis == :approved("HV-2711")
+}
+
+test "nothing is recorded while a file has a mistake" {
+  expect let_in(chips_delivery()) == :saved
+  edit_file("deliveries.csv", "12", "twelve")
+  before = io.read("kitchen/deliveries.csv")
+  expect let_in(chunks_delivery()) is :failed(why) and why.starts_with("deliveries.csv, row 2: ")
+  expect io.read("kitchen/deliveries.csv") == before
+}
+
+test "a full disk is a failure, and loses nothing" {
+  expect let_in(chips_delivery()) == :saved
+  Fs.free_bytes = 0
+  expect let_in(chunks_delivery()) is :failed(_) and recorded() == [chips_delivery()]
+}
+
+test "whichever step of a save fails, what she's told is true" {
+  has_sheet = each(false, true)
+  if has_sheet { expect let_in(chips_delivery()) == :saved }
+  before = recorded()
+  Fs.failing_changes = [each(0..12)]
+  outcome = let_in(chunks_delivery())
+  Fs.failing_changes = []
+  expect outcome is not :refused
+  expect recorded() == if outcome is :failed(_) { before } else { before + [chunks_delivery()] }
+}
+
+test "a power cut at any step loses nothing that was saved, and leaves no part of a row" {
+  expect let_in(chips_delivery()) == :saved
+  Disk.power_loss_after = each(0..12)
+  outcome = let_in(chunks_delivery())
+  Disk.restart(each(0..10))
+  expect recorded() == [chips_delivery(), chunks_delivery()]
+    or (outcome is not :saved and recorded() == [chips_delivery()])
+}
+
+test "several copies that save at once each have their delivery kept" {
+  outcomes = simulate(only: [], () => tasks.map_index(3, copy_number => {
+    let_in(Delivery { ..chips_delivery(), count: copy_number + 1 })
+  }))
+
+  expect outcomes == [:saved, :saved, :saved]
+  expect recorded().map(delivery => delivery.count).sorted() == [1, 2, 3]
+}
