@@ -1,11 +1,15 @@
 // Where the supervisor is in a look-up, and what she can do next. This knows nothing of the screen.
+part intake
+
 import ./alternatives
 import ./days { Day }
+import ./deliveries { Basis, Count, Delivery }
 import ./kitchen { Event, Kitchen, Product }
 import ./ledger { Recorded }
 import ./lookups { Lookup }
 import ./lot_code { Code }
 import ./sheet { Mistake }
+import ./store { Change, Outcome }
 import ./wording { tidy }
 
 // Each step holds the choices that led to it.
@@ -13,7 +17,7 @@ pub type Step =
   | choosing_event
   | choosing_product(Event)
   | typing_code(Event, Product)
-  | answered(Lookup)
+  | answered(Lookup, Intake)
 
 // The list of deliveries, which is shown in front of the step that she's at.
 pub data Listing { highlighted: Recorded? = none }
@@ -60,10 +64,10 @@ pub fn App.choose_product(edit self, take event: Event, take product: Product) {
 // While they have a mistake there's no answer.
 pub fn App.look_up(edit self, today: Day, load: fn() -> Kitchen fails Mistake) {
   // There's an answer unless she's told why not.
-  claim if old @step is :typing_code(_, _) { (@step is :answered(_)) == (@warning is none) }
+  claim if old @step is :typing_code(_, _) { (@step is :answered(_, _)) == (@warning is none) }
 
   // It's a new one, for what she chose and typed, by the records that are now held.
-  claim if @step is :answered(lookup) {
+  claim if @step is :answered(lookup, _) {
     is_about(old @step, lookup.event, lookup.product)
       and @kitchen.events.has(lookup.event)
       and @kitchen.products.has(lookup.product)
@@ -77,7 +81,8 @@ pub fn App.look_up(edit self, today: Day, load: fn() -> Kitchen fails Mistake) {
 
   @reload(load)
   if @warning is none and @step is :typing_code(event, product) {
-    @step = :answered(Lookup(event, product, Code(tidy(@typed_code)), @kitchen.products, today))
+    lookup = Lookup(event, product, Code(tidy(@typed_code)), @kitchen.products, today)
+    @step = :answered(lookup, :open)
   }
 }
 
@@ -85,13 +90,13 @@ spec fn is_about(step: Step, event: Event, product: Product) -> Bool {
   match step {
     :choosing_event | :choosing_product(_) => false
     :typing_code(chosen, before) => event.is_same(chosen) and product.is_same(before)
-    :answered(lookup) => event.is_same(lookup.event) and product.is_same(lookup.product)
+    :answered(lookup, _) => event.is_same(lookup.event) and product.is_same(lookup.product)
   }
 }
 
 // Takes any answer off the screen, and finds her choices again in the new records.
 pub fn App.reload(edit self, load: fn() -> Kitchen fails Mistake) {
-  if @step is :answered(_) { @go_back() }
+  if @step is :answered(_, _) { @go_back() }
   records = load() catch mistake {
     @warning = "No case can be looked up until this is mended: {mistake.describe()}"
     @listing = none  // It could show a delivery as standing that the files now refuse.
@@ -112,7 +117,7 @@ fn find_again(step: Step, records: Kitchen) -> (Step, Text?) {
   chosen = match step {
     :choosing_event => return (:choosing_event, none)
     :choosing_product(event) | :typing_code(event, _) => event
-    :answered(lookup) => lookup.event
+    :answered(lookup, _) => lookup.event
   }
 
   event = records.events.first_where(other => other.is_same(chosen))
@@ -128,7 +133,7 @@ fn find_again(step: Step, records: Kitchen) -> (Step, Text?) {
 }
 
 pub fn App.answer_mark(edit self, is_there: Bool) {
-  if edit @step is :answered(lookup) { lookup.answer_mark(is_there) }
+  if edit @step is :answered(lookup, _) { lookup.answer_mark(is_there) }
 }
 
 // What was typed at the step before is kept, to be corrected.
@@ -136,6 +141,6 @@ pub fn App.go_back(edit self) {
   @step = match @step {
     :choosing_event | :choosing_product(_) => :choosing_event
     :typing_code(event, _) => :choosing_product(event)
-    :answered(lookup) => :typing_code(lookup.event, lookup.product)
+    :answered(lookup, _) => :typing_code(lookup.event, lookup.product)
   }
 }

@@ -19,6 +19,11 @@ pub fn warning(entries: [Entry], today: Day) -> Text? {
   "{subject} {if to_pull > 0 { "PULL" } else { "LOOK AGAIN" }}"
 }
 
+pub fn receipt(delivery: Delivery) -> Text {
+  word: Str = if delivery.basis is :approved(_) { "APPROVED" } else { "ACCEPTED" }
+  "Recorded: {delivery.count.with_noun("carton", "cartons")}, {word}."
+}
+
 pub fn status(entry: Entry) -> Text {
   match (entry.standing, entry.recorded.delivery.basis) {
     (:stands, :approved(_)) => "APPROVED"

@@ -1,10 +1,12 @@
-// Runs the view on the sample kitchen, with no terminal or disk, for the tests of the screens.
+// Runs the view on the sample kitchen, with no terminal, for the tests of the screens.
+import io
 import extra/term_ui as ui
 import extra/tui { Color }
 import ./app { App }
 import ./fixtures { sample_files, sample_kitchen, sample_today }
 import ./days { Day }
-import ./load { Files, from_files }
+import ./load { Files }
+import ./store { Outcome }
 import ./view
 
 pub const up = "\x1b[A"
@@ -18,17 +20,30 @@ pub data Door {
   session: ui.Session,
   files: Files = sample_files(),
   today: Day = sample_today(),
+  disk_fault: Outcome? = none,
 }
 
 pub fn Door.new() -> Door {
   Door { state: App.new(sample_kitchen()), session: ui.Session.new((80, 24)) }
 }
 
+// The files are put on a fake disk while the keys are handled.
 pub fn Door.press(edit self, keys: Str) -> tui.Frame {
   @session.send_keys(keys)
-  @session.render((edit provider) => with ui.View = edit provider {
-    view.show(edit @state, @today, () => from_files(@files, @today))
-  })
+  with Fs, Disk, FileInfo, FileControl = fixtures.disk_with(@files) {
+    frame = @session.render((edit provider) => with ui.View = edit provider {
+      view.show(
+        edit @state,
+        @today,
+        () => load.from_folder("kitchen", @today),
+        change => { @disk_fault else store.save("kitchen", change, @today) },
+      )
+    })
+
+    for name in io.list_names("kitchen") { @files[name] = io.read_text("kitchen/{name}") }
+
+    frame
+  }
 }
 
 pub fn Door.edit_file(edit self, name: Str, before: Str, after: Str) {
@@ -75,6 +90,12 @@ pub fn listed_on(frame: tui.Frame) -> List<Text> {
     (status, rest) = (try line.strip_prefix(" │ ")).cut_text(" 2027-")
     "{status.trim()} {try (try rest).words().get(1)}"
   })
+}
+
+// As if the program were killed, and started again.
+pub fn Door.restart(edit self) {
+  @state = App.new(load.from_files(@files, @today))
+  @session = ui.Session.new((80, 24))
 }
 
 pub const alert_42 =

@@ -65,9 +65,11 @@ pub fn chips_row(code: Str = "L6307-N2", event: Str = "Adler wedding,2027-01-10"
     + "Harbor Vaad symbol; The word PAREVE beside the symbol,,APPROVED,HV-2611,,\n"
 }
 
-// The sample is in the folder kitchen/.
-pub fn disk_with_sample() -> FakeDisk {
+pub fn disk_with_sample() -> FakeDisk { disk_with(sample_files()) }
+
+// The files are in the folder kitchen/.
+pub fn disk_with(files: Files) -> FakeDisk {
   var disk = FakeDisk.new()
-  for name, text in sample_files() { disk.files["kitchen/{name}"] = copy text.bytes }
+  for name, text in files { disk.files["kitchen/{name}"] = copy text.bytes }
   disk
 }

@@ -237,7 +237,7 @@ fn offered_lots(lookup: Lookup) -> Set<Lot> {
 }
 
 fn lookup_in(state: App) -> Lookup {
-  :answered(lookup) = state.step else panic("there's an answer")
+  :answered(lookup, _) = state.step else panic("there's an answer")
   lookup
 }
 

@@ -66,6 +66,30 @@ pub fn Lookup.new(
   }
 }
 
+// The same carton and the same answers about its marks, by records that have been read again.
+pub fn Lookup.judged_again(
+  self,
+  take event: Event,
+  take product: Product,
+  catalog: [Product],
+  today: Day,
+) -> Lookup {
+  claim result.event == event and result.product == product and result.today == today
+  claim result.code == @code and result.inspection == @inspection
+
+  answer = answers.look_up(product.maker, product.papers, event.policy, @code, @inspection, today)
+  Lookup {
+    ..Lookup(event, product, @code, catalog, today),
+    inspection: @inspection,
+    answer: Frozen.of(answer),
+  }
+}
+
+// Whether it's referred, but a notice keeps her from accepting it.
+pub fn Lookup.is_barred(self) -> Bool {
+  @answer.verdict is :referred and not @answer.possible_withdrawals(@product.papers).is_empty()
+}
+
 pub fn Lookup.needs_alternative(self) -> Bool { @answer.verdict is :not_approved | :referred }
 
 // The mark to ask about now, if the verdict is waiting on one.

@@ -1,6 +1,7 @@
 // case-approved FOLDER
 //
-// Looks up delivered cases in the kosher certificates that FOLDER holds.
+// Looks up delivered cases in the kosher certificates that FOLDER holds, and records there
+// those that are let in.
 import cli
 import io
 import screen_io { ScreenIo }
@@ -12,6 +13,7 @@ import extra/term_ui as ui
 import ./app { App }
 import ./days { Day }
 import ./load
+import ./store
 import ./view
 
 // Looks up a delivered case in the kitchen's kosher certificates.
@@ -44,7 +46,12 @@ fn run_on_screen(edit state: App, folder: Path, calendar: Calendar) -> ui.Ending
   (ending, received) = terminal.full_screen(time_to_stop, screen => with ScreenIo = screen.io() {
     ui.run(edit state, (edit draft, edit provider) => with ui.View = edit provider {
       today = calendar.today()
-      view.show(edit draft, today, () => load.from_folder(folder, today))
+      view.show(
+        edit draft,
+        today,
+        () => load.from_folder(folder, today),
+        change => store.save(folder, change, today),
+      )
     })
   })
 

@@ -105,7 +105,7 @@ test "she can read what she's about to choose, what she chose, and the answer" (
   for (keys, wanted) in steps {
     session.send_keys(keys)
     frame = session.render((edit provider) => with ui.View = edit provider {
-      view.show(edit state, sample_today(), () => records)
+      view.show(edit state, sample_today(), () => records, _ => :saved)
     })
 
     screen = squeezed(frame.text())

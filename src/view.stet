@@ -5,7 +5,7 @@ import unicode
 import extra/term_ui as ui
 import extra/tui { Color, Style }
 import ./answers { Verdict }
-import ./app { App }
+import ./app { App, Intake, Question }
 import ./days { Day }
 import ./deliveries { Standing }
 import ./delivery_report
@@ -15,6 +15,7 @@ import ./ledger { Entry }
 import ./lookups { Lookup }
 import ./report { Section }
 import ./sheet { Mistake }
+import ./store { Change, Outcome }
 
 // A longer name is cut, so that it can't push the verdict off a screen of 80 by 24.
 const longest_whole_name = 120
@@ -32,12 +33,17 @@ const product_columns = [
   ui.TableColumn { title: "Stock code", width: :fixed(12) },
 ]
 
-// `load` reads the kitchen's files.
-pub fn show(edit state: App, today: Day, load: fn() -> Kitchen fails Mistake) {
+// `load` reads the kitchen's files, and `save` changes the sheet of deliveries.
+pub fn show(
+  edit state: App,
+  today: Day,
+  load: fn() -> Kitchen fails Mistake,
+  save: fn(Change) -> Outcome,
+) {
   ui.column(padding: (1, 0), () => {
     title_bar(state.kitchen, today)
     if state.listing is none {
-      show_step(edit state, today, load)
+      show_step(edit state, today, load, save)
     } else {
       show_deliveries(edit state, today)
     }
@@ -53,14 +59,21 @@ pub fn show(edit state: App, today: Day, load: fn() -> Kitchen fails Mistake) {
   })
 }
 
-fn show_step(edit state: App, today: Day, load: fn() -> Kitchen fails Mistake) {
+fn show_step(
+  edit state: App,
+  today: Day,
+  load: fn() -> Kitchen fails Mistake,
+  save: fn(Change) -> Outcome,
+) {
   match state.step {
     :choosing_event => choose_event(edit state, today)
     :choosing_product(event) => choose_product(edit state, event, today)
     :typing_code(event, product) => if type_code(edit state, event, product, today) {
       state.look_up(today, load)
     }
-    :answered(lookup) => show_answer(edit state, lookup, today)
+    :answered(lookup, intake) => if show_answer(edit state, lookup, intake, today) {
+      state.enter_reply(today, load, save)
+    }
   }
 
   if state.step is not :choosing_event and ui.is_pressed(:escape, help: "back") { state.go_back() }
@@ -165,35 +178,80 @@ fn type_code(edit state: App, event: Event, product: Product, today: Day) -> Boo
   is_entered and not (needs_code and state.typed_code.is_blank())
 }
 
-fn show_answer(edit state: App, lookup: Lookup, today: Day) {
+// Returns true when a count or a reason is entered.
+fn show_answer(edit state: App, lookup: Lookup, intake: Intake, today: Day) -> Bool {
   event_bar(lookup.event, today)
   product_bar(lookup.product)
   ui.label("Code     {state.typed_code.trim().upper_ascii()}")
-  if lookup.next_mark() is some(mark) {
+  var is_entered = false
+  if intake is :asking(question) {
+    banner_with(lookup.answer.verdict, () => is_entered = ask(edit state, question))
+  } else if lookup.next_mark() is some(mark) {
     banner(lookup.answer.verdict, "Is this on the carton? {mark} (y/n)")
     if is_letter_pressed('y', "yes") { state.answer_mark(is_there: true) }
     if is_letter_pressed('n', "no") { state.answer_mark(is_there: false) }
   } else {
-    banner(lookup.answer.verdict, report.summary(lookup.answer))
+    banner(lookup.answer.verdict, answer_sentence(lookup, intake))
   }
 
   // This gets only the rows that are left. A bare panel would take three from the names or the
   // question.
   ui.with_size((_, _) => {
-    ui.panel("", height: :fill, padding: (1, 0), () => ui.scroll("answer", () => {
-      show_sections(report.reasons(lookup.answer, lookup.product))
-      show_sections(report.marks(lookup.answer, lookup.inspection))
-      show_sections(report.certificates(lookup.answer, lookup.product))
-      if lookup.needs_alternative() {
-        ui.separator()
-        show_sections(report.offered(lookup.offers))
-      }
-    }))
+    ui.panel(
+      "",
+      height: :fill,
+      padding: (1, 0),
+      () => ui.scroll("answer", takes_focus: intake is not :asking(_), () => {
+        if intake is :barred {
+          notices = lookup.answer.possible_withdrawals(lookup.product.papers)
+          show_sections(report.possible_withdrawals(notices))
+        }
+
+        show_sections(report.reasons(lookup.answer, lookup.product))
+        show_sections(report.marks(lookup.answer, lookup.inspection))
+        show_sections(report.certificates(lookup.answer, lookup.product))
+        if lookup.needs_alternative() {
+          ui.separator()
+          show_sections(report.offered(lookup.offers))
+        }
+      }),
+    )
   })
 
+  if intake is :asking(_) { return is_entered }
+  if state.can_let_in() and ui.is_pressed(:char('+'), help: "let in") { state.start_letting_in() }
   if ui.is_pressed(:enter, help: "next") { state.choose_product(lookup.event, lookup.product) }
-
   if is_letter_pressed('p', "products") { state.choose_event(lookup.event) }
+  false
+}
+
+// This takes the one row of the banner's sentence, since the longest names leave no more.
+fn ask(edit state: App, question: Question) -> Bool {
+  var typed = copy question.typed, is_entered = false
+  ui.row(gap: 1, () => {
+    ui.label(question_words(question.count is not none, question.is_repeated))
+    is_entered = ui.text_input("reply", edit typed)
+  })
+
+  ui.autofocus("reply")
+  state.set_intake(:asking(Question { ..question, typed }))
+  if ui.is_pressed(:escape, help: "cancel") { state.set_intake(:open) }
+  is_entered
+}
+
+table question_words(has_count: Bool, is_repeated: Bool) -> Str {
+  false | false => "How many cartons, from 1 to 999?"
+  false | true  => "That isn't a number from 1 to 999. How many cartons?"
+  true  | false => "Your reason for accepting it?"
+  true  | true  => "It can't be blank. Your reason?"
+}
+
+fn answer_sentence(lookup: Lookup, intake: Intake) -> Text {
+  match intake {
+    :open | :asking(_) | :unconfirmed => report.summary(lookup.answer)
+    :barred => "It can't be accepted, since a notice could cover it."
+    :recorded(delivery) => delivery_report.receipt(delivery)
+  }
 }
 
 // Caps Lock may well be on, for the lot codes.
@@ -210,10 +268,14 @@ table banner_look(verdict: Verdict) -> (Str, Color) {
 }
 
 fn banner(verdict: Verdict, sentence: Str) {
+  banner_with(verdict, () => ui.text(sentence, align: :center))
+}
+
+fn banner_with(verdict: Verdict, below_title: fn()) {
   (title, color) = banner_look(verdict)
   ui.column(padding: (1, 0), style: Style { color, reverse: true }, () => {
     ui.text(title, style: Style { bold: true }, align: :center)
-    ui.text(sentence, align: :center)
+    below_title()
   })
 }
 
