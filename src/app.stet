@@ -20,7 +20,7 @@ pub type Step =
   | answered(Lookup, Intake)
 
 // The list of deliveries, which is shown in front of the step that she's at.
-pub data Listing { highlighted: Recorded? = none }
+pub data Listing { highlighted: Recorded? = none, is_confirming: Bool = false }
 
 pub data App {
   // The state is copied at each key, and this keeps the records out of that copy.
@@ -110,6 +110,24 @@ pub fn App.reload(edit self, load: fn() -> Kitchen fails Mistake) {
 pub fn App.list_deliveries(edit self, load: fn() -> Kitchen fails Mistake) {
   if @listing is none { @listing = Listing {} }
   @reload(load)
+}
+
+pub fn App.remove_delivery(
+  edit self,
+  recorded: Recorded,
+  load: fn() -> Kitchen fails Mistake,
+  save: fn(Change) -> Outcome,
+) {
+  outcome = save(:remove(recorded))
+  @reload(load)
+  problem: Text = match outcome {
+    :saved => return
+    :refused => "It wasn't removed, since its row in deliveries.csv has changed."
+    :failed(cause) => "It wasn't removed, since that couldn't be saved: {cause}."
+    :unconfirmed(cause) => "Its removal may not have been saved: {cause}."
+  }
+
+  @warning = problem
 }
 
 // If a choice is no longer on file, returns the step at which to make it again, and says so.

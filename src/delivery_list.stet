@@ -12,29 +12,55 @@ const delivery_columns = [
 // A border, the headings and one delivery.
 const shortest_list = 4
 
-fn show_deliveries(edit state: App, today: Day) {
-  records = state.kitchen
+fn show_deliveries(
+  edit state: App,
+  today: Day,
+  load: fn() -> Kitchen fails Mistake,
+  save: fn(Change) -> Outcome,
+) {
+  records = copy state.kitchen
+  edit listing = state.listing else return
   ui.with_size((_, rows) => {
-    at = choose_delivery(edit state, records.deliveries, today) else return
+    at = choose_delivery(edit listing, records.deliveries, today) else return
 
     // The list gives way to it. Each delivery has its own name, so that it starts from its top.
-    ui.scroll(
-      "delivery {at}",
-      takes_focus: false,
-      height: :at_most(max(rows - shortest_list, 1)),
-      () => { show_delivery(records.deliveries[at], records) },
-    )
+    height = ui.Length.at_most(max(rows - shortest_list, 1))
+    ui.scroll("delivery {at}", takes_focus: false, height: height, () => {
+      show_delivery(records.deliveries[at], records)
+    })
+
+    if records.deliveries[at].standing is not :removed(_) and is_letter_pressed('x', "remove") {
+      listing.is_confirming = true
+    }
 
     if ui.is_pressed(:right, help: "read on") { ui.scroll_by("delivery {at}", 1) }
     if ui.is_pressed(:left) { ui.scroll_by("delivery {at}", -1) }
   })
 
+  if confirm_removal(edit listing) and listing.highlighted is some(recorded) {
+    state.remove_delivery(copy recorded, load, save)
+  }
+
   if ui.is_pressed(:escape, help: "back") { state.listing = none }
 }
 
+// Returns true at a y. Any other key only cancels, except that one with Ctrl still does its job.
+fn confirm_removal(edit listing: Listing) -> Bool {
+  if not listing.is_confirming { return false }
+  question = "Mark this delivery REMOVED? Press y, or any other key to cancel."
+  ui.text(question, style: Style { bold: true })
+  var is_confirmed = false
+  ui.intercept_keys(event => {
+    listing.is_confirming = false
+    is_confirmed = event is :key(:char('y' | 'Y'), :plain)
+    event is not :key(:char(_), :ctrl)
+  })
+
+  is_confirmed
+}
+
 // Returns the position of the one that's highlighted.
-fn choose_delivery(edit state: App, entries: [Entry], today: Day) -> Size? {
-  edit listing = state.listing else return none
+fn choose_delivery(edit listing: Listing, entries: [Entry], today: Day) -> Size? {
   var chosen: Size? = none
   ui.panel("Deliveries", height: :fill, padding: (1, 0), () => {
     if entries.is_empty() { return ui.text("Nothing has been let in yet.") }
@@ -55,6 +81,7 @@ fn choose_delivery(edit state: App, entries: [Entry], today: Day) -> Size? {
       ui.label(cells[column], style: Style { color })
     })
 
+    if at != before { listing.is_confirming = false }  // The mouse has chosen another.
     listing.highlighted = entries[order[at]].recorded
     chosen = order[at]
   })

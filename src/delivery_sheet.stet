@@ -1,7 +1,7 @@
 // The layout of deliveries.csv, which is the one file that this program writes.
 import csv
 import unicode { name_key }
-import ./days
+import ./days { Day }
 import ./deliveries { Basis, Delivery }
 import ./findings { Inspection }
 import ./ledger { Recorded }
@@ -69,6 +69,12 @@ pub fn empty() -> Text { "\u{feff}{columns.join(",")}\r\n" }
 pub fn with_delivery(text: Str, delivery: Delivery) -> Text {
   cells = cells_of(delivery)
   changed(text, headings => :append(headings.map(heading => cells.get(heading) else "")))
+}
+
+pub fn with_removal(text: Str, row: Size, today: Day) -> Text {
+  changed(text, headings => {
+    :set(row, headings.find("removed") else panic("the sheet has every column"), days.shown(today))
+  })
 }
 
 fn cells_of(delivery: Delivery) -> Map<Text, Text> {

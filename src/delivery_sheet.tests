@@ -99,3 +99,10 @@ test "whatever she types or names things, it's read back the same" (
 
   expect read_text(with_delivery(empty(), delivery)).map(one => one.delivery) == [delivery]
 }
+
+test "a removal changes one cell, whatever blank rows and line breaks are above it" {
+  above = "Notes,{deliveries_heading}\n\"two\nlines\",{chips_row()}\n"
+  text = "{above},{chips_row()}"
+  expect with_removal(text, read_text(text)[1].row, day("2027-01-11"))
+    == "{above},{chips_row().trim()}2027-01-11\n"
+}

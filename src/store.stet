@@ -4,13 +4,14 @@ import ./days { Day }
 import ./deliveries { Delivery }
 import ./delivery_sheet
 import ./kitchen { Kitchen }
+import ./ledger { Recorded }
 import ./load { Files }
 import ./sheet { Mistake }
 
 // Another copy's turn takes a moment, unless that copy has been suspended.
 const longest_wait = 5s
 
-pub type Change = let_in(Delivery)
+pub type Change = let_in(Delivery) | remove(Recorded)
 
 pub type Outcome =
   | saved              // It will outlast a power cut.
@@ -60,6 +61,11 @@ pub fn changed_sheet(files: Files, change: Change, today: Day) -> Text {
   text: Text = files.get(delivery_sheet.file_name) else delivery_sheet.empty()
   match change {
     :let_in(asked) => delivery_sheet.with_delivery(text, admit(asked, records) else fail Refused {})
+    :remove(before) => {
+      found = records.deliveries[ledger.find_again(records.deliveries, before) else fail Refused {}]
+      if found.recorded.removed_on is not none { return text }  // Another copy got there first.
+      delivery_sheet.with_removal(text, found.recorded.row, today)
+    }
   }
 }
 

@@ -5,7 +5,7 @@ import unicode
 import extra/term_ui as ui
 import extra/tui { Color, Style }
 import ./answers { Verdict }
-import ./app { App, Intake, Question }
+import ./app { App, Intake, Listing, Question }
 import ./days { Day }
 import ./deliveries { Standing }
 import ./delivery_report
@@ -45,7 +45,7 @@ pub fn show(
     if state.listing is none {
       show_step(edit state, today, load, save)
     } else {
-      show_deliveries(edit state, today)
+      show_deliveries(edit state, today, load, save)
     }
 
     if ui.is_pressed(:char('l'), mods: :ctrl, help: "list") {
