@@ -220,3 +220,38 @@ pub fn Clues.fit(self, day: Day) -> Bool {
     }
   )
 }
+
+// Whether all these days are in one year, which the code can't stand for.
+pub fn Clues.rule_out(self, first: Day, last: Day) -> Bool {
+  claim every day: Day {
+    if result and first <= day <= last { not @allow(day) }
+  } by {
+    years_are_in_order(first, day, @is_by_week)
+    years_are_in_order(day, last, @is_by_week)
+  }
+
+  year = year_of(first, @is_by_week)
+  year == year_of(last, @is_by_week) and @date_parts.any(((part, printed)) => match part {
+    :year => printed != year
+    :year_in_century => printed != year % 100
+    :year_in_decade => printed != year % 10
+    :month | :day_of_month | :day_of_year | :week => false
+  })
+}
+
+fn year_of(day: Day, is_by_week: Bool) -> Int {
+  claim result == part_of(day, :year, is_by_week)
+
+  date = time.Date.from_day_number(day)
+  if is_by_week { date.iso_week().0 } else { date.year }
+}
+
+proof fn years_are_in_order(earlier: Day, later: Day, is_by_week: Bool) {
+  claim if earlier <= later {
+    part_of(earlier, :year, is_by_week) <= part_of(later, :year, is_by_week)
+  }
+
+  time.date_round_trip_from_day(earlier)
+  time.date_round_trip_from_day(later)
+  time.epoch_day_is_monotonic(time.Date.from_day_number(later), time.Date.from_day_number(earlier))
+}

@@ -2,6 +2,8 @@
 import ./days { Day }
 import ./lot_code { Clues, Code, Pattern }
 
+const days_in_stretch = 32
+
 // `codes` are what the plant is called in lot codes. Certificates and notices use its name.
 pub data Plant { name: Text, codes: List<Text> }
 
@@ -137,15 +139,29 @@ fn add_each_pair(edit found: Set<Reading>, origins: [Origin], possible_days: [Da
   }
 }
 
-// Trying every day can't overlook one, whichever parts of the date the code leaves out.
+// Trying every day can't overlook one, whichever parts of the date the code leaves out. This runs
+// for every delivery at each look-up, so it skips stretches that are in the wrong year.
 fn Scheme.days(self, clues: Clues, today: Day) -> List<Day> {
   claim every day: Day {
     result.has(day) == (day <= today and was_in_use(self, day) and clues.allow(day))
   }
 
-  var found = List<Day>()
-  for day in @used_from..min(@used_to else today, today) + 1 {
-    if clues.fit(day) { found.push(day) }
+  end = min(@used_to else today, today) + 1
+  var found = List<Day>(), first: Int = @used_from
+  while first < end {
+    invariant @used_from <= first
+    invariant every day: Day {
+      found.has(day) == (day < first and day < end and @used_from <= day and clues.allow(day))
+    }
+
+    next = min(first + days_in_stretch, end)
+    if not clues.rule_out(first, next - 1) {
+      for day in first..next {
+        if clues.fit(day) { found.push(day) }
+      }
+    }
+
+    first = next
   }
 
   found
