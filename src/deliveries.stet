@@ -42,7 +42,8 @@ pub fn Delivery.is_of(self, product: Product) -> Bool {
 
 // It's judged as on the day that it came in, since it wasn't made later.
 pub fn Delivery.answer(self, event: Event, product: Product) -> Answer {
-  answers.look_up(product.maker, product.papers, event.policy, @code(), @inspection, @day)
+  inspection = @inspection.respelled(product.papers)
+  answers.look_up(product.maker, product.papers, event.policy, @code(), inspection, @day)
 }
 
 pub type Doubt = event_changed | product_changed | referred | unseen_mark | notice

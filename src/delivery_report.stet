@@ -80,7 +80,10 @@ pub fn reasons(entry: Entry, records: Kitchen) -> List<Section> {
   }
 
   answer = delivery.answer(records.events[entry.event_at else panic("it was judged")], product)
-  if answer.verdict is :check_marks { return report.marks(answer, delivery.inspection) }
+  if answer.verdict is :check_marks {
+    return report.marks(answer, delivery.inspection.respelled(product.papers))
+  }
+
   if answer.verdict is :referred and answer.readings.is_empty() {
     unread = Section { title: "None of the maker's patterns reads its code.", lines: [] }
     return [unread] + report.possible_withdrawals(answer.possible_withdrawals(product.papers))

@@ -14,19 +14,18 @@ const columns: [Str; 14] = [
   "marks_absent", "let_in_as", "certificates", "reason", "removed",
 ]
 
-// `spelled` gives a mark the spelling that the certificates have for it.
-pub fn read_all(text: Str, spelled: fn(Str) -> Text) -> List<Recorded> {
+pub fn read_all(text: Str) -> List<Recorded> {
   sheet.rows(file_name, text, columns).map(written => {
     row = written.unescaped()
     Recorded {
       row: row.number,
-      delivery: read_delivery(row, spelled),
+      delivery: read_delivery(row),
       removed_on: row.optional_day("removed"),
     }
   })
 }
 
-fn read_delivery(row: Row, spelled: fn(Str) -> Text) -> Delivery {
+fn read_delivery(row: Row) -> Delivery {
   count = row.required("count")
   Delivery {
     day: row.day("day"),
@@ -38,15 +37,16 @@ fn read_delivery(row: Row, spelled: fn(Str) -> Text) -> Delivery {
     typed_code: row.cell("code"),
     count: deliveries.parse_count(count)
       else fail row.mistake("\"count\" should be a number from 1 to 999, not {count}"),
-    inspection: read_inspection(row, spelled),
+    inspection: read_inspection(row),
     basis: read_basis(row),
   }
 }
 
-fn read_inspection(row: Row, spelled: fn(Str) -> Text) -> Inspection {
-  seen = row.items("marks_seen").map(mark => spelled(mark))
-  absent = row.items("marks_absent").map(mark => spelled(mark))
-  if absent.first_where(mark => seen.has(mark)) is some(mark) {
+fn read_inspection(row: Row) -> Inspection {
+  seen = row.items("marks_seen")
+  absent = row.items("marks_absent")
+  if absent.first_where(mark => seen.any(other => name_key(other) == name_key(mark)))
+      is some(mark) {
     fail row.mistake("{mark} is in both \"marks_seen\" and \"marks_absent\"")
   }
 

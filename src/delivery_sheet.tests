@@ -1,11 +1,9 @@
 import ./wording { tidy }
 import ./fixtures { chips_delivery, chunks_delivery, chips_row, day, deliveries_heading }
 
-fn read_text(text: Str) -> List<Recorded> { read_all(text, mark => Text(mark)) }
-
 test "a row is a delivery, and the day on which it was removed" {
   removed = chips_row().replace(",,\n", ",,2027-01-11\n")
-  expect read_text("{deliveries_heading}{chips_row()}\n{removed}") == [
+  expect read_all("{deliveries_heading}{chips_row()}\n{removed}") == [
     Recorded { row: 2, delivery: chips_delivery(), removed_on: none },
     Recorded { row: 4, delivery: chips_delivery(), removed_on: day("2027-01-11") },
   ]
@@ -27,14 +25,14 @@ test "a mistake is reported with its row" {
       `Harbor Vaad symbol is in both "marks_seen" and "marks_absent"`,
     ),
   )
-  expect read_text(
+  expect read_all(
     deliveries_heading + chips_row() + chips_row().replace(before, after)
   ) fails sheet.Mistake { file: "deliveries.csv", row: 3, message }
 }
 
 test "a sheet that has lost its headings isn't taken for one with no deliveries" {
-  expect read_text(each("", chips_row())) fails sheet.Mistake { row: none, .. }
-  expect read_text(deliveries_heading) == []
+  expect read_all(each("", chips_row())) fails sheet.Mistake { row: none, .. }
+  expect read_all(deliveries_heading) == []
 }
 
 test "a new sheet has a row for each delivery, which a spreadsheet won't convert or run" {
@@ -53,7 +51,7 @@ test "her own columns and rows are kept as they are, even with no last line brea
   before = "Shelf,{deliveries_heading.upper_ascii()}\"top,  left\",{chips_row().trim()}"
   after = with_delivery(before, chunks_delivery())
   expect after.starts_with(before)
-  expect read_text(after).map(one => one.delivery) == [chips_delivery(), chunks_delivery()]
+  expect read_all(after).map(one => one.delivery) == [chips_delivery(), chunks_delivery()]
 }
 
 const awkward: [Str; 18] = [
@@ -97,12 +95,12 @@ test "whatever she types or names things, it's read back the same" (
     basis: if is_accepted { :accepted(name) } else { :approved(name) },
   }
 
-  expect read_text(with_delivery(empty(), delivery)).map(one => one.delivery) == [delivery]
+  expect read_all(with_delivery(empty(), delivery)).map(one => one.delivery) == [delivery]
 }
 
 test "a removal changes one cell, whatever blank rows and line breaks are above it" {
   above = "Notes,{deliveries_heading}\n\"two\nlines\",{chips_row()}\n"
   text = "{above},{chips_row()}"
-  expect with_removal(text, read_text(text)[1].row, day("2027-01-11"))
+  expect with_removal(text, read_all(text)[1].row, day("2027-01-11"))
     == "{above},{chips_row().trim()}2027-01-11\n"
 }

@@ -1,4 +1,5 @@
 // Judges one reading of a code: one plant and one production date.
+import unicode { name_key }
 import ./makers { Reading }
 import ./papers { Blank, Certificate, Papers, Withdrawal }
 import ./policies { Objection, Policy }
@@ -6,6 +7,30 @@ import ./rules
 
 // The marks that the supervisor has looked for on this carton.
 pub data Inspection { seen: List<Text> = [], absent: List<Text> = [] }
+
+// Her answers, with each mark spelled as these papers have it. Its capitals may have changed in the
+// files since she was asked.
+pub fn Inspection.respelled(self, papers: Papers) -> Inspection {
+  claim every mark in result.seen {
+    not result.absent.has(mark) and any seen in @seen { name_key(seen) == name_key(mark) }
+  }
+
+  absent = @absent.map(mark => spelling_in(papers, mark))
+  seen = @seen.map(mark => spelling_in(papers, mark)).filter(mark => not absent.has(mark))
+  Inspection { seen, absent }
+}
+
+fn spelling_in(papers: Papers, mark: Text) -> Text {
+  claim name_key(result) == name_key(mark)
+
+  key = name_key(mark)
+  for certificate in papers.certificates {
+    marks = certificate.marks else continue
+    if marks.first_where(other => name_key(other) == key) is some(found) { return found }
+  }
+
+  mark
+}
 
 pub type Finding =
   | approved(Frozen<Certificate>)

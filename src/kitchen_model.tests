@@ -3,9 +3,11 @@
 import random
 import ./answers { Verdict }
 import ./app { App }
+import ./delivery_report
 import ./fixtures { day }
 import ./load
 import ./lookups { Lookup }
+import ./store
 
 // Everything is made on January 1 to 4, 2026, and today is the 4th. A code gives the plant and the
 // day, but B stands for both plants, and Z for one that isn't on file.
@@ -292,4 +294,122 @@ test "every carton gets the model's verdicts and alternatives" (seed: u64) {
 
 test "the kitchens that are drawn often reach every verdict" {
   expect List.filled_by(100, seed => check_kitchen(u64(seed))).count(seen => seen.size == 4) >= 20
+}
+
+// A carton, and what she answered about its marks.
+data Carton { event: Text, product: Text, code: Text, seen: List<Text>, absent: List<Text> }
+
+fn World.verdict_on(self, carton: Carton) -> Verdict {
+  not_ruled_out = marks.filter(mark => not carton.absent.has(mark))
+  at_best = @verdict(carton.event, carton.product, carton.code, not_ruled_out)
+  is_proven = @verdict(carton.event, carton.product, carton.code, carton.seen) == :approved
+  if at_best == :approved and not is_proven { :check_marks } else { at_best }
+}
+
+fn World.could_withdraw(self, carton: Carton) -> Bool {
+  made = carton.code[1..].to_int() else panic("a code ends with its day")
+  places = ["North", "South", "Elsewhere"].filter(place => match carton.code[0] {
+    'B' => place != "Elsewhere"
+    'Z' => place == "Elsewhere"
+    else => place[0] == carton.code[0]
+  })
+
+  @notices.any(notice => {
+    if made > 4 { return notice.reach.products.has(carton.product) }
+    notice.codes.is_empty() and places.any(factory => notice.reach.has(Lot {
+      product: carton.product,
+      factory,
+      day: made,
+    }))
+  })
+}
+
+fn World.status(self, carton: Carton, let_in_at: Verdict) -> Text {
+  now = @verdict_on(carton)
+  if now == :not_approved { return "PULL" }
+  if let_in_at == :approved {
+    return if now == :approved { "APPROVED" } else { "LOOK AGAIN" }
+  }
+
+  if @could_withdraw(carton) { "LOOK AGAIN" } else { "ACCEPTED" }
+}
+
+fn Dice.changed(edit self, world: World) -> World {
+  match @rng.below(5) {
+    0 => world
+    1 => World { ..world, letters: world.letters + [@letter()] }
+    2 => World {
+      ..world,
+      letters: world.letters.map(one => Letter { ..one, marks: @some_of(marks) }),
+    }
+    3 => World { ..world, notices: world.notices + [@notice()] }
+    else => @world()
+  }
+}
+
+// Asks to let in a carton of each code, while the files may change under her. Then they change
+// again, and are read on a later day. Returns the statuses that she saw.
+fn check_deliveries(seed: u64) -> Set<Text> {
+  var dice = Dice { rng: random.new(seed) }, sheet_text: Text? = none
+  var expected = List<(Carton, Verdict)>()
+  (world, today) = (dice.world(), day("2026-01-04"))
+  (at_entry, later) = (dice.changed(world), dice.changed(world))
+  records = load.from_files(world.files(), today)
+  for code in ["N", "S", "B", "Z"].flat_map(plant => [2, 3, 5].map(made => "{plant}0{made}")) {
+    (event_row, product_row) = (dice.rng.below(2), dice.rng.below(3))
+    event = ["Lunch", "Supper"][event_row]
+    var carton = Carton { event, product: stock[product_row], code, seen: [], absent: [] }
+    var state = App.new(records)
+    state.choose_product(records.events[event_row], records.products[product_row])
+    state.typed_code = code
+    state.look_up(today, () => records)
+    while lookup_in(state).next_mark() is some(asked) {
+      mark = marks.first_where(name => name.equals_no_case_ascii(asked)) else panic("it's on file")
+      is_there = not dice.one_in(5)
+      if is_there { carton.seen.push(mark) } else { carton.absent.push(mark) }
+      state.answer_mark(is_there)
+    }
+
+    state.start_letting_in()
+    for reply in ["1", "A reason"] {
+      if edit state.step is :answered(_, :asking(question)) { question.typed = reply }
+      state.enter_reply(
+        today,
+        () => records,
+        change => {
+          var files = at_entry.files()
+          if sheet_text is some(text) { files["deliveries.csv"] = text }
+          sheet_text = store.changed_sheet(files, change, today) catch _ { return :refused }
+          :saved
+        },
+      )
+    }
+
+    verdict = world.verdict_on(carton)
+    is_let_in = [world, at_entry].all(papers => {
+      papers.verdict_on(carton) == verdict
+        and (verdict == :approved or (verdict == :referred and not papers.could_withdraw(carton)))
+    })
+
+    expect (state.step is :answered(_, :recorded(_))) == is_let_in
+    if is_let_in { expected.push((carton, verdict)) }
+  }
+
+  var files = later.files()
+  if sheet_text is some(text) { files["deliveries.csv"] = text }
+  entries = load.from_files(files, day("2026-03-01")).deliveries
+  statuses = entries.map(entry => delivery_report.status(entry))
+  expect statuses == expected.map(((carton, verdict)) => later.status(carton, verdict))
+  Set.of(statuses)
+}
+
+test "what's let in, and how it later stands, are as the model has them" (seed: u64) {
+  _ = check_deliveries(seed)
+}
+
+test "the deliveries that are drawn often reach every status" {
+  seen = List.filled_by(100, seed => check_deliveries(u64(seed)))
+  for status in ["APPROVED", "ACCEPTED", "LOOK AGAIN", "PULL"] {
+    expect seen.count(statuses => statuses.has(status)) >= 10
+  }
 }

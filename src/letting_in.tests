@@ -188,3 +188,10 @@ test "she can try again if a delivery couldn't be saved, but not if it may have 
   door.disk_fault = none
   expect listed_on(door.press("+12\r{list}")).size == count
 }
+
+test "a mark still counts as seen if its capitals are changed while she counts" {
+  var door = Door.new()
+  _ = door.press("{approved_chips}+")
+  door.edit_file("certificates.csv", "Harbor Vaad symbol", "HARBOR VAAD SYMBOL")
+  expect_shown(door.press("12\r"), ["Recorded: 12 cartons, APPROVED."])
+}

@@ -54,13 +54,12 @@ pub fn from_files(files: Files, today: Day) -> Kitchen {
   add_certificates(files, edit products, edit spellings)
   add_withdrawals(files, edit products, today)
   catalog = products.values()
-  entries = ledger.judge_all(read_deliveries(files, edit spellings), events, catalog)
+  entries = ledger.judge_all(read_deliveries(files), events, catalog)
   Kitchen { events, products: catalog, deliveries: entries }
 }
 
-fn read_deliveries(files: Files, edit spellings: Spellings) -> List<Recorded> {
-  text = files.get(delivery_sheet.file_name) else return []
-  delivery_sheet.read_all(text, mark => spellings.usual(mark))
+fn read_deliveries(files: Files) -> List<Recorded> {
+  delivery_sheet.read_all(files.get(delivery_sheet.file_name) else return [])
 }
 
 fn rows_of(files: Files, name: Str, columns: [Str]) -> List<Row> {

@@ -75,14 +75,11 @@ pub fn Lookup.judged_again(
   today: Day,
 ) -> Lookup {
   claim result.event == event and result.product == product and result.today == today
-  claim result.code == @code and result.inspection == @inspection
+  claim result.code == @code and result.inspection == @inspection.respelled(product.papers)
 
-  answer = answers.look_up(product.maker, product.papers, event.policy, @code, @inspection, today)
-  Lookup {
-    ..Lookup(event, product, @code, catalog, today),
-    inspection: @inspection,
-    answer: Frozen.of(answer),
-  }
+  inspection = @inspection.respelled(product.papers)
+  answer = answers.look_up(product.maker, product.papers, event.policy, @code, inspection, today)
+  Lookup { ..Lookup(event, product, @code, catalog, today), inspection, answer: Frozen.of(answer) }
 }
 
 // Whether it's referred, but a notice keeps her from accepting it.
