@@ -8,6 +8,7 @@ import ./kitchen { Event, Kitchen, Product }
 import ./ledger { Recorded }
 import ./lookups { Lookup }
 import ./lot_code { Code }
+import ./papers { Withdrawal }
 import ./sheet { Mistake }
 import ./store { Change, Outcome }
 import ./wording { tidy }

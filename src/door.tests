@@ -20,7 +20,7 @@ pub data Door {
   session: ui.Session,
   files: Files = sample_files(),
   today: Day = sample_today(),
-  disk_fault: Outcome? = none,
+  forced_outcome: Outcome? = none,
 }
 
 pub fn Door.new() -> Door {
@@ -36,7 +36,7 @@ pub fn Door.press(edit self, keys: Str) -> tui.Frame {
         edit @state,
         @today,
         () => load.from_folder("kitchen", @today),
-        change => { @disk_fault else store.save("kitchen", change, @today) },
+        change => { @forced_outcome else store.save("kitchen", change, @today) },
       )
     })
 

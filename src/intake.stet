@@ -4,9 +4,11 @@ part of app
 pub type Intake =
   | open
   | asking(Question)
-  | barred  // She pressed +, but a notice could cover the carton.
+  // She pressed +, but these notices could cover the carton.
+  | barred(List<Frozen<Withdrawal>>)
   | recorded(Delivery)
-  | unconfirmed  // The disk failed, and the delivery may or may not be in the sheet.
+  // The delivery is in the sheet, or may be, but something went wrong. The warning says what.
+  | closed
 
 // It asks for the count, and once it has that, for her reason.
 pub data Question { count: Count? = none, typed: Text = "", is_repeated: Bool = false }
@@ -19,7 +21,8 @@ pub fn App.start_letting_in(edit self) {
   if not @can_let_in() { return }
   :answered(lookup, _) = @step else panic("there's an answer")
   @warning = none
-  @set_intake(if lookup.is_barred() { :barred } else { :asking(Question {}) })
+  notices = lookup.barring_notices()
+  @set_intake(if notices.is_empty() { :asking(Question {}) } else { :barred(notices) })
 }
 
 pub fn App.set_intake(edit self, take next: Intake) {
@@ -69,9 +72,12 @@ pub fn App.enter_reply(
 fn App.show_outcome(edit self, outcome: Outcome, before: Lookup, delivery: Delivery) {
   // She's told that it's recorded only if it is, and can't then let it in twice.
   claim if old @step is not :answered(_, _) and @step is :answered(_, intake) {
-    (intake is :recorded(_)) == (outcome is :saved)
-      and (intake is :open | :barred) == (outcome is :refused | :failed(_))
+    (intake is not :recorded(_) or outcome is :saved)
+      and (intake is :recorded(_) | :closed) == (outcome is :saved | :unconfirmed(_))
   }
+
+  // Anything else comes with a warning.
+  claim @step is :answered(_, :recorded(_)) or @warning is not none
 
   if @warning is some(warning) {
     @warning = "{outcome_words(outcome)}. {warning}"
@@ -80,12 +86,15 @@ fn App.show_outcome(edit self, outcome: Outcome, before: Lookup, delivery: Deliv
 
   :typing_code(event, product) = @step else panic("a reload that has no warning keeps her choices")
   lookup = before.judged_again(event, product, @kitchen.products, delivery.day)
+  notices = lookup.barring_notices()
+  is_unchanged = lookup.answer.verdict == before.answer.verdict and notices.is_empty()
   (intake, why): (Intake, Text?) = match outcome {
-    :saved => (:recorded(delivery), none)
-    :refused if lookup.is_barred() => (:barred, "since a notice could now cover it")
+    :saved if is_unchanged => (:recorded(delivery), none)
+    :saved => (:closed, "but the answer has changed since")
+    :refused if not notices.is_empty() => (:barred(notices), "since a notice could now cover it")
     :refused => (:open, "since the answer has changed")
     :failed(cause) => (:open, "since it couldn't be saved: {cause}")
-    :unconfirmed(cause) => (:unconfirmed, "so look for it with Ctrl-L: {cause}")
+    :unconfirmed(cause) => (:closed, "so look for it with Ctrl-L: {cause}")
   }
 
   @step = :answered(lookup, intake)

@@ -5,6 +5,7 @@ import ./door {
   verdict_on, warning_on,
 }
 import ./fixtures { day, sample_files }
+import ./load
 import ./store { Outcome }
 
 const approved_chips = "\rchips\rL6307-N2\ryy"
@@ -181,11 +182,11 @@ test "she can try again if a delivery couldn't be saved, but not if it may have 
     (Outcome.unconfirmed("no room"), "This may NOT be recorded, so look for it with Ctrl-L", 0),
   )
   var door = Door.new()
-  door.disk_fault = fault
+  door.forced_outcome = fault
   frame = door.press("{approved_chips}+12\r")
   expect_shown(frame, [words])
   expect not frame.text().contains("Recorded")
-  door.disk_fault = none
+  door.forced_outcome = none
   expect listed_on(door.press("+12\r{list}")).size == count
 }
 
@@ -194,4 +195,56 @@ test "a mark still counts as seen if its capitals are changed while she counts" 
   _ = door.press("{approved_chips}+")
   door.edit_file("certificates.csv", "Harbor Vaad symbol", "HARBOR VAAD SYMBOL")
   expect_shown(door.press("12\r"), ["Recorded: 12 cartons, APPROVED."])
+}
+
+test "no keys or clicks make more deliveries than she was told of, or fewer" (choices: List<u8>) {
+  var door = Door.new(), told = 0, was_told = false
+  _ = door.press("{each(approved_chips, "\rchunks\rA031126\r")}+1")
+  for choice in choices.first_items(30) {
+    events = door.session.active_events()
+    door.session.send_event(events[choice % events.size])
+    is_told = door.press("").text().contains("Recorded: ")
+    if is_told and not was_told { told += 1 }
+    was_told = is_told
+    expect load.from_files(door.files, door.today).deliveries.size == told
+  }
+}
+
+test "five names that fill the screen still leave room to say what became of a delivery" {
+  var door = Door.with_deliveries([fixtures.chips_row("L6287-N2")])
+  names = ["1", "2", "3", "4", "5"].map(last => "菓".repeat(119) + last)
+  for file in door.files.keys() {
+    for at, before in [
+      "Adler wedding",
+      "Meat",
+      "Dark chocolate chips, 10 kg",
+      "Alder Cocoa",
+      "CHIP-10",
+    ] {
+      door.edit_file(file, before, names[at])
+    }
+  }
+
+  always_shown = names.map(name => name[..]) + ["1 delivery is PULL"]
+  expect_shown(door.press("{reload}\r\rL63\r+"), always_shown + ["because of HV alert 31"])
+  expect_shown(door.press("\rL6307-N2\ryy+12"), always_shown + ["APPROVED", "999? 12"])
+  door.forced_outcome = :failed("deliveries.csv: there's no space left on the disk")
+
+  // Like any warning at the foot of such a screen, this one cuts the last name, as README.md says.
+  expect_shown(
+    door.press("\r"),
+    always_shown.filter(text => text != names[4]) + ["APPROVED", "NOT RECORDED"],
+  )
+  door.forced_outcome = none
+  expect_shown(door.press("+12\r"), always_shown + ["Recorded: 12 cartons"])
+}
+
+test "a notice that's saved just after the delivery is, isn't shown beside a plain receipt" {
+  var door = Door.new()
+  _ = door.press("{approved_chips}+")
+  door.forced_outcome = :saved  // This skips the check that the notice came too late for.
+  door.add_row("withdrawals.csv", alert_42)
+  frame = door.press("12\r")
+  expect lines_of(frame.text())[4..6] == ["NOT APPROVED", "Don't use this case at this event."]
+  expect_shown(frame, ["The delivery is recorded, but the answer has changed since."])
 }

@@ -5,6 +5,7 @@ import ./days { Day }
 import ./findings { Inspection }
 import ./kitchen { Event, Product }
 import ./lot_code { Code }
+import ./papers { Withdrawal }
 import ./rules
 
 pub type Lookup {
@@ -82,9 +83,9 @@ pub fn Lookup.judged_again(
   Lookup { ..Lookup(event, product, @code, catalog, today), inspection, answer: Frozen.of(answer) }
 }
 
-// Whether it's referred, but a notice keeps her from accepting it.
-pub fn Lookup.is_barred(self) -> Bool {
-  @answer.verdict is :referred and not @answer.possible_withdrawals(@product.papers).is_empty()
+// If it's referred, the notices that keep her from accepting it.
+pub fn Lookup.barring_notices(self) -> List<Frozen<Withdrawal>> {
+  if @answer.verdict is :referred { @answer.possible_withdrawals(@product.papers) } else { [] }
 }
 
 pub fn Lookup.needs_alternative(self) -> Bool { @answer.verdict is :not_approved | :referred }

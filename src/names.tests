@@ -70,6 +70,11 @@ test "she can read what she's about to choose, what she chose, and the answer" (
         + "C,Vaad,{stock_code.0},North,2027-01-01,2027-01-05,pareve,none,{mark}\n",
     ),
     ("withdrawals.csv", "notice,products,plants,made_from,made_to,lots,reason\n"),
+    (
+      "deliveries.csv",
+      fixtures.deliveries_heading
+        + "2027-01-10,{event.0},2027-04-21,{stock_code.0},{product.0},{maker.0},N07,1,,,APPROVED,C,,\n",
+    ),
   ])
 
   of_event: List<Text> = [event.1, policy.1]
@@ -82,8 +87,13 @@ test "she can read what she's about to choose, what she chose, and the answer" (
     ("\r", chosen),
     ("n05\r", chosen + ["CHECK THE MARKS", "Is this on the carton? {mark} (y/n)"]),
     ("y", chosen + ["APPROVED", "This case may be used"]),
+    ("+", chosen + ["APPROVED", "How many cartons"]),
+    ("0\r12", chosen + ["APPROVED", "How many cartons? 12"]),
+    ("\r", chosen + ["APPROVED", "Recorded: 12 cartons"]),
     ("\rn06\r", chosen + ["NOT APPROVED"]),
     ("\rn\r", chosen + ["REFERRED TO THE SUPERVISOR"]),
+    ("+1\r", chosen + ["REFERRED TO THE SUPERVISOR", "Your reason"]),
+    ("Smudged\r", chosen + ["REFERRED TO THE SUPERVISOR", "NOT RECORDED"]),
   ]
 
   // Five names in wide letters can leave the question only one row, as README.md says.
@@ -105,10 +115,22 @@ test "she can read what she's about to choose, what she chose, and the answer" (
   for (keys, wanted) in steps {
     session.send_keys(keys)
     frame = session.render((edit provider) => with ui.View = edit provider {
-      view.show(edit state, sample_today(), () => records, _ => :saved)
+      view.show(
+        edit state,
+        sample_today(),
+        () => records,
+        change => {
+          if change is :let_in(delivery) and delivery.basis is :approved(_) {
+            :saved
+          } else {
+            :failed("deliveries.csv: no space left on the disk")
+          }
+        },
+      )
     })
 
     screen = squeezed(frame.text())
+    expect screen.contains(squeezed("1 delivery is PULL"))
     expect wanted.filter(text => not screen.contains(squeezed(text))) == []
   }
 }

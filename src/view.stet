@@ -197,25 +197,7 @@ fn show_answer(edit state: App, lookup: Lookup, intake: Intake, today: Day) -> B
   // This gets only the rows that are left. A bare panel would take three from the names or the
   // question.
   ui.with_size((_, _) => {
-    ui.panel(
-      "",
-      height: :fill,
-      padding: (1, 0),
-      () => ui.scroll("answer", takes_focus: intake is not :asking(_), () => {
-        if intake is :barred {
-          notices = lookup.answer.possible_withdrawals(lookup.product.papers)
-          show_sections(report.possible_withdrawals(notices))
-        }
-
-        show_sections(report.reasons(lookup.answer, lookup.product))
-        show_sections(report.marks(lookup.answer, lookup.inspection))
-        show_sections(report.certificates(lookup.answer, lookup.product))
-        if lookup.needs_alternative() {
-          ui.separator()
-          show_sections(report.offered(lookup.offers))
-        }
-      }),
-    )
+    ui.panel("", height: :fill, padding: (1, 0), () => show_reasons(lookup, intake))
   })
 
   if intake is :asking(_) { return is_entered }
@@ -223,6 +205,21 @@ fn show_answer(edit state: App, lookup: Lookup, intake: Intake, today: Day) -> B
   if ui.is_pressed(:enter, help: "next") { state.choose_product(lookup.event, lookup.product) }
   if is_letter_pressed('p', "products") { state.choose_event(lookup.event) }
   false
+}
+
+fn show_reasons(lookup: Lookup, intake: Intake) {
+  // Another name takes it back to the top, where the notices are.
+  name: Str = if intake is :barred(_) { "notices" } else { "answer" }
+  ui.scroll(name, takes_focus: intake is not :asking(_), () => {
+    if intake is :barred(notices) { show_sections(report.possible_withdrawals(notices)) }
+    show_sections(report.reasons(lookup.answer, lookup.product))
+    show_sections(report.marks(lookup.answer, lookup.inspection))
+    show_sections(report.certificates(lookup.answer, lookup.product))
+    if lookup.needs_alternative() {
+      ui.separator()
+      show_sections(report.offered(lookup.offers))
+    }
+  })
 }
 
 // This takes the one row of the banner's sentence, since the longest names leave no more.
@@ -248,8 +245,8 @@ table question_words(has_count: Bool, is_repeated: Bool) -> Str {
 
 fn answer_sentence(lookup: Lookup, intake: Intake) -> Text {
   match intake {
-    :open | :asking(_) | :unconfirmed => report.summary(lookup.answer)
-    :barred => "It can't be accepted, since a notice could cover it."
+    :open | :asking(_) | :closed => report.summary(lookup.answer)
+    :barred(notices) => "It can't be accepted, because of {notices[0].notice}."
     :recorded(delivery) => delivery_report.receipt(delivery)
   }
 }
