@@ -15,6 +15,12 @@ pub fn Inspection.respelled(self, papers: Papers) -> Inspection {
     not result.absent.has(mark) and any seen in @seen { name_key(seen) == name_key(mark) }
   }
 
+  // No answer is lost.
+  claim every mark in @absent { result.absent.has(spelling_in(papers, mark)) }
+  claim every mark in @seen {
+    result.seen.has(spelling_in(papers, mark)) or result.absent.has(spelling_in(papers, mark))
+  }
+
   absent = @absent.map(mark => spelling_in(papers, mark))
   seen = @seen.map(mark => spelling_in(papers, mark)).filter(mark => not absent.has(mark))
   Inspection { seen, absent }

@@ -105,6 +105,11 @@ pub fn Entry.urgency(self, today: Day) -> Urgency {
 // The positions of the entries, in the order of the list.
 pub fn listed(entries: [Entry], today: Day) -> List<Size> {
   claim result.size == entries.size and every at in 0..entries.size { result.has(at) }
+  claim every later in 1..result.size {
+    (above, below) = (result[later - 1], result[later])
+    Int(entries[above].urgency(today)) < Int(entries[below].urgency(today))
+      or (entries[above].urgency(today) == entries[below].urgency(today) and above >= below)
+  }
 
   positions = List.filled_by(entries.size, at => Size(at))
   positions.sorted_by(at => (Int(entries[at].urgency(today)), -at))
