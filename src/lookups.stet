@@ -139,6 +139,7 @@ pub fn Lookup.answer_mark(edit self, is_there: Bool) {
       )
     }
 
+    // This is why the questions run out.
     proof one_fewer(all_marks(@product), @inspection.seen, mark)
     @inspection.seen.push(mark)
   } else {
