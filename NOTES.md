@@ -1,12 +1,13 @@
 # Notes
 
 ## Open questions
-- Should a delivery be in the warning when its event's row is gone, its date has passed, and an event
-  of the same name is still to come? For now it is, since that may be the same event, postponed. But
-  then deleting last week's row of a weekly event puts its deliveries in the warning too.
-- Should a carton be acceptable when its plant code isn't on file, and a notice withdraws that day at
-  a named plant? `L6287-Z9` is one. For now it is, since its one reading isn't withdrawn, though Z9
-  could turn out to be Newark. Once plants.csv says so, the delivery is PULL.
+- Should a move be refused when the new event doesn't take the cartons, as with dairy cream for a
+  meat meal, or year-round chips for the seder? The ticket has it arrive as APPROVED or ACCEPTED, but
+  rules 1, 2, 4 and 9 forbid showing that. For now it moves, is at once PULL or LOOK AGAIN there, and
+  she's told so. She can move it back.
+- Should her reason for accepting a carton hold under another policy? For now it does, as the ticket
+  says, unless the files refuse the carton there. So one with a smudged code that she accepted for
+  the wedding is still ACCEPTED at the seder.
 
 ## Rules that must always hold
 1. A case is approved only if a certificate covers its plant and its production date, and the
@@ -24,6 +25,8 @@
    never shows as standing.
 10. Nothing is let in that the files refuse at that moment.
 11. A delivery that I was told is recorded is never lost.
+12. A move never loses or doubles a delivery, or changes another one.
+13. Once I'm told that it's moved, neither a crash nor a second copy of the program loses the move.
 
 ## Other rules
 - If two certificates cover a lot, and one says pareve and the other dairy, a case that one of them
@@ -78,6 +81,8 @@
   the delivery is ACCEPTED, which changes no later look-up. At any other verdict it does nothing.
 - A carton can't be accepted if any of its readings is withdrawn, or if it has none and any notice
   names its product. `+` then gives those notices.
+- A plant code that isn't on file could be any plant, so that carton can't be accepted either if a
+  notice withdraws that day's production at any plant. Its verdict doesn't change.
 - One answer makes one delivery at most. A count that isn't taken is cleared, to be typed again.
 - Just before recording, the carton is judged again by the files, with her answers about the marks.
   If the verdict has changed, even for the better, or it can no longer be accepted, nothing is
@@ -93,9 +98,24 @@
      accepted and couldn't be now because of a notice.
   4. APPROVED or ACCEPTED, as it was recorded.
 - A product counts as renamed if its stock code, name or maker has changed, other than in capitals.
-- Every screen warns how many are PULL or LOOK AGAIN for events today or later.
+- Every screen warns how many are PULL or LOOK AGAIN for events today or later. If its event's row
+  is gone, a delivery stays in the warning while an event of that name is still to come.
 - While a file has a mistake the list isn't shown, and the warning is as the files last stood.
 - The list has those in the warning first, PULL before LOOK AGAIN, and then the rest. In each group
   the latest recorded is first, which is the one lowest in the sheet.
 - A REMOVED delivery stays in the sheet and the list, with the day that it was first removed, and is
   no longer judged or counted.
+
+### Moving a delivery
+- `m` reads the files, and offers the events that are today or later, nearest first, other than the
+  delivery's own. If there's none she's told so. It does nothing on a REMOVED delivery.
+- Esc cancels the question, and so do Ctrl-L and Ctrl-R.
+- A move changes only the event and its date in the delivery's row. So it still names the
+  certificates that it was let in by, even if it's another that the new event accepts.
+- It's then judged and warned of like any other delivery for the new event.
+- Nothing moves, and she's told why, if the sheet can't be saved, or if since she was asked the
+  delivery has been changed or removed, or the event has been renamed, removed, given another date or
+  policy, or has passed.
+- Rows that are alike in all but their event and removal are told apart by their order. If one of
+  them is edited or deleted by hand while she's being asked, nothing moves.
+- A delivery isn't removed if another copy has moved it since the list was read.
