@@ -5,6 +5,7 @@ import ./days { Day }
 import ./findings { Inspection }
 import ./kitchen { Event, Product }
 import ./lot_code { Code }
+import ./makers { Reading }
 import ./rules
 
 pub type Count = Int where 1 <= it <= 999
@@ -81,6 +82,12 @@ pub spec fn is_clear_of_notices(delivery: Delivery, product: Product) -> Bool {
     and not rules.is_withdrawn_altogether(product.papers, delivery.day)
     and every reading in product.maker.readings(delivery.code(), delivery.day) {
       not rules.is_withdrawn(product.papers, reading)
+        // That holds whichever plant a code that isn't on file turns out to be.
+        and if reading.origin is :unlisted(_) {
+          every name: Text {
+            not rules.is_withdrawn(product.papers, Reading { ..reading, origin: :plant(name) })
+          }
+        }
     }
 }
 

@@ -44,6 +44,15 @@ test "any notice for its product could cover an accepted code that can't be read
   expect under_notice(smudged, ",,,") == :pull
 }
 
+test "a notice for its day at any plant could cover an accepted plant code that isn't on file" {
+  unknown = Delivery { ..chunks_delivery(), typed_code: "Z121526" }
+  expect under_notice(unknown, each("Reno,2026-12-15,2026-12-15,", "Albany,,,"))
+    == :look_again(:notice)
+  expect under_notice(unknown, each("Reno,2026-12-16,,", "Reno,,2026-12-14,", ",,,A121526"))
+    == :stands
+  expect under_notice(unknown, ",2026-12-15,2026-12-15,") == :pull
+}
+
 test "an accepted delivery still stands once the papers are in order, with or without marks" {
   marks = each("none", "Hologram")
   row = "X,Lakeside Kashrus,CHUNK-5,Albany,2026-01-01,2026-12-31,pareve,none,{marks}"

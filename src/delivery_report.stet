@@ -89,5 +89,10 @@ pub fn reasons(entry: Entry, records: Kitchen) -> List<Section> {
     return [unread] + report.possible_withdrawals(answer.possible_withdrawals(product.papers))
   }
 
-  report.reasons(answer, product)
+  // A reading names the notice that withdraws it, but not one that only may, at an unknown plant.
+  unnamed = answer.possible_withdrawals(product.papers).filter(notice => {
+    answer.verdict is :referred and not answer.readings.any(one => notice.covers(one.reading))
+  })
+
+  report.possible_withdrawals(unnamed) + report.reasons(answer, product)
 }

@@ -310,7 +310,7 @@ fn World.could_withdraw(self, carton: Carton) -> Bool {
   made = carton.code[1..].to_int() else panic("a code ends with its day")
   places = ["North", "South", "Elsewhere"].filter(place => match carton.code[0] {
     'B' => place != "Elsewhere"
-    'Z' => place == "Elsewhere"
+    'Z' => true  // It could be any plant.
     else => place[0] == carton.code[0]
   })
 

@@ -145,6 +145,21 @@ test "a code that can't be read is accepted only while no notice names its produ
   expect_shown(door.press(""), ["Withdrawn by CB alert 2. Certification ended"])
 }
 
+test "a plant code that isn't on file is accepted only while its day isn't withdrawn anywhere" {
+  var door = Door.new()
+  expect verdict_on(door.press("\rchips\rL6287-Z9\r")) == "REFERRED TO THE SUPERVISOR"
+  expect sentence_on(door.press("+")) == "It can't be accepted, because of HV alert 31."
+  expect verdict_on(door.press("\rL6307-Z9\r")) == "REFERRED TO THE SUPERVISOR"
+  expect sentence_on(door.press("+2\rA new plant\r")) == "Recorded: 2 cartons, ACCEPTED."
+
+  door.add_row("withdrawals.csv", alert_42)
+  expect verdict_on(door.press("\rL6307-Z9\r")) == "REFERRED TO THE SUPERVISOR"
+  frame = door.press(list)
+  expect listed_on(frame) == ["LOOK AGAIN L6307-Z9"]
+  expect warning_on(frame) == "1 delivery is LOOK AGAIN"
+  expect_shown(frame, ["HV alert 42", "Shared a line", "That plant code isn't on file."])
+}
+
 test "a mark that she found absent is recorded, and still counts" {
   var door = Door.new()
   door.add_row("certificates.csv", "HV-9,Harbor Vaad,CHIP-10,Newark,,,pareve,none,none")

@@ -49,6 +49,12 @@ pub fn Withdrawal.covers(self, reading: Reading) -> Bool {
   @scope is :production(plants, from, to) and is_within(reading, plants, from, to)
 }
 
+// A plant code that isn't on file could be any of the notice's plants.
+fn Withdrawal.may_cover(self, reading: Reading) -> Bool {
+  if reading.origin is :plant(_) { return @covers(reading) }
+  @scope is :production(_, from, to) and is_within(reading, none, from, to)
+}
+
 fn is_within(reading: Reading, plants: List<Text>?, from: Day?, to: Day?) -> Bool {
   if from is some(first) and reading.day < first { return false }
   if to is some(last) and reading.day > last { return false }
@@ -74,6 +80,6 @@ pub fn Papers.possible_withdrawals(self, readings: [Reading]) -> List<Frozen<Wit
   claim (result.size > 0) == rules.could_be_withdrawn(self, readings)
 
   @withdrawals.filter(withdrawal => {
-    readings.is_empty() or readings.any(reading => withdrawal.covers(reading))
+    readings.is_empty() or readings.any(reading => withdrawal.may_cover(reading))
   })
 }

@@ -46,10 +46,21 @@ pub spec fn is_withdrawn_altogether(papers: Papers, today: Int) -> Bool {
   }
 }
 
+// A notice withdraws that day's production at some plant.
+spec fn is_day_withdrawn(papers: Papers, day: Int) -> Bool {
+  any withdrawal in papers.withdrawals {
+    withdrawal.scope is :production(_, from, to)
+      and not (from is some(first) and day < first)
+      and not (to is some(last) and last < day)
+  }
+}
+
 // A notice could cover a code that has these readings.
 pub spec fn could_be_withdrawn(papers: Papers, readings: [Reading]) -> Bool {
-  (readings.size == 0 and papers.withdrawals.size > 0)
-    or any reading in readings { is_withdrawn(papers, reading) }
+  (readings.size == 0 and papers.withdrawals.size > 0) or any reading in readings {
+    is_withdrawn(papers, reading)
+      or (reading.origin is :unlisted(_) and is_day_withdrawn(papers, reading.day))
+  }
 }
 
 // Another certificate that could be about the same lot gives it a different status.
