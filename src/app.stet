@@ -123,7 +123,7 @@ pub fn App.remove_delivery(
   @reload(load)
   problem: Text = match outcome {
     :saved => return
-    :refused => "It wasn't removed, since its row in deliveries.csv has changed."
+    :refused(refusal) => "It wasn't removed, since {refusal.words}."
     :failed(cause) => "It wasn't removed, since that couldn't be saved: {cause}."
     :unconfirmed(cause) => "Its removal may not have been saved: {cause}."
   }

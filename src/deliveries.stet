@@ -41,6 +41,17 @@ pub fn Delivery.is_of(self, product: Product) -> Bool {
     and name_key(@maker_name) == name_key(product.maker.name)
 }
 
+pub fn Delivery.moved_to(self, event: Event) -> Delivery {
+  Delivery { ..self, event_name: event.name, event_day: event.day }
+}
+
+// Whether they're alike in all but their events.
+pub fn Delivery.is_like(self, other: Delivery) -> Bool {
+  // The codes come first since they're quick to compare, and seldom the same.
+  @typed_code == other.typed_code
+    and other == Delivery { ..self, event_name: other.event_name, event_day: other.event_day }
+}
+
 // It's judged as on the day that it came in, since it wasn't made later.
 pub fn Delivery.answer(self, event: Event, product: Product) -> Answer {
   inspection = @inspection.respelled(product.papers)

@@ -4,6 +4,7 @@ import unicode { name_key }
 import ./days { Day }
 import ./deliveries { Basis, Delivery }
 import ./findings { Inspection }
+import ./kitchen { Event }
 import ./ledger { Recorded }
 import ./sheet { Row }
 
@@ -68,13 +69,21 @@ pub fn empty() -> Text { "\u{feff}{columns.join(",")}\r\n" }
 // Adds a row to a sheet that has been read with no mistake.
 pub fn with_delivery(text: Str, delivery: Delivery) -> Text {
   cells = cells_of(delivery)
-  changed(text, headings => :append(headings.map(heading => cells.get(heading) else "")))
+  changed(text, headings => [:append(headings.map(heading => cells.get(heading) else ""))])
 }
 
 pub fn with_removal(text: Str, row: Size, today: Day) -> Text {
-  changed(text, headings => {
-    :set(row, headings.find("removed") else panic("the sheet has every column"), days.shown(today))
-  })
+  with_cells(text, row, [("removed", days.shown(today))])
+}
+
+pub fn with_move(text: Str, row: Size, event: Event) -> Text {
+  with_cells(text, row, [("event", event.name), ("event_date", days.shown(event.day))])
+}
+
+fn with_cells(text: Str, row: Size, cells: [(Str, Text)]) -> Text {
+  changed(text, headings => cells.map(((column, value)) => {
+    csv.Change.set(row, headings.find(column) else panic("the sheet has every column"), value)
+  }))
 }
 
 fn cells_of(delivery: Delivery) -> Map<Text, Text> {
@@ -99,14 +108,14 @@ fn cells_of(delivery: Delivery) -> Map<Text, Text> {
   cells
 }
 
-// She may have moved the columns or added her own, so `change` is given the headings. All else is
+// She may have moved the columns or added her own, so `changes` is given the headings. All else is
 // kept byte for byte.
-fn changed(text: Str, change: fn([Text]) -> csv.Change) -> Text {
+fn changed(text: Str, changes: fn([Text]) -> List<csv.Change>) -> Text {
   {
     var reader = csv.reader(text, ',')
     headings = sheet.read_headings(edit reader)
     writer = csv.Writer.for_people(',', headings.map(heading => format_of(heading)))
-    csv.with_changes(text, writer, [change(headings)])
+    csv.with_changes(text, writer, changes(headings))
   } catch _ {
     panic("the sheet has just been read")
   }

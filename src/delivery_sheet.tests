@@ -104,3 +104,20 @@ test "a removal changes one cell, whatever blank rows and line breaks are above 
   expect with_removal(text, read_all(text)[1].row, day("2027-01-11"))
     == "{above},{chips_row().trim()}2027-01-11\n"
 }
+
+test "a move changes two cells, wherever their columns are, and keeps her own" {
+  heading = deliveries_heading.replace("event,event_date", "Event_Date,Shelf,Event")
+  row = chips_row(event: "2027-01-10,\"top,\nleft\",Adler wedding")
+  text = "{heading}{row}\n{row}{row}"
+  moved = chips_row(event: "2027-01-12,\"top,\nleft\",Day school breakfast")
+  expect with_move(text, read_all(text)[1].row, fixtures.breakfast())
+    == "{heading}{row}\n{moved}{row}"
+}
+
+test "whatever an event is called, a move to it is read back the same" (named: List<u8>) {
+  name = if awkward_text(named).is_empty() { "x" } else { awkward_text(named) }
+  text = with_delivery(with_delivery(empty(), chunks_delivery()), chips_delivery())
+  event = Event { ..fixtures.breakfast(), name }
+  expect read_all(with_move(text, 2, event)).map(one => one.delivery)
+    == [Delivery { ..chunks_delivery(), event_name: name, event_day: event.day }, chips_delivery()]
+}

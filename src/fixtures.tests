@@ -3,7 +3,7 @@ import system { FakeDisk }
 import ./days { Day }
 import ./deliveries { Delivery }
 import ./findings { Inspection }
-import ./kitchen { Kitchen }
+import ./kitchen { Event, Kitchen }
 import ./load { Files }
 
 const sample_folder = embed "../sample/"
@@ -18,6 +18,8 @@ pub fn sample_files() -> Files {
 }
 
 pub fn sample_kitchen() -> Kitchen { load.from_files(sample_files(), sample_today()) }
+
+pub fn breakfast() -> Event { sample_kitchen().events[2] }
 
 // The sample kitchen, with `row` added to one of its files.
 pub fn sample_with(file: Str, row: Str) -> Kitchen {

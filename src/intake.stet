@@ -91,8 +91,8 @@ fn App.show_outcome(edit self, outcome: Outcome, before: Lookup, delivery: Deliv
   (intake, why): (Intake, Text?) = match outcome {
     :saved if is_unchanged => (:recorded(delivery), none)
     :saved => (:closed, "but the answer has changed since")
-    :refused if not notices.is_empty() => (:barred(notices), "since a notice could now cover it")
-    :refused => (:open, "since the answer has changed")
+    :refused(_) if not notices.is_empty() => (:barred(notices), "since a notice could now cover it")
+    :refused(refusal) => (:open, "since {refusal.words}")
     :failed(cause) => (:open, "since it couldn't be saved: {cause}")
     :unconfirmed(cause) => (:closed, "so look for it with Ctrl-L: {cause}")
   }
@@ -102,7 +102,7 @@ fn App.show_outcome(edit self, outcome: Outcome, before: Lookup, delivery: Deliv
 }
 
 table outcome_words(outcome: Outcome) -> Str {
-  :saved                 => "The delivery is recorded"
-  :refused or :failed(_) => "NOT RECORDED"
-  :unconfirmed(_)        => "This may NOT be recorded"
+  :saved                    => "The delivery is recorded"
+  :refused(_) or :failed(_) => "NOT RECORDED"
+  :unconfirmed(_)           => "This may NOT be recorded"
 }

@@ -379,7 +379,10 @@ fn check_deliveries(seed: u64) -> Set<Text> {
         change => {
           var files = at_entry.files()
           if sheet_text is some(text) { files["deliveries.csv"] = text }
-          sheet_text = store.changed_sheet(files, change, today) catch _ { return :refused }
+          sheet_text = store.changed_sheet(files, change, today) catch _ {
+            return :refused(:answer_changed)
+          }
+
           :saved
         },
       )

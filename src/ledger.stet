@@ -129,3 +129,30 @@ pub fn find_again(entries: [Entry], before: Recorded) -> Size? {
       entry => entry.recorded == Recorded { ..before, row: entry.recorded.row }
     )
 }
+
+// A delivery that she has chosen to move. The rows that are like it are its peers. This program
+// never changes their order, so its rank among them tells it from the others, even once one has
+// been moved or the rows have been renumbered.
+pub data Pick { recorded: Recorded, rank: Size, peer_count: Size }
+
+pub fn Pick.new(entries: [Entry], at: Size) -> Pick {
+  recorded = entries[at].recorded
+  peers = peers_of(entries, recorded.delivery)
+  rank = peers.find(at) else panic("it's like itself")
+  Pick { recorded, rank, peer_count: peers.size }
+}
+
+// Finds it in a sheet that has been read again, unless it has been changed or removed. If a peer is
+// missing, that may be the one that she chose.
+pub fn Pick.find(self, entries: [Entry]) -> Size? {
+  peers = peers_of(entries, @recorded.delivery)
+  if peers.size < @peer_count { return none }
+  at = peers[@rank]
+  found = entries[at].recorded
+  if found.delivery == @recorded.delivery and found.removed_on is none { at } else { none }
+}
+
+fn peers_of(entries: [Entry], delivery: Delivery) -> List<Size> {
+  positions = List.filled_by(entries.size, at => Size(at))
+  positions.filter(at => entries[at].recorded.delivery.is_like(delivery))
+}

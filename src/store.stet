@@ -1,25 +1,32 @@
 // Makes changes to deliveries.csv, taking turns with any other copy of the program.
 import io
+import unicode { name_key }
 import ./days { Day }
 import ./deliveries { Delivery }
 import ./delivery_sheet
-import ./kitchen { Kitchen }
-import ./ledger { Recorded }
+import ./kitchen { Event, Kitchen }
+import ./ledger { Pick, Recorded }
 import ./load { Files }
 import ./sheet { Mistake }
 
 // Another copy's turn takes a moment, unless that copy has been suspended.
 const longest_wait = 5s
 
-pub type Change = let_in(Delivery) | remove(Recorded)
+pub type Change = let_in(Delivery) | remove(Recorded) | move(Pick, Event)
 
 pub type Outcome =
   | saved              // It will outlast a power cut.
-  | refused            // The files no longer allow it.
+  | refused(Refusal)   // The files no longer allow it.
   | failed(Text)       // The sheet is as it was.
   | unconfirmed(Text)  // The disk failed once the sheet may already have been replaced.
 
-pub data Refused {}
+pub table Refusal  | words: Str {
+  answer_changed   | "the answer has changed"
+  row_changed      | "its row in deliveries.csv has changed"
+  delivery_changed | "it has been changed or removed in deliveries.csv"
+  event_changed    | "that event has been changed or removed in events.csv"
+  event_passed     | "that event has passed"
+}
 
 // The files are read during this copy's turn, so that a notice that's saved while it waits counts.
 pub fn save(folder: Path, change: Change, today: Day) -> Outcome {
@@ -33,7 +40,7 @@ pub fn save(folder: Path, change: Change, today: Day) -> Outcome {
     text.into_bytes()
   }) catch e {
     return match e {
-      Refused(_) => :refused
+      Refusal(refusal) => :refused(refusal)
       Mistake(mistake) => :failed(mistake.describe())
       io.Error(error) => {
         why = "{delivery_sheet.file_name}: {error.reason}"
@@ -60,13 +67,30 @@ pub fn changed_sheet(files: Files, change: Change, today: Day) -> Text {
   records = load.from_files(files, today)
   text: Text = files.get(delivery_sheet.file_name) else delivery_sheet.empty()
   match change {
-    :let_in(asked) => delivery_sheet.with_delivery(text, admit(asked, records) else fail Refused {})
+    :let_in(asked) =>
+      delivery_sheet.with_delivery(text, admit(asked, records) else fail Refusal.answer_changed)
     :remove(before) => {
-      found = records.deliveries[ledger.find_again(records.deliveries, before) else fail Refused {}]
+      at = ledger.find_again(records.deliveries, before) else fail Refusal.row_changed
+      found = records.deliveries[at]
       if found.recorded.removed_on is not none { return text }  // Another copy got there first.
       delivery_sheet.with_removal(text, found.recorded.row, today)
     }
+    :move(pick, event) =>
+      delivery_sheet.with_move(text, row_to_move(pick, event, records, today), event)
   }
+}
+
+// The cartons are already in the kitchen, so the papers can't stop a move. They're judged for the
+// new event as soon as the sheet is read again.
+fn row_to_move(pick: Pick, chosen: Event, records: Kitchen, today: Day) -> Size {
+  at = pick.find(records.deliveries) else fail Refusal.delivery_changed
+  is_unchanged = records.events.any(event => {
+    event.is_same(chosen) and name_key(event.policy.name) == name_key(chosen.policy.name)
+  })
+
+  if not is_unchanged { fail Refusal.event_changed }
+  if chosen.day < today { fail Refusal.event_passed }
+  records.deliveries[at].recorded.row
 }
 
 fn admit(asked: Delivery, records: Kitchen) -> Delivery? {

@@ -1,5 +1,7 @@
 import tasks
-import ./fixtures { chips_delivery, chunks_delivery, disk_with_sample, sample_files, sample_today }
+import ./fixtures {
+  breakfast, chips_delivery, chunks_delivery, disk_with_sample, sample_files, sample_today,
+}
 
 with Fs, Disk, FileInfo, FileControl = disk_with_sample()
 
@@ -32,7 +34,7 @@ test "nothing is let in if the files no longer give the verdict that she saw" {
     (chunks_delivery(), "withdrawals.csv", "CHIP-10,Newark,2026-10-12", "CHUNK-5,Albany,"),
   )
   edit_file(name, before, after)
-  expect let_in(delivery) == :refused and not io.exists("kitchen/deliveries.csv")
+  expect let_in(delivery) == :refused(:answer_changed) and not io.exists("kitchen/deliveries.csv")
 }
 
 test "the certificate that's recorded is the one that approves it at that moment" {
@@ -61,7 +63,7 @@ test "whichever step of a save fails, what she's told is true" {
   Fs.failing_changes = [each(0..12)]
   outcome = let_in(chunks_delivery())
   Fs.failing_changes = []
-  expect outcome is not :refused
+  expect outcome is not :refused(_)
   expect recorded() == if outcome is :failed(_) { before } else { before + [chunks_delivery()] }
 }
 
@@ -81,4 +83,75 @@ test "several copies that save at once each have their delivery kept" {
 
   expect outcomes == [:saved, :saved, :saved]
   expect recorded().map(delivery => delivery.count).sorted() == [1, 2, 3]
+}
+
+fn picked(at: Size) -> Pick {
+  Pick(load.from_folder("kitchen", sample_today()).deliveries, at)
+}
+
+fn move(pick: Pick, event: Event = breakfast()) -> Outcome {
+  save("kitchen", :move(pick, event), sample_today())
+}
+
+fn at_breakfast(delivery: Delivery) -> Delivery {
+  Delivery { ..delivery, event_name: "Day school breakfast", event_day: fixtures.day("2027-01-12") }
+}
+
+test "a move changes only its delivery's event, and moving back restores the sheet" {
+  for delivery in [chips_delivery(), chunks_delivery(), chunks_delivery()] {
+    expect let_in(delivery) == :saved
+  }
+
+  before = io.read("kitchen/deliveries.csv")
+  var expected = recorded()
+  at = each(0..3)
+  expected[at] = at_breakfast(expected[at])
+  expect move(picked(at)) == :saved and recorded() == expected
+  expect move(picked(at), fixtures.sample_kitchen().events[1]) == :saved
+  expect io.read("kitchen/deliveries.csv") == before
+}
+
+test "nothing moves if the delivery or the event has changed" {
+  (name, before, after, refusal) = each(
+    ("deliveries.csv", "12", "13", Refusal.delivery_changed),
+    ("deliveries.csv", "Adler", "Baum", Refusal.delivery_changed),
+    ("events.csv", "Day school", "Night school", Refusal.event_changed),
+    ("events.csv", "01-12", "01-13", Refusal.event_changed),
+    ("events.csv", "12,Dairy", "12,Meat", Refusal.event_changed),
+  )
+  expect let_in(chips_delivery()) == :saved
+  pick = picked(0)
+  edit_file(name, before, after)
+  sheet_before = io.read("kitchen/deliveries.csv")
+  expect move(pick) == :refused(refusal) and io.read("kitchen/deliveries.csv") == sheet_before
+}
+
+test "an event is the same whatever its capitals, but nothing moves to one that has passed" {
+  expect let_in(chips_delivery()) == :saved
+  edit_file("events.csv", "breakfast", "BREAKFAST")
+  edit_file("policy.csv", "Dairy", "DAIRY")
+  change = Change.move(picked(0), breakfast())
+  expect save("kitchen", change, breakfast().day + 1) == :refused(:event_passed)
+  expect save("kitchen", change, breakfast().day) == :saved
+}
+
+test "a delivery's twin is never moved in its place, whatever is done to the sheet by hand" {
+  (chips, other) = (fixtures.chips_row(), fixtures.chips_row("L6310-N2"))
+  (rows, moved_at): (List<Text>, Size?) = each(
+    ([other, chips, chips], some(2)),
+    ([chips, "\n", chips, chips], some(1)),
+    ([chips.replace(",,\n", ",,2027-01-10\n"), chips], some(1)),
+    ([chips, chips.replace(",,\n", ",,2027-01-10\n")], none),
+    ([chips, chips.replace("Adler", "Baum"), chips], none),
+    ([chips, other], none),
+    ([chips], none),
+    ([], none),
+  )
+  io.save("kitchen/deliveries.csv", fixtures.deliveries_heading + chips + chips)
+  pick = picked(1)
+  io.save("kitchen/deliveries.csv", fixtures.deliveries_heading + rows.join(""))
+  var expected = recorded()
+  if moved_at is some(at) { expected[at] = at_breakfast(expected[at]) }
+  expect move(pick) == if moved_at is none { :refused(:delivery_changed) } else { :saved }
+  expect recorded() == expected
 }
