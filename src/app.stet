@@ -1,16 +1,17 @@
 // Where the supervisor is in a look-up, and what she can do next. This knows nothing of the screen.
-part intake
+part intake, moving
 
 import ./alternatives
 import ./days { Day }
 import ./deliveries { Basis, Count, Delivery }
+import ./delivery_report
 import ./kitchen { Event, Kitchen, Product }
-import ./ledger { Recorded }
+import ./ledger { Pick, Recorded }
 import ./lookups { Lookup }
 import ./lot_code { Code }
 import ./papers { Withdrawal }
 import ./sheet { Mistake }
-import ./store { Change, Outcome }
+import ./store { Change, Outcome, Refusal }
 import ./wording { tidy }
 
 // Each step holds the choices that led to it.
@@ -21,7 +22,9 @@ pub type Step =
   | answered(Lookup, Intake)
 
 // The list of deliveries, which is shown in front of the step that she's at.
-pub data Listing { highlighted: Recorded? = none, is_confirming: Bool = false }
+pub data Listing { highlighted: Recorded? = none, activity: Activity = :browsing }
+
+pub type Activity = browsing | confirming_removal | moving(Move) | moved(receipt: Text)
 
 pub data App {
   // The state is copied at each key, and this keeps the records out of that copy.
@@ -95,9 +98,10 @@ spec fn is_about(step: Step, event: Event, product: Product) -> Bool {
   }
 }
 
-// Takes any answer off the screen, and finds her choices again in the new records.
+// Takes any answer or question off the screen, and finds her choices again in the new records.
 pub fn App.reload(edit self, load: fn() -> Kitchen fails Mistake) {
   if @step is :answered(_, _) { @go_back() }
+  if edit @listing is some(listing) { listing.activity = :browsing }
   records = load() catch mistake {
     @warning = "No case can be looked up until this is mended: {mistake.describe()}"
     @listing = none  // It could show a delivery as standing that the files now refuse.

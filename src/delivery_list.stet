@@ -20,6 +20,7 @@ fn show_deliveries(
 ) {
   records = copy state.kitchen
   edit listing = state.listing else return
+  var to_move: Size? = none
   ui.with_size((_, rows) => {
     at = choose_delivery(edit listing, records.deliveries, today) else return
 
@@ -29,29 +30,55 @@ fn show_deliveries(
       show_delivery(records.deliveries[at], records)
     })
 
-    if records.deliveries[at].standing is not :removed(_) and is_letter_pressed('x', "remove") {
-      listing.is_confirming = true
+    if records.deliveries[at].standing is not :removed(_) {
+      if is_letter_pressed('m', "move") { to_move = at }
+      if is_letter_pressed('x', "remove") { listing.activity = :confirming_removal }
     }
 
     if ui.is_pressed(:right, help: "read on") { ui.scroll_by("delivery {at}", 1) }
     if ui.is_pressed(:left) { ui.scroll_by("delivery {at}", -1) }
   })
 
+  if listing.activity is :moved(receipt) { ui.text(receipt, style: Style { bold: true }) }
   if confirm_removal(edit listing) and listing.highlighted is some(recorded) {
     state.remove_delivery(copy recorded, load, save)
   }
 
+  if to_move is some(at) { state.start_moving(at, today, load) }
   if ui.is_pressed(:escape, help: "back") { state.listing = none }
+}
+
+fn choose_destination(
+  edit state: App,
+  move: Move,
+  today: Day,
+  load: fn() -> Kitchen fails Mistake,
+  save: fn(Change) -> Outcome,
+) {
+  edit listing = state.listing else return
+  delivery = move.pick.recorded.delivery
+  bar("Product", shown_name(delivery.product_name))
+  ui.label("Code     {delivery.typed_code}, {delivery.count.with_noun("carton", "cartons")}")
+  var at = move.highlighted
+  ui.panel("Which event is it now for?", height: :fill, padding: (1, 0), () => {
+    at = event_table(move.offered, at, today)
+  })
+
+  bar("Selected", event_words(move.offered[at], today))
+  listing.activity = :moving(Move { ..move, highlighted: at })
+  is_entered = ui.is_pressed(:enter, help: "move")
+  if ui.is_pressed(:escape, help: "cancel") { listing.activity = :browsing }
+  if is_entered { state.move_delivery(move.pick, move.offered[at], load, save) }
 }
 
 // Returns true at a y. Any other key only cancels, except that one with Ctrl still does its job.
 fn confirm_removal(edit listing: Listing) -> Bool {
-  if not listing.is_confirming { return false }
+  if listing.activity is not :confirming_removal { return false }
   question = "Mark this delivery REMOVED? Press y, or any other key to cancel."
   ui.text(question, style: Style { bold: true })
   var is_confirmed = false
   ui.intercept_keys(event => {
-    listing.is_confirming = false
+    listing.activity = :browsing
     is_confirmed = event is :key(:char('y' | 'Y'), :plain)
     event is not :key(:char(_), :ctrl)
   })
@@ -81,7 +108,7 @@ fn choose_delivery(edit listing: Listing, entries: [Entry], today: Day) -> Size?
       ui.label(cells[column], style: Style { color })
     })
 
-    if at != before { listing.is_confirming = false }  // The mouse has chosen another.
+    if at != before { listing.activity = :browsing }  // What was asked or said was about another.
     listing.highlighted = entries[order[at]].recorded
     chosen = order[at]
   })

@@ -255,5 +255,5 @@ test "names of 120 characters are whole in the list, beside the notice" {
 test "the list and the questions can be drawn at any size" (columns: u8, rows: u8) {
   var door = Door.with_deliveries([chips_row("L6287-N2")])
   door.session.resize((Int(columns), Int(rows)))
-  for keys in ["\rbars\r26\r+", "1\r", "why\r", list, "x", "y"] { _ = door.press(keys) }
+  for keys in ["\rbars\r26\r+", "1\r", "why\r", list, "m", "\r", "x", "y"] { _ = door.press(keys) }
 }

@@ -142,6 +142,10 @@ pub fn Pick.new(entries: [Entry], at: Size) -> Pick {
   Pick { recorded, rank, peer_count: peers.size }
 }
 
+pub fn Pick.moved_to(self, event: Event) -> Pick {
+  Pick { ..self, recorded: Recorded { ..@recorded, delivery: @recorded.delivery.moved_to(event) } }
+}
+
 // Finds it in a sheet that has been read again, unless it has been changed or removed. If a peer is
 // missing, that may be the one that she chose.
 pub fn Pick.find(self, entries: [Entry]) -> Size? {

@@ -5,7 +5,7 @@ import unicode
 import extra/term_ui as ui
 import extra/tui { Color, Style }
 import ./answers { Verdict }
-import ./app { App, Intake, Listing, Question }
+import ./app { App, Intake, Listing, Move, Question }
 import ./days { Day }
 import ./deliveries { Standing }
 import ./delivery_report
@@ -44,6 +44,8 @@ pub fn show(
     title_bar(state.kitchen, today)
     if state.listing is none {
       show_step(edit state, today, load, save)
+    } else if state.listing?.activity is some(:moving(move)) {
+      choose_destination(edit state, move, today, load, save)
     } else {
       show_deliveries(edit state, today, load, save)
     }
@@ -98,12 +100,7 @@ fn choose_event(edit state: App, today: Day) {
   ui.panel("Which event is this delivery for?", height: :fill, padding: (1, 0), () => {
     if events.is_empty() { return ui.text("There are no events in events.csv.") }
     before = events.find_where(event => state.highlighted_event?.is_same(event) else false) else 0
-    at = ui.table_list("events", event_columns, events.size, before, (row, column) => {
-      event = events[row]
-      cells = [event.name, event.policy.name, days.shown(event.day), how_soon(event.day, today)]
-      ui.label(cells[column], style: Style { dim: event.day < today })
-    })
-
+    at = event_table(events, before, today)
     selected = event_words(events[at], today)
     state.highlighted_event = events[at]
     if ui.is_pressed(:enter, help: "choose") { state.choose_event(events[at]) }
@@ -111,6 +108,15 @@ fn choose_event(edit state: App, today: Day) {
 
   if selected is some(words) { bar("Selected", words) }
   if is_letter_pressed('q', "quit") { ui.quit() }
+}
+
+// Returns the position of the one that's now highlighted.
+fn event_table(events: [Event], highlighted: Size, today: Day) -> Size {
+  ui.table_list("events", event_columns, events.size, highlighted, (row, column) => {
+    event = events[row]
+    cells = [event.name, event.policy.name, days.shown(event.day), how_soon(event.day, today)]
+    ui.label(cells[column], style: Style { dim: event.day < today })
+  })
 }
 
 fn choose_product(edit state: App, event: Event, today: Day) {

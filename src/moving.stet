@@ -1,0 +1,76 @@
+// Moving a delivery to another event.
+part of app
+
+// The question of which event a delivery is now for. Its events are fixed when it's asked, so that
+// Enter can't land on another at midnight.
+pub data Move { pick: Pick, offered: List<Event>, highlighted: Size = 0 }
+
+// The files are read first, so that she's offered an event that she has just added.
+pub fn App.start_moving(
+  edit self,
+  position: Size,
+  today: Day,
+  load: fn() -> Kitchen fails Mistake,
+) {
+  pick = Pick(@kitchen.deliveries, position)
+  @reload(load)
+  edit listing = @listing else return
+  at = pick.find(@kitchen.deliveries) else {
+    @warning = "It can't be moved, since {Refusal.delivery_changed.words}."
+    return
+  }
+
+  offered = destinations(@kitchen.events, pick.recorded.delivery, today)
+  if offered.is_empty() {
+    @warning = "There's no event to move it to, since no other is today or later."
+  } else {
+    listing.activity = :moving(Move { pick: Pick(@kitchen.deliveries, at), offered })
+  }
+}
+
+fn destinations(events: [Event], delivery: Delivery, today: Day) -> List<Event> {
+  events
+    .filter(event => event.day >= today and not delivery.is_for(event))
+    .sorted_by(event => event.day)
+}
+
+pub fn App.move_delivery(
+  edit self,
+  pick: Pick,
+  event: Event,
+  load: fn() -> Kitchen fails Mistake,
+  save: fn(Change) -> Outcome,
+) {
+  outcome = save(:move(pick, event))
+  @reload(load)
+  problem: Text = match outcome {
+    :saved => return @show_move(pick, event)
+    :refused(refusal) => "It wasn't moved, since {refusal.words}."
+    :failed(cause) => "It wasn't moved, since that couldn't be saved: {cause}."
+    :unconfirmed(cause) => "Its move may not have been saved: {cause}."
+  }
+
+  @warning = problem
+}
+
+// Keeps the highlight on the delivery, and gives a plain receipt only if it stands where it now is.
+fn App.show_move(edit self, pick: Pick, event: Event) {
+  words = "Moved to {event.name}, on {days.shown(event.day)}"
+  edit listing = @listing else {
+    @warning = "{words}. {@warning else panic("only a mistake closes the list")}"
+    return
+  }
+
+  at = pick.moved_to(event).find(@kitchen.deliveries) else {
+    @warning = "{words}, but it has been changed since."
+    return
+  }
+
+  entry = @kitchen.deliveries[at]
+  listing.highlighted = entry.recorded
+  if entry.standing is :stands {
+    listing.activity = :moved("{words}.")
+  } else {
+    @warning = "{words}, but there it's {delivery_report.status(entry)}."
+  }
+}
