@@ -130,6 +130,16 @@ pub fn find_again(entries: [Entry], before: Recorded) -> Size? {
     )
 }
 
+// Whether its row is now for another event, so that `find_again` could only find a twin.
+pub fn has_moved(entries: [Entry], before: Recorded) -> Bool {
+  entries.any(entry => {
+    delivery = entry.recorded.delivery
+    entry.recorded.row == before.row
+      and delivery.is_like(before.delivery)
+      and delivery != before.delivery
+  })
+}
+
 // A delivery that she has chosen to move. The rows that are like it are its peers. This program
 // never changes their order, so its rank among them tells it from the others, even once one has
 // been moved or the rows have been renumbered.

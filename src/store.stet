@@ -70,6 +70,7 @@ pub fn changed_sheet(files: Files, change: Change, today: Day) -> Text {
     :let_in(asked) =>
       delivery_sheet.with_delivery(text, admit(asked, records) else fail Refusal.answer_changed)
     :remove(before) => {
+      if ledger.has_moved(records.deliveries, before) { fail Refusal.row_changed }
       at = ledger.find_again(records.deliveries, before) else fail Refusal.row_changed
       found = records.deliveries[at]
       if found.recorded.removed_on is not none { return text }  // Another copy got there first.
