@@ -64,3 +64,33 @@ test "whatever fails, a delivery is in the list if she was told so, and not if s
     }
   })
 }
+
+test "whatever fails, a delivery has moved if she was told so, and not if she was told not"
+    with scenarios {
+  in_sample_kitchen(() => {
+    codes = ["2640G1", "2641G1"]
+    for code in codes { expect press(counting(code), "\r", "Recorded") }
+    copies = ["\x0c\x1b[Bm", "\x0cm"].map(keys => {
+      program = started()
+      expect press(program, keys, "now for?")
+      program
+    })
+
+    simulate(() => {
+      for program in copies { program.type_text("\r") }
+      scenarios.wait(1m)
+    })
+
+    told = copies.map(program => screen(program))
+    scenarios.power_loss()
+    reader = started()
+    expect press(reader, "\x0c", "2640G1")
+    listed = screen(reader)
+    for at, code in codes {
+      rows = listed.lines().filter(line => line.contains("APPROVED   2027-01-10 {code}"))
+      expect rows.size == 1
+      if told[at].contains("Moved to") { expect rows[0].contains("Day school") }
+      if told[at].contains("wasn't moved") { expect rows[0].contains("Adler wedding") }
+    }
+  })
+}

@@ -155,3 +155,52 @@ test "a delivery's twin is never moved in its place, whatever is done to the she
   expect move(pick) == if moved_at is none { :refused(:delivery_changed) } else { :saved }
   expect recorded() == expected
 }
+
+test "whichever step of a move fails, or loses power, what she's told is true" {
+  expect let_in(chips_delivery()) == :saved and let_in(chunks_delivery()) == :saved
+  (before, after) = (recorded(), [at_breakfast(chips_delivery()), chunks_delivery()])
+  pick = picked(0)
+  loses_power = each(false, true)
+  if loses_power { Disk.power_loss_after = each(0..12) } else { Fs.failing_changes = [each(0..12)] }
+  outcome = move(pick)
+  Fs.failing_changes = []
+  if loses_power { Disk.restart(each(0..10)) }
+  expect match outcome {
+    :saved => recorded() == after
+    :failed(_) => recorded() == before
+    :unconfirmed(_) => recorded() == after or (loses_power and recorded() == before)
+    :refused(_) => false
+  }
+}
+
+test "of several copies that move one delivery at once, just one does, and the rest is kept" {
+  expect let_in(chips_delivery()) == :saved and let_in(chips_delivery()) == :saved
+  events = fixtures.sample_kitchen().events
+  changes: List<Change> = [
+    :move(picked(0), events[2]),
+    :move(picked(0), events[3]),
+    :move(picked(1), events[2]),
+    :let_in(chips_delivery()),
+  ]
+  outcomes =
+    simulate(only: [], () => tasks.map(changes, change => save("kitchen", change, sample_today())))
+  winner = if outcomes[0] == :saved { 0 } else { 1 }
+  expect outcomes[1 - winner] == :refused(:delivery_changed)
+    and outcomes.count(one => one == :saved) == 3
+  expect recorded().map(delivery => delivery.event_name)
+    == [events[2 + winner].name, events[2].name, events[1].name]
+}
+
+test "if the disk fails while two copies move deliveries, neither is wrongly told that it failed" {
+  before = [chips_delivery(), chunks_delivery()]
+  for delivery in before { expect let_in(delivery) == :saved }
+  changes = List.filled_by(2, at => Change.move(picked(at), breakfast()))
+  Fs.failing_changes = [each(0..12)]
+  outcomes =
+    simulate(only: [], () => tasks.map(changes, change => save("kitchen", change, sample_today())))
+  Fs.failing_changes = []
+  for at, outcome in outcomes {
+    if outcome is :saved { expect recorded()[at] == at_breakfast(before[at]) }
+    if outcome is :failed(_) { expect recorded()[at] == before[at] }
+  }
+}
