@@ -33,10 +33,10 @@ pub fn save(folder: Path, change: Change, today: Day) -> Outcome {
   claim if result is :saved { io.update returned _ }
 
   path: Path = "{folder}/{delivery_sheet.file_name}"
-  var meant: Text? = none
+  var meant: Replacement? = none
   io.update(path, wait: longest_wait, contents => {
     text = changed_sheet(load.read_files(folder, contents), change, today)
-    meant = text
+    meant = Replacement { before: copy (contents else []), after: text }
     text.into_bytes()
   }) catch e {
     return match e {
@@ -44,7 +44,11 @@ pub fn save(folder: Path, change: Change, today: Day) -> Outcome {
       Mistake(mistake) => :failed(mistake.describe())
       io.Error(error) => {
         why = "{delivery_sheet.file_name}: {error.reason}"
-        if meant is some(text) and may_hold(path, text) { :unconfirmed(why) } else { :failed(why) }
+        if meant is some(replacement) and may_hold(path, replacement) {
+          :unconfirmed(why)
+        } else {
+          :failed(why)
+        }
       }
     }
   }
@@ -52,10 +56,12 @@ pub fn save(folder: Path, change: Change, today: Day) -> Outcome {
   :saved
 }
 
-// Another copy may have added to it since.
-fn may_hold(path: Path, text: Str) -> Bool {
+data Replacement { before: List<u8>, after: Text }
+
+// Another copy may have added to the sheet since. If it has changed a row, there's no telling.
+fn may_hold(path: Path, replacement: Replacement) -> Bool {
   contents = io.read(path) catch e { return e.reason is not :missing }
-  contents.starts_with(text)
+  contents.starts_with(replacement.after) or not contents.starts_with(replacement.before)
 }
 
 // Returns the new text of deliveries.csv. Nothing is changed while any file has a mistake.

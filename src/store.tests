@@ -204,3 +204,18 @@ test "if the disk fails while two copies move deliveries, neither is wrongly tol
     if outcome is :failed(_) { expect recorded()[at] == before[at] }
   }
 }
+
+test "a save isn't taken for lost because another copy has moved a delivery since" {
+  expect let_in(chips_delivery()) == :saved and let_in(chunks_delivery()) == :saved
+  before = io.read_text("kitchen/deliveries.csv")
+  replacement = Replacement {
+    before: copy before.bytes,
+    after: delivery_sheet.with_move(before, 2, breakfast()),
+  }
+
+  is_replaced = each(false, true)
+  if is_replaced { expect move(picked(0)) == :saved }
+  expect let_in(chips_delivery()) == :saved
+  expect may_hold("kitchen/deliveries.csv", replacement) == is_replaced
+  expect move(picked(1)) == :saved and may_hold("kitchen/deliveries.csv", replacement)
+}
