@@ -1,5 +1,5 @@
 #!/usr/bin/env python3
-"""Lets cartons in with the built program, $PROGRAM, on pseudo-terminals and a real disk."""
+"""Lets cartons in and moves them with the built program, $PROGRAM, on pseudo-terminals and a real disk."""
 import codecs
 import csv
 import datetime
@@ -95,6 +95,22 @@ def two_copies():
         assert sheet.read_bytes() == (SHEET.parent / sheet.name).read_bytes()
 
 
+def moves():
+    """Goes on from `two_copies`, so the nine cartons are at the top of the list."""
+    first, second = Copy(), Copy()
+    for copy in [first, second]:
+        copy.press(LIST + "m", "now for?", "9 cartons")
+    first.press("\r", "Moved to Day school breakfast")
+    first.program.kill()
+    moved = SHEET.read_bytes()
+    second.press("\x1b[B\r", "It wasn't moved, since it has been changed")
+
+    resource.prlimit(second.program.pid, resource.RLIMIT_FSIZE, (100, 100))
+    second.press("m\r", "It wasn't moved, since that couldn't be saved")
+    assert SHEET.read_bytes() == moved
+    Copy().press(LIST, "Event    Day school breakfast, on 2027-01-12", "2027-01-10, 9 cartons")
+
+
 def ten_thousand_deliveries():
     """No two are alike, and they're of the products whose codes take longest to read."""
     heading = SHEET.read_text("utf-8-sig").splitlines()[0]
@@ -121,7 +137,10 @@ def ten_thousand_deliveries():
     assert min(times) < 1
 
     copy.press("L6307-N2\ryy+", "How many")
-    for keys, shown in [("12\r", "Recorded"), (LIST, "Status   PULL"), ("xy", "REMOVED on")]:
+    for keys, shown in [
+        ("12\r", "Recorded"), (LIST, "Status   PULL"), ("m", "now for?"), ("\r", "Moved to"),
+        ("xy", "REMOVED on"),
+    ]:
         print(f"{copy.press(keys, shown):.2f} s for {keys!r}")
     assert len(SHEET.read_text().splitlines()) == 1 + 10_001
 
@@ -129,6 +148,7 @@ def ten_thousand_deliveries():
 shutil.copytree(SAMPLE, "kitchen")
 try:
     two_copies()
+    moves()
     ten_thousand_deliveries()
 finally:
     for program in running:
