@@ -47,6 +47,13 @@ pub fn Delivery.moved_to(self, event: Event) -> Delivery {
 
 // Whether they're alike in all but their events.
 pub fn Delivery.is_like(self, other: Delivery) -> Bool {
+  claim result
+    == (@day == other.day
+      and (@stock_code, @product_name, @maker_name)
+        == (other.stock_code, other.product_name, other.maker_name)
+      and (@typed_code, @count) == (other.typed_code, other.count)
+      and (@inspection, @basis) == (other.inspection, other.basis))
+
   // The codes come first since they're quick to compare, and seldom the same.
   @typed_code == other.typed_code
     and other == Delivery { ..self, event_name: other.event_name, event_day: other.event_day }

@@ -143,9 +143,13 @@ pub fn has_moved(entries: [Entry], before: Recorded) -> Bool {
 // A delivery that she has chosen to move. The rows that are like it are its peers. This program
 // never changes their order, so its rank among them tells it from the others, even once one has
 // been moved or the rows have been renumbered.
-pub data Pick { recorded: Recorded, rank: Size, peer_count: Size }
+pub data Pick { recorded: Recorded, rank: Size, peer_count: Size } where rank < peer_count
 
 pub fn Pick.new(entries: [Entry], at: Size) -> Pick {
+  claim result.recorded == entries[at].recorded
+  claim result.rank == peers_above(entries, at, result.recorded.delivery)
+  claim result.peer_count == peers_above(entries, entries.size, result.recorded.delivery)
+
   recorded = entries[at].recorded
   peers = peers_of(entries, recorded.delivery)
   rank = peers.find(at) else panic("it's like itself")
@@ -159,6 +163,20 @@ pub fn Pick.moved_to(self, event: Event) -> Pick {
 // Finds it in a sheet that has been read again, unless it has been changed or removed. If a peer is
 // missing, that may be the one that she chose.
 pub fn Pick.find(self, entries: [Entry]) -> Size? {
+  claim if result is some(at) {
+    at < entries.size
+      and entries[at].recorded.delivery == @recorded.delivery
+      and entries[at].recorded.removed_on is none
+  }
+
+  claim every at in 0..entries.size {
+    (result == some(at))
+      == (entries[at].recorded.delivery == @recorded.delivery
+        and entries[at].recorded.removed_on is none
+        and peers_above(entries, at, @recorded.delivery) == @rank
+        and peers_above(entries, entries.size, @recorded.delivery) >= @peer_count)
+  }
+
   peers = peers_of(entries, @recorded.delivery)
   if peers.size < @peer_count { return none }
   at = peers[@rank]
@@ -166,7 +184,77 @@ pub fn Pick.find(self, entries: [Entry]) -> Size? {
   if found.delivery == @recorded.delivery and found.removed_on is none { at } else { none }
 }
 
+// Whatever other copies have added, moved or removed, it finds that very row or nothing, and
+// nothing only if that row has been moved or removed.
+pub proof fn pick_is_never_mistaken(before: [Entry], after: [Entry], at: Size) {
+  require at < before.size, keeps_rows(before, after)
+
+  claim Pick(before, at).find(after)
+    == if after[at].recorded.delivery == before[at].recorded.delivery
+        and after[at].recorded.removed_on is none {
+          some(at)
+        } else {
+          none
+        }
+
+  peers_are_kept(before, after, at, before[at].recorded.delivery)
+  peers_are_kept(before, after, after.size, before[at].recorded.delivery)
+}
+
+// Rows have at most been added at the end, moved to other events or marked REMOVED.
+pub spec fn keeps_rows(before: [Entry], after: [Entry]) -> Bool {
+  before.size <= after.size
+    and every at, entry in before { after[at].recorded.delivery.is_like(entry.recorded.delivery) }
+}
+
 fn peers_of(entries: [Entry], delivery: Delivery) -> List<Size> {
-  positions = List.filled_by(entries.size, at => Size(at))
-  positions.filter(at => entries[at].recorded.delivery.is_like(delivery))
+  claim are_peers(result, entries, entries.size, delivery)
+
+  var peers = List<Size>()
+  for at, entry in entries {
+    invariant are_peers(peers, entries, at, delivery)
+
+    if entry.recorded.delivery.is_like(delivery) { peers.push(at) }
+  }
+
+  peers
+}
+
+// These are the positions of its peers above `end`, each at its rank.
+spec fn are_peers(peers: [Size], entries: [Entry], end: Size, delivery: Delivery) -> Bool {
+  peers.size == peers_above(entries, end, delivery)
+    and (every rank, at in peers {
+      at < end and is_peer(entries, at, delivery) and peers_above(entries, at, delivery) == rank
+    })
+    and every at in 0..end {
+      if is_peer(entries, at, delivery) {
+        peers.get(peers_above(entries, at, delivery)) == some(at)
+      }
+    }
+}
+
+spec fn is_peer(entries: [Entry], at: Int, delivery: Delivery) -> Bool {
+  0 <= at < entries.size and entries[at].recorded.delivery.is_like(delivery)
+}
+
+spec fn peers_above(entries: [Entry], end: Int, delivery: Delivery) -> Int {
+  claim result >= 0
+
+  if end <= 0 { return 0 }
+  peers_above(entries, end - 1, delivery) + if is_peer(entries, end - 1, delivery) { 1 } else { 0 }
+}
+
+proof fn peers_are_kept(before: [Entry], after: [Entry], end: Size, delivery: Delivery) {
+  require keeps_rows(before, after)
+
+  claim peers_above(before, end, delivery) <= peers_above(after, end, delivery)
+  claim if end <= before.size {
+    peers_above(before, end, delivery) == peers_above(after, end, delivery)
+  }
+
+  claim if end >= before.size {
+    peers_above(before, end, delivery) == peers_above(before, before.size, delivery)
+  }
+
+  if end > 0 { peers_are_kept(before, after, end - 1, delivery) }
 }

@@ -29,6 +29,12 @@ pub fn App.start_moving(
 }
 
 fn destinations(events: [Event], delivery: Delivery, today: Day) -> List<Event> {
+  claim every event: Event {
+    result.has(event) == (events.has(event) and event.day >= today and not delivery.is_for(event))
+  }
+
+  claim every later in 1..result.size { result[later - 1].day <= result[later].day }
+
   events
     .filter(event => event.day >= today and not delivery.is_for(event))
     .sorted_by(event => event.day)
@@ -43,8 +49,24 @@ pub fn App.move_delivery(
 ) {
   outcome = save(:move(pick, event))
   @reload(load)
+  @show_move(outcome, pick, event)
+}
+
+fn App.show_move(edit self, outcome: Outcome, pick: Pick, event: Event) {
+  // There's a receipt only for a move that was saved, and a delivery that stands where it now is.
+  claim if has_receipt(self) and not has_receipt(old self) {
+    outcome is :saved and any entry in @kitchen.deliveries {
+      @listing?.highlighted == entry.recorded
+        and entry.recorded.delivery == pick.recorded.delivery.moved_to(event)
+        and entry.standing is :stands
+    }
+  }
+
+  // Anything else comes with a warning.
+  claim has_receipt(self) or @warning is not none
+
   problem: Text = match outcome {
-    :saved => return @show_move(pick, event)
+    :saved => return @show_saved_move(pick, event)
     :refused(refusal) => "It wasn't moved, since {refusal.words}."
     :failed(cause) => "It wasn't moved, since that couldn't be saved: {cause}."
     :unconfirmed(cause) => "Its move may not have been saved: {cause}."
@@ -53,8 +75,12 @@ pub fn App.move_delivery(
   @warning = problem
 }
 
-// Keeps the highlight on the delivery, and gives a plain receipt only if it stands where it now is.
-fn App.show_move(edit self, pick: Pick, event: Event) {
+spec fn has_receipt(state: App) -> Bool {
+  state.listing is some(listing) and listing.activity is :moved(_)
+}
+
+// The highlight follows the delivery, which may now be elsewhere in the list.
+fn App.show_saved_move(edit self, pick: Pick, event: Event) {
   words = "Moved to {event.name}, on {days.shown(event.day)}"
   edit listing = @listing else {
     @warning = "{words}. {@warning else panic("only a mistake closes the list")}"

@@ -70,6 +70,13 @@ pub fn changed_sheet(files: Files, change: Change, today: Day) -> Text {
     last load.from_files returned records and last admit(_, records) returned some(delivery)
   }
 
+  claim before delivery_sheet.with_move(_, row, event) {
+    change is :move(pick, chosen)
+      and event == chosen
+      and last load.from_files returned records
+      and may_move(pick, event, row, records, today)
+  }
+
   records = load.from_files(files, today)
   text: Text = files.get(delivery_sheet.file_name) else delivery_sheet.empty()
   match change {
@@ -90,6 +97,10 @@ pub fn changed_sheet(files: Files, change: Change, today: Day) -> Text {
 // The cartons are already in the kitchen, so the papers can't stop a move. They're judged for the
 // new event as soon as the sheet is read again.
 fn row_to_move(pick: Pick, chosen: Event, records: Kitchen, today: Day) -> Size {
+  claim if succeeds { may_move(pick, chosen, result, records, today) }
+  claim succeeds
+    == (pick.find(records.deliveries) is not none and is_still_to_come(chosen, records, today))
+
   at = pick.find(records.deliveries) else fail Refusal.delivery_changed
   is_unchanged = records.events.any(event => {
     event.is_same(chosen) and name_key(event.policy.name) == name_key(chosen.policy.name)
@@ -98,6 +109,21 @@ fn row_to_move(pick: Pick, chosen: Event, records: Kitchen, today: Day) -> Size 
   if not is_unchanged { fail Refusal.event_changed }
   if chosen.day < today { fail Refusal.event_passed }
   records.deliveries[at].recorded.row
+}
+
+spec fn may_move(pick: Pick, chosen: Event, row: Size, records: Kitchen, today: Day) -> Bool {
+  is_still_to_come(chosen, records, today)
+    and pick.find(records.deliveries) is some(at)
+    and records.deliveries[at].recorded
+      == Recorded { row, delivery: pick.recorded.delivery, removed_on: none }
+}
+
+spec fn is_still_to_come(chosen: Event, records: Kitchen, today: Day) -> Bool {
+  any event in records.events {
+    name_key(event.name) == name_key(chosen.name)
+      and name_key(event.policy.name) == name_key(chosen.policy.name)
+      and event.day == chosen.day >= today
+  }
 }
 
 fn admit(asked: Delivery, records: Kitchen) -> Delivery? {
