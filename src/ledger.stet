@@ -197,6 +197,7 @@ pub proof fn pick_is_never_mistaken(before: [Entry], after: [Entry], at: Size) {
           none
         }
 
+  // Its rank is the same, and it has no fewer peers.
   peers_are_kept(before, after, at, before[at].recorded.delivery)
   peers_are_kept(before, after, after.size, before[at].recorded.delivery)
 }
@@ -212,6 +213,7 @@ fn peers_of(entries: [Entry], delivery: Delivery) -> List<Size> {
 
   var peers = List<Size>()
   for at, entry in entries {
+    // Each peer so far has gone in at its rank.
     invariant are_peers(peers, entries, at, delivery)
 
     if entry.recorded.delivery.is_like(delivery) { peers.push(at) }
