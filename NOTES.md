@@ -117,5 +117,6 @@
   delivery has been changed or removed, or the event has been renamed, removed, given another date or
   policy, or has passed.
 - Rows that are alike in all but their event and removal are told apart by their order. If one of
-  them is edited or deleted by hand while she's being asked, nothing moves.
+  them is edited or deleted by hand after the list is read, or another event's is sorted into its
+  place, nothing moves, and she can try again.
 - A delivery isn't removed if another copy has moved it since the list was read.
