@@ -62,3 +62,55 @@ Each was tried, and does what NOTES.md or README.md says. Those that could hurt 
    look-up of any product takes 16 s, though all those deliveries are for a past event.
 9. **Should "Moved to …, but there it's PULL" go when the highlight does?** It stays below an APPROVED
    delivery after Down, and on the code screen after Esc.
+
+## 2027-01-09, a second review of the same code
+The first review was mostly of moves and the sheet, so this one is of the look-up at the door: what
+an answer shows, certificates that overlap, the other seven files, the clock and the terminal. Cases
+start as they do above. The two bugs above weren't tried again, and no code has changed since.
+
+These went as they should: the folder replaced, or its link pointed elsewhere, while in use; a sheet
+with CR line ends (refused); midnight on the real clock, with a count half typed; time zones; the
+years 0000 and 9999; signals, and a closed terminal; a removal undone by hand; escape codes in a
+notice; 300 kitchens with odd names and marks, each let in and moved; 40 runs of 900 random keys,
+resizes and file edits (no panic); 3,000 alternatives (0.2 s); and a notice that names 1,000 lots of
+100 products (2.5 s for each look-up).
+
+### Bugs
+1. **A referral hides the certificate that says the lot is dairy, if another has a blank.** Add
+   `LK-4420,Lakeside Kashrus,CHUNK-5,Reno,2026-06-01,2027-05-31,dairy,none,Lakeside Kashrus symbol` to
+   certificates.csv. For the wedding, which is a meat meal, look up the chunks `R121226`.
+   - Right: the answer opens LK-4420, and says that it's dairy. SPEC.md says "The program opens the
+     applicable certificate", and that's the only one that names this plant and covers this day. The
+     decision is hers, and this is the fact that she most needs. `R111126`, made a month earlier, does
+     show it.
+   - Seen: REFERRED, and the only reason is "LK-4415 doesn't say which plants it covers." The only
+     certificate that's opened is LK-4415, which says **pareve**. Neither LK-4420 nor the word dairy
+     is anywhere in the answer. `+` accepts the cartons for the wedding, and they're listed as ACCEPTED.
+   - Another kind of blank does the same. Add only
+     `HV-2700,Harbor Vaad,CHIP-10,Lille,2026-01-01,2026-12-31,,none,Harbor Vaad symbol`, and the chips
+     `L6307-F1` are referred with no mention of CB-0877, which says that they're dairy.
+
+### For the owner to decide
+Each was tried, and NOTES.md and README.md don't rule it out. Those that could hurt most are first.
+
+1. **Should an ACCEPTED delivery be warned of when a new certificate says that it's dairy?** Accept the
+   chunks `R121226` for the wedding, and only then add LK-4420, as in the bug. It stays ACCEPTED, with
+   no warning, and the list doesn't mention LK-4420.
+2. **Should a carton be refused if it lacks a mark that every certificate needs?** In the sample as it
+   is, look up the chunks `A121226`, and answer `n` to the Lakeside Kashrus symbol. It's REFERRED, and
+   can be accepted, because LK-4415 has a blank, though LK-4415 needs that same symbol. Her "no" is
+   gone from the answer, which says "The papers on file don't settle it." `A111126` is refused.
+3. **Should an alternative show its stock code?** Add a `CHIP-10D` with the same name, maker and kind
+   as the chips, certified as dairy from Newark. Its `L6307-N2` is refused, and just below is "Approved
+   alternative: Dark chocolate chips, 10 kg, by Alder Cocoa", from Newark, with dates that include this
+   carton's. That means CHIP-10, but it reads as the carton in her hand.
+4. **Should a plant whose maker has no product or pattern be a mistake in the file?** Mistype Tema's
+   maker as `Alder Coca` in plants.csv, and nothing is reported. The uncertified chips `L6307-T4` are
+   then referred, not refused. If Tema also prints `N2`, `L6307-N2` is approved, not referred.
+5. **Should README.md warn of a certificates.csv that's cut short?** It warns only of lost notices and
+   deliveries. Cut the file just after HV-2611's first mark, and the chips `L6307-N2` are APPROVED
+   without the word PAREVE being asked for.
+6. **Can a certificate have two agencies?** With `Harbor Vaad; Lakeside Kashrus` as HV-2611's agency,
+   the file loads and the chips `L6307-N2` are refused, though the wedding accepts both.
+7. **Should a deliveries.csv that's a broken link be reported?** The list says "Nothing has been let in
+   yet", as for a deleted file in question 3 of the first review. A save does fail, and says so.
