@@ -23,6 +23,18 @@ test "typing narrows the products, and the selection returns to the top" {
   expect door.press(escape).text().contains("Which event")
 }
 
+const milk_chips = `CHIP-1,"Milk chocolate chips, 1 kg",Alder Cocoa,milk chocolate`
+
+test "a whole stock code comes before a longer one that begins with it" {
+  var door = Door.new()
+  door.add_row("products.csv", milk_chips)
+  (typed, listed) =
+    each(("chip-1", "CHIP-1 CHIP-10"), ("CHIP-10", "CHIP-10"), ("chips", "CHIP-10 CHIP-1"))
+  rows = lines_of(door.press("{reload}\r{typed}").text())
+  expect rows.filter_map(row => row.cut_text("kg Alder Cocoa ").1).join(" ") == listed
+  expect_shown(door.press("\r"), ["({listed.cut(' ').0})", "What's the lot code"])
+}
+
 test "a typed code gets its verdict and its certificate" {
   var door = Door.new()
   expect door.press("\rbars\r").text().contains("[YY][WW][P]#")
