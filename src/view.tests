@@ -35,6 +35,40 @@ test "a whole stock code comes before a longer one that begins with it" {
   expect_shown(door.press("\r"), ["({listed.cut(' ').0})", "What's the lot code"])
 }
 
+// These are so short that one is often part of another, or of another product's name.
+fn drawn_stock_code(choice: u8) -> Text {
+  ["a", "a-1", "a 1", "1", "é"][choice % 5] + ["", "0", "1", " a"][choice / 5 % 4]
+}
+
+test "a whole stock code chooses its product, whatever else is on file or was highlighted" (
+  choices: List<u8>,
+  wanted: u8,
+) {
+  codes = Set.of((choices + [wanted]).map(choice => drawn_stock_code(choice))).keys()
+  code = drawn_stock_code(wanted)
+  var door = Door.new()
+  for other in codes {
+    if other != code {
+      door.add_row("products.csv", "{other},Not {code},Acme,flour")
+    }
+  }
+
+  _ = door.press("{reload}\r{down}")
+  typed = each(code, " {unicode.upper(code)} ")
+  (before_adding, after_adding) = each((Text(), typed), (typed, Text()))
+  _ = door.press(before_adding)
+  door.add_row("products.csv", "{code},Wanted,Acme,flour")
+  frame = door.press(reload + after_adding)
+  expect lines_of(frame.text())[6].starts_with("Wanted")
+  expect_shown(door.press("\r"), ["Product Wanted, by Acme ({code})"])
+}
+
+test "the arrows still choose among the products that a whole stock code lists" {
+  var door = Door.new()
+  door.add_row("products.csv", milk_chips)
+  expect_shown(door.press("{reload}\rchip-1{down}{reload}\r"), ["(CHIP-10)", "What's the lot code"])
+}
+
 test "a typed code gets its verdict and its certificate" {
   var door = Door.new()
   expect door.press("\rbars\r").text().contains("[YY][WW][P]#")
