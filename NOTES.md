@@ -61,6 +61,8 @@
 - Alternatives include the same product's other plants and dates. Those whose approval runs latest
   come first.
 - The search for a product ignores capitals but not accents, so `creme` doesn't find Crème.
+- A whole stock code puts its product first and highlights it, even if that's only just been added
+  by a reload. The arrows can still choose another.
 - Any event can be chosen. Today's are listed first, and one on another day is shown in yellow.
 - A highlight stays on its event or product when the list is reordered, at midnight or by a reload.
   If that's no longer in the list, the highlight goes to the top.

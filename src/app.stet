@@ -108,6 +108,11 @@ pub fn App.reload(edit self, load: fn() -> Kitchen fails Mistake) {
     return
   }
 
+  // If she has just added the stock code that she typed, the highlight goes to it.
+  if records.find_stock_code(@query) is not none and @kitchen.find_stock_code(@query) is none {
+    @highlighted_stock_code = none
+  }
+
   (@step, @warning) = find_again(@step, records)
   @kitchen = Frozen.of(records)
 }

@@ -29,7 +29,14 @@ pub fn Product.is_same(self, other: Product) -> Bool {
 
 pub data Kitchen { events: List<Event>, products: List<Product>, deliveries: List<Entry> }
 
-// Returns the positions of the products that have every word of `query` somewhere in them.
+// Returns the position of the product whose whole stock code she has typed.
+pub fn Kitchen.find_stock_code(self, query: Str) -> Size? {
+  code = unicode.name_key(tidy(query))
+  @products.find_where(product => unicode.name_key(product.id) == code)
+}
+
+// Returns the positions of the products that have every word of `query` somewhere in them. One
+// whose whole stock code it is comes first.
 pub fn Kitchen.search(self, query: Str) -> List<Size> {
   words = unicode.name_key(tidy(query))
   var found = List<Size>()
@@ -38,5 +45,6 @@ pub fn Kitchen.search(self, query: Str) -> List<Size> {
     if words.words().all(word => text.contains(word)) { found.push(at) }
   }
 
-  found
+  named = @find_stock_code(query)
+  found.sorted_by(at => at != named)
 }
