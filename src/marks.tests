@@ -1,5 +1,6 @@
 // The questions about marks: only an answer that she meant counts.
-import ./door { Door, down, expect_shown, verdict_on }
+import extra/tui
+import ./door { Door, down, expect_shown, lines_of, verdict_on }
 
 const cream_for_breakfast = "{down}\rwhipping\r03NOV26 10:15\r"
 
@@ -10,4 +11,32 @@ test "the next carton's code doesn't answer for the last mark" {
   expect_shown(frame, ["Press Enter, and type this carton's code again", "[ ] Unbroken seal"])
   expect door.press(each("y", "n", "+")).text() == frame.text()
   expect verdict_on(door.press("\r03NOV26 10:15\ryy")) == "APPROVED"
+}
+
+fn checklist_on(frame: tui.Frame) -> List<Text> {
+  lines_of(frame.text()).filter(line => line.starts_with("["))
+}
+
+const code_characters: [Str; 16] = [
+  "y", "Y", "n", "N", "p", "P", "0", "7", "a", "L", "q", "é", "ש", " ", "-", "+",
+]
+
+test "whatever follows a letter or digit that's no answer, the marks stay as they were" (
+  first: u8,
+  rest: List<u8>,
+) {
+  strays = code_characters.filter(key => not "yYnNpP -+".contains(key))
+  keys = rest.first_items(12).map(choice => code_characters[choice % code_characters.size])
+  var door = Door.new()
+  before = door.press(cream_for_breakfast + each("", "y"))
+  frame = door.press(strays[first % strays.size] + keys.join(""))
+  expect verdict_on(frame) == "CHECK THE MARKS" and checklist_on(frame) == checklist_on(before)
+  expect_shown(frame, ["Press Enter, and type this carton's code again"])
+}
+
+test "other keys leave the question open, and p still goes to the products" {
+  var door = Door.new()
+  before = door.press(cream_for_breakfast)
+  expect door.press(each(" ", "-", "+", "\t", "\x01", down)).text() == before.text()
+  expect_shown(door.press(each("p", "P")), ["Which product?"])
 }
