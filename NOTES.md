@@ -41,6 +41,8 @@
   supervisor's own. It's recorded only if she accepts the carton.
 - A notice that's saved while she's checking the marks doesn't change that answer, since the files
   are read when its code is entered. It counts once she lets the carton in, or presses Ctrl-R and Enter.
+- At a mark's question, any letter or digit but y, n and p ends the questions. Until she leaves that
+  answer, no letter does anything, not even `p`, since it may be part of a code.
 - Only the production date counts, so a certificate that has run out still covers what was made
   under it. The first and last days of a certificate or a notice are included.
 - One good certificate is enough. If its mark isn't on the carton, another's marks are asked for.

@@ -161,7 +161,9 @@ fn find_again(step: Step, records: Kitchen) -> (Step, Text?) {
 }
 
 pub fn App.answer_mark(edit self, is_there: Bool) {
-  if edit @step is :answered(lookup, _) { lookup.answer_mark(is_there) }
+  if edit @step is :answered(lookup, intake) and intake is not :interrupted {
+    lookup.answer_mark(is_there)
+  }
 }
 
 // What was typed at the step before is kept, to be corrected.

@@ -192,10 +192,8 @@ fn show_answer(edit state: App, lookup: Lookup, intake: Intake, today: Day) -> B
   var is_entered = false
   if intake is :asking(question) {
     banner_with(lookup.answer.verdict, () => is_entered = ask(edit state, question))
-  } else if lookup.next_mark() is some(mark) {
-    banner(lookup.answer.verdict, "Is this on the carton? {mark} (y/n)")
-    if is_letter_pressed('y', "yes") { state.answer_mark(is_there: true) }
-    if is_letter_pressed('n', "no") { state.answer_mark(is_there: false) }
+  } else if intake is not :interrupted and lookup.next_mark() is some(mark) {
+    ask_about_mark(edit state, mark)
   } else {
     banner(lookup.answer.verdict, answer_sentence(lookup, intake))
   }
@@ -209,8 +207,28 @@ fn show_answer(edit state: App, lookup: Lookup, intake: Intake, today: Day) -> B
   if intake is :asking(_) { return is_entered }
   if state.can_let_in() and ui.is_pressed(:char('+'), help: "let in") { state.start_letting_in() }
   if ui.is_pressed(:enter, help: "next") { state.choose_product(lookup.event, lookup.product) }
-  if is_letter_pressed('p', "products") { state.choose_event(lookup.event) }
+
+  // The rest of a code, such as 03SEP26, mustn't take away what she's being told.
+  if intake is not :interrupted and is_letter_pressed('p', "products") {
+    state.choose_event(lookup.event)
+  }
+
   false
+}
+
+fn ask_about_mark(edit state: App, mark: Str) {
+  banner(:check_marks, "Is this on the carton? {mark} (y/n)")
+  if is_letter_pressed('y', "yes") { state.answer_mark(is_there: true) }
+  if is_letter_pressed('n', "no") { state.answer_mark(is_there: false) }
+
+  // She may be typing the next carton's code, and a Y in that mustn't be taken for a yes.
+  ui.intercept_keys(event => {
+    :key(:char(key), :plain) = event else return false
+    is_stray =
+      (unicode.is_letter(key) or unicode.is_digit(key)) and key.lower_ascii() is not 'y' | 'n' | 'p'
+    if is_stray { state.set_intake(:interrupted) }
+    is_stray
+  })
 }
 
 fn show_reasons(lookup: Lookup, intake: Intake) {
@@ -252,6 +270,7 @@ table question_words(has_count: Bool, is_repeated: Bool) -> Str {
 fn answer_sentence(lookup: Lookup, intake: Intake) -> Text {
   match intake {
     :open | :asking(_) | :closed => report.summary(lookup.answer)
+    :interrupted => "That wasn't y or n. Press Enter, and type this carton's code again."
     :barred(notices) => "It can't be accepted, because of {notices[0].notice}."
     :recorded(delivery) => delivery_report.receipt(delivery)
   }
