@@ -40,3 +40,16 @@ test "other keys leave the question open, and p still goes to the products" {
   expect door.press(each(" ", "-", "+", "\t", "\x01", down)).text() == before.text()
   expect_shown(door.press(each("p", "P")), ["Which product?"])
 }
+
+test "a question that a short screen hides can't be answered until the screen is enlarged" {
+  var door = Door.new()
+  door.session.resize((80, 5))
+  frame = door.press("\rchunks\rA020127\r")
+  expect door.press(each("y", "n")).text() == frame.text()
+  expect_shown(frame, ["Make the screen larger"])
+
+  door.session.resize((80, 24))
+  enlarged = door.press("")
+  expect_shown(enlarged, ["Is this on the carton? Lakeside Kashrus symbol (y/n)"])
+  expect not enlarged.text().contains("larger") and verdict_on(door.press("y")) == "APPROVED"
+}
