@@ -64,7 +64,7 @@ pub fn color_of(frame: tui.Frame, words: Str) -> Color? {
 }
 
 // The screen's text without spaces or borders, so that a name is found wherever its rows break.
-fn squeezed(text: Str) -> Text { text.replace("│", "").words().list().join("") }
+pub fn squeezed(text: Str) -> Text { text.replace("│", "").words().list().join("") }
 
 pub fn expect_shown(frame: tui.Frame, texts: [Str]) {
   screen = squeezed(frame.text())

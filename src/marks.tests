@@ -1,6 +1,6 @@
 // The questions about marks: only an answer that she meant counts.
 import extra/tui
-import ./door { Door, down, expect_shown, lines_of, verdict_on }
+import ./door { Door, down, expect_shown, lines_of, reload, squeezed, verdict_on }
 
 const cream_for_breakfast = "{down}\rwhipping\r03NOV26 10:15\r"
 
@@ -52,4 +52,41 @@ test "a question that a short screen hides can't be answered until the screen is
   enlarged = door.press("")
   expect_shown(enlarged, ["Is this on the carton? Lakeside Kashrus symbol (y/n)"])
   expect not enlarged.text().contains("larger") and verdict_on(door.press("y")) == "APPROVED"
+}
+
+test "on any screen, y and n answer exactly when the whole question can be read" (
+  columns: u8,
+  rows: u8,
+  mark_length: u8,
+  name_length: u8,
+  shape: u8,
+) {
+  word = ["seal ", "hologram", "菓子", "e\u{301}-", "חותם "][shape % 5]
+  mark = "{word.repeat(mark_length % 40)}end"
+  var door = Door.new()
+  door.edit_file("certificates.csv", "Lakeside Kashrus symbol", mark)
+  door.edit_file("products.csv", "5 kg", word.repeat(name_length % 30))
+  _ = door.press("{reload}\rchunks\rA020127\r")
+  if shape % 2 == 0 {
+    door.state.warning = "NOT RECORDED, since the answer has changed."
+  }
+
+  size = (1 + Int(columns) % 100, 1 + Int(rows) % 30)
+  door.session.resize(size)
+  screen = squeezed(door.press("").text())
+  is_whole = screen.contains(squeezed("Is this on the carton? {mark} (y/n)"))
+  if size.0 >= 30 {
+    expect screen.contains(squeezed("Make the screen larger")) == not is_whole
+  }
+
+  // The key may come before the screen has been drawn at its new size.
+  if each(false, true) {
+    door.session.resize((200, 100))
+    _ = door.press("")
+    door.session.resize(size)
+  }
+
+  _ = door.press(each("y", "N"))
+  door.session.resize((200, 100))
+  expect door.press("").text().contains("(y/n)") == not is_whole
 }
