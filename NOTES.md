@@ -27,6 +27,7 @@
 11. A delivery that I was told is recorded is never lost.
 12. A move never loses or doubles a delivery, or changes another one.
 13. Once I'm told that it's moved, neither a crash nor a second copy of the program loses the move.
+14. No mark is answered while I can't read its question.
 
 ## Other rules
 - If two certificates cover a lot, and one says pareve and the other dairy, a case that one of them

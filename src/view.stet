@@ -20,6 +20,8 @@ import ./store { Change, Outcome }
 // A longer name is cut, so that it can't push the verdict off a screen of 80 by 24.
 const longest_whole_name = 120
 
+const banner_padding = 1
+
 const event_columns = [
   ui.TableColumn { title: "Event" },
   ui.TableColumn { title: "Policy", width: :fixed(14) },
@@ -192,7 +194,10 @@ fn show_answer(edit state: App, lookup: Lookup, intake: Intake, today: Day) -> B
   var is_entered = false
   if intake is :asking(question) {
     banner_with(lookup.answer.verdict, () => is_entered = ask(edit state, question))
-  } else if intake is not :interrupted and lookup.next_mark() is some(mark) {
+  } else if intake is :interrupted {
+    sentence = answer_sentence(lookup, intake)
+    _ = marks_banner(sentence, if_cut: sentence)
+  } else if lookup.next_mark() is some(mark) {
     ask_about_mark(edit state, mark)
   } else {
     banner(lookup.answer.verdict, answer_sentence(lookup, intake))
@@ -217,9 +222,14 @@ fn show_answer(edit state: App, lookup: Lookup, intake: Intake, today: Day) -> B
 }
 
 fn ask_about_mark(edit state: App, mark: Str) {
-  banner(:check_marks, "Is this on the carton? {mark} (y/n)")
-  if is_letter_pressed('y', "yes") { state.answer_mark(is_there: true) }
-  if is_letter_pressed('n', "no") { state.answer_mark(is_there: false) }
+  is_readable = marks_banner(
+    "Is this on the carton? {mark} (y/n)",
+    if_cut: "Make the screen larger, to CHECK THE MARKS.",
+  )
+
+  // The keys are listed either way, since the rows that they take decide whether the question fits.
+  if is_letter_pressed('y', "yes") and is_readable { state.answer_mark(is_there: true) }
+  if is_letter_pressed('n', "no") and is_readable { state.answer_mark(is_there: false) }
 
   // She may be typing the next carton's code, and a Y in that mustn't be taken for a yes.
   ui.intercept_keys(event => {
@@ -295,10 +305,32 @@ fn banner(verdict: Verdict, sentence: Str) {
 
 fn banner_with(verdict: Verdict, below_title: fn()) {
   (title, color) = banner_look(verdict)
-  ui.column(padding: (1, 0), style: Style { color, reverse: true }, () => {
+  ui.column(padding: (banner_padding, 0), style: Style { color, reverse: true }, () => {
     ui.text(title, style: Style { bold: true }, align: :center)
     below_title()
   })
+}
+
+// Returns whether the sentence is whole on the screen. If it isn't, `if_cut` is shown at the foot,
+// in front of what's there, so that it can't itself change what fits.
+fn marks_banner(sentence: Str, if_cut: Str) -> Bool {
+  (title, color) = banner_look(:check_marks)
+  var is_whole = false
+  ui.with_size(height: :fit, (columns, rows) => {
+    banner(:check_marks, sentence)
+    width = Size.of(columns - 2 * banner_padding) else return
+    needed = tui.wrap([tui.Run { text: "{title}\n{sentence}" }], width)
+    is_whole = needed.size <= rows
+      and needed.all(row => row.sum(run => tui.display_width(run.text.trim_end())) <= width)
+  })
+
+  if not is_whole {
+    ui.overlay(:bottom_left, width: :fill, () => {
+      ui.text(if_cut, style: Style { color, reverse: true, bold: true }, align: :center)
+    })
+  }
+
+  is_whole
 }
 
 table line_color(leaning: Leaning?) -> Color {
