@@ -78,6 +78,17 @@ pub fn look_up(
     result.verdict is :not_approved
   }
 
+  // Or on food that lacks a mark which each of its certificates needs, whatever else they say.
+  claim if readings.size > 0
+      and (every mark in absent { not seen.has(mark) })
+      and every reading in readings {
+        reading.origin is :plant(_) and every certificate in papers.certificates {
+          if rules.may_be_about(certificate, reading) { rules.lacks_a_mark(certificate, absent) }
+        }
+      } {
+    result.verdict is :not_approved
+  }
+
   // A withdrawn lot is refused outright, and so is any carton of a withdrawn product.
   claim if is_named
       or is_all_withdrawn

@@ -7,6 +7,7 @@ import ./delivery_report
 import ./fixtures { day }
 import ./load
 import ./lookups { Lookup }
+import ./report
 import ./store
 
 // Everything is made on January 1 to 4, 2026, and today is the 4th. A code gives the plant and the
@@ -167,18 +168,18 @@ fn World.verdict_for(self, event: Str, lot: Lot, present: [Text]) -> Verdict {
         and Set.of(letter.standards).has_all(Set.of(rule.standards))
     })
 
-    if not is_wanted { continue }
+    if not is_wanted or (letter.marks else []).any(mark => not present.has(mark)) { continue }
     if not is_disputed
         and letter is Letter {
           reach: Reach { factories: some(_), from: some(_), to: some(_), .. },
           food: some(_),
-          marks: some(needed),
+          marks: some(_),
           ..,
         } {
-      if needed.all(mark => present.has(mark)) { return :approved }
-    } else {
-      verdict = :referred
+      return :approved
     }
+
+    verdict = :referred
   }
 
   verdict
@@ -278,6 +279,15 @@ fn check_kitchen(seed: u64) -> Set<Verdict> {
       }
 
       state.answer_mark(on_carton.has(mark))
+    }
+
+    // If the decision is left to her, every answer that she gave is in front of her.
+    last = lookup_in(state)
+    if last.answer.verdict == :referred {
+      shown = report.marks(last.answer, last.inspection).flat_map(section => section.lines)
+      given = seen.map(mark => "[yes] {mark}")
+        + marks.filter(mark => not not_ruled_out.has(mark)).map(mark => "[no]  {mark}")
+      expect given.all(answer => shown.any(line => line.text.equals_no_case_ascii(answer)))
     }
 
     // Whatever she was asked, and in whatever order, the carton decides it.

@@ -67,11 +67,9 @@ fn World.verdict_for(self, lot: Lot, has_symbol: Bool) -> Verdict {
     letter => letter.factory == lot.factory and letter.from <= lot.made.month <= (letter.to else 3)
   )
   wanted = about.filter(letter => letter.is_trusted and letter.food == :pareve)
-  if wanted.is_empty() { return :not_approved }
+  if wanted.is_empty() or not has_symbol { return :not_approved }  // Every letter needs the symbol.
   if about.any(letter => letter.food == :dairy) { return :referred }
-  if wanted.all(letter => letter.to is none) { return :referred }
-  if has_symbol { return :approved }
-  if wanted.any(letter => letter.to is none) { :referred } else { :not_approved }
+  if wanted.all(letter => letter.to is none) { :referred } else { :approved }
 }
 
 fn World.verdict(self, code: Str, has_symbol: Bool) -> Verdict {
