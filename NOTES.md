@@ -38,8 +38,8 @@
   and then the marks of each have to be seen.
 - A lot with no certificate is refused. It's referred when a fact is missing: the code can't be read,
   its plant isn't on file, or a certificate leaves a blank.
-- At a referral, the screen shows each reading and how it was judged, and the decision is the
-  supervisor's own. It's recorded only if she accepts the carton.
+- At a referral, the screen shows each reading and how it was judged, and her answers about marks.
+  The decision is her own. It's recorded only if she accepts the carton.
 - A notice that's saved while she's checking the marks doesn't change that answer, since the files
   are read when its code is entered. It counts once she lets the carton in, or presses Ctrl-R and Enter.
 - At a mark's question, any letter or digit but y, n and p ends the questions. Until she leaves that
@@ -49,6 +49,8 @@
 - One good certificate is enough. If its mark isn't on the carton, another's marks are asked for.
 - A certificate with blanks refers the case only if no other approves it, and only if what it does
   say is acceptable. A blank in its `standards` means that it certifies none.
+- A certificate that needs a mark she found missing can't approve or refer the case, even if it has
+  blanks or is disputed. It still disputes another that gives a different status.
 - A year of one or two digits stands for every such year since the pattern's `used_from`. A week or
   a month stands for each of its days, and a code with no date for every day.
 - A product whose maker has no pattern on file is referred, unless a notice names its code or

@@ -60,7 +60,7 @@ pub fn look_up(
       or is_all_withdrawn
       or (readings.size > 0 and every reading in readings {
         not rules.is_in_order(papers, policy, reading, seen, absent)
-          and not rules.is_in_doubt(papers, policy, reading)
+          and not rules.is_in_doubt(papers, policy, reading, absent)
       }))
 
   // Food isn't sent back just because its plant isn't on file.
@@ -185,9 +185,7 @@ pub fn Answer.marks(self) -> List<Text> {
     if one.finding is :approved(certificate)
         | :awaiting_marks(certificate)
         | :mark_absent(certificate, _) {
-      marks.extend(
-        certificate.marks else panic("a certificate with a blank is only ever :incomplete")
-      )
+      marks.extend(certificate.marks else panic("these findings come from its marks"))
     }
   }
 

@@ -69,7 +69,7 @@ pub fn judge(papers: Papers, policy: Policy, reading: Reading, inspection: Inspe
 
   claim (leaning(result) is :yes) == is_in_order
   claim (leaning(result) is :unsure)
-    == (not is_in_order and rules.is_in_doubt(papers, policy, reading))
+    == (not is_in_order and rules.is_in_doubt(papers, policy, reading, inspection.absent))
 
   // The certificate that's opened is one that supports the answer.
   claim if result is :approved(certificate) | :awaiting_marks(certificate) {
@@ -121,18 +121,25 @@ fn weigh(
     )
   }
 
-  if certificate.first_blank() is some(blank) { return :incomplete(certificate, blank) }
-  dissenting = papers.certificates.first_where(other => {
-    other.may_cover(reading) and other.status is not none and other.status != status
-  })
+  doubt = doubt_about(certificate, papers, reading)
+  marks = certificate.marks else []
+  if doubt is none and marks.all(mark => inspection.seen.has(mark)) {
+    return :approved(certificate)
+  }
 
-  if dissenting is some(other) { return :disputed(certificate, other) }
-
-  marks = certificate.marks else panic("it has no blanks")
-  if marks.all(mark => inspection.seen.has(mark)) { return :approved(certificate) }
+  // Settling a blank or a dispute wouldn't put the mark on the carton.
   if marks.first_where(mark => inspection.absent.has(mark)) is some(mark) {
     return :mark_absent(certificate, mark)
   }
 
-  :awaiting_marks(certificate)
+  doubt else :awaiting_marks(certificate)
+}
+
+fn doubt_about(certificate: Frozen<Certificate>, papers: Papers, reading: Reading) -> Finding? {
+  if certificate.first_blank() is some(blank) { return :incomplete(certificate, blank) }
+  dissenting = try papers.certificates.first_where(other => {
+    other.may_cover(reading) and other.status is not none and other.status != certificate.status
+  })
+
+  :disputed(certificate, dissenting)
 }

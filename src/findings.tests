@@ -101,3 +101,16 @@ test "if one certificate's mark is absent, another may still approve" {
   expect finding([sealed, stamped], inspection: no_seal) is :awaiting_marks(next)
     and next.number == "2"
 }
+
+test "a mark that's absent rules out a certificate that has a blank or is disputed" {
+  sealed = Certificate { ..good, marks: ["seal"] }
+  no_seal = Inspection { absent: ["seal"] }
+  expect finding([Certificate { ..sealed, plants: none }], inspection: no_seal)
+    is :mark_absent(_, _)
+  dairy = Certificate { ..good, status: :dairy }
+  expect finding([dairy, sealed], inspection: no_seal) is :mark_absent(_, _)
+
+  // It still disputes what another says.
+  meat = Certificate { ..sealed, status: :meat, standards: ["glatt"] }
+  expect finding([meat, good], inspection: no_seal) is :disputed(_, _)
+}

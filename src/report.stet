@@ -123,9 +123,12 @@ pub fn possible_withdrawals(withdrawals: [Frozen<Withdrawal>]) -> List<Section> 
   [Section { title: "Notices that could cover it", lines }]
 }
 
-// The checklist, with what she has found so far.
+// The checklist, with what she has found so far. A referral may no longer rest on the marks that
+// she was asked about, but her answers still bear on what she decides.
 pub fn marks(answer: Answer, inspection: Inspection) -> List<Section> {
-  lines = answer.marks().map(mark => {
+  var listed = Set.of(answer.marks())
+  if answer.verdict is :referred { listed.extend(inspection.seen + inspection.absent) }
+  lines = listed.map(mark => {
     if inspection.seen.has(mark) { return Line { text: "[yes] {mark}", leaning: :yes } }
     if inspection.absent.has(mark) { return Line { text: "[no]  {mark}", leaning: :no } }
     Line { text: "[ ]   {mark}" }

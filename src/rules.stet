@@ -143,11 +143,12 @@ pub spec fn may_be_accepted(certificate: Certificate, policy: Policy) -> Bool {
 }
 
 // A fact is missing or disputed, and the lot might be approved if it were settled.
-pub spec fn is_in_doubt(papers: Papers, policy: Policy, reading: Reading) -> Bool {
+pub spec fn is_in_doubt(papers: Papers, policy: Policy, reading: Reading, absent: [Text]) -> Bool {
   not is_withdrawn(papers, reading)
     and (reading.origin is :unlisted(_) or any certificate in papers.certificates {
       may_be_about(certificate, reading)
         and may_be_accepted(certificate, policy)
+        and not lacks_a_mark(certificate, absent)
         and (has_blank(certificate) or is_disputed(certificate, papers, reading))
     })
 }
