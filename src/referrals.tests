@@ -2,6 +2,11 @@
 import ./door { Door, expect_shown, verdict_on }
 import ./fixtures { sample_files }
 
+const reno_dairy =
+  "LK-4420,Lakeside Kashrus,CHUNK-5,Reno,2026-06-01,2027-05-31,dairy,none,Lakeside Kashrus symbol"
+
+const reno_chunks = "\rchunks\rR121226\r"
+
 test "a carton that lacks a mark which all its certificates need is refused, despite a blank" {
   var door = Door.new()
   frame = door.press("\rchunks\rA121226\rn")
@@ -22,4 +27,21 @@ test "a referral shows the mark that she found missing" {
   frame = door.press("\rchunks\rA121226\rn")
   expect verdict_on(frame) == "REFERRED TO THE SUPERVISOR"
   expect_shown(frame, ["[no] Lakeside Kashrus symbol"])
+}
+
+test "a referral for one certificate's blank also opens the one that says dairy" {
+  (row, keys, blank, dairy) = each(
+    (reno_dairy, reno_chunks, "LK-4415", "LK-4420"),
+    (
+      "HV-2700,Harbor Vaad,CHIP-10,Lille,2026-01-01,2026-12-31,,none,Harbor Vaad symbol",
+      "\rchips\rL6307-F1\r",
+      "HV-2700",
+      "CB-0877",
+    ),
+  )
+  var door = Door.new()
+  door.add_row("certificates.csv", row)
+  frame = door.press(keys)
+  expect verdict_on(frame) == "REFERRED TO THE SUPERVISOR"
+  expect_shown(frame, ["Certificate {blank}", "Certificate {dairy}", "{dairy} says it's dairy"])
 }
