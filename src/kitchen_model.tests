@@ -4,6 +4,7 @@ import random
 import ./answers { Verdict }
 import ./app { App }
 import ./delivery_report
+import ./door { Door, down, verdict_on }
 import ./fixtures { day }
 import ./load
 import ./lookups { Lookup }
@@ -110,9 +111,10 @@ fn sheet(heading: Str, rows: [Text]) -> Text {
 }
 
 fn World.files(self) -> load.Files {
-  letters = @letters.map(letter => {
+  letters = List.filled_by(@letters.size, at => {
+    letter = @letters[at]
     needed = letter.marks.map(names => listed(names)) else ""
-    "C,{letter.agency},{letter.reach.cells()},{letter.food else ""},{letter.standards.join(";")},{needed}"
+    "C{at},{letter.agency},{letter.reach.cells()},{letter.food else ""},{letter.standards.join(";")},{needed}"
   })
 
   notices = @notices.map(notice => "W,{notice.reach.cells()},{notice.codes.join(";")},")
@@ -149,6 +151,15 @@ fn Notice.withdraws_all_of(self, product: Str) -> Bool {
     and (@reach.to else 4) >= 4
 }
 
+fn World.wants(self, event: Str, letter: Letter) -> Bool {
+  @rules.any(rule => {
+    rule.event == event
+      and (letter.food else rule.food) == rule.food
+      and rule.agencies.has(letter.agency)
+      and Set.of(letter.standards).has_all(Set.of(rule.standards))
+  })
+}
+
 // What she may make of one lot, if the carton has just the marks in `present`.
 fn World.verdict_for(self, event: Str, lot: Lot, present: [Text]) -> Verdict {
   if @notices.any(notice => notice.codes.is_empty() and notice.reach.has(lot)) {
@@ -161,14 +172,10 @@ fn World.verdict_for(self, event: Str, lot: Lot, present: [Text]) -> Verdict {
   is_disputed = Set.of(about.filter_map(letter => letter.food)).size > 1
   var verdict = Verdict.not_approved
   for letter in about {
-    is_wanted = @rules.any(rule => {
-      rule.event == event
-        and (letter.food else rule.food) == rule.food
-        and rule.agencies.has(letter.agency)
-        and Set.of(letter.standards).has_all(Set.of(rule.standards))
-    })
+    if not @wants(event, letter) or (letter.marks else []).any(mark => not present.has(mark)) {
+      continue
+    }
 
-    if not is_wanted or (letter.marks else []).any(mark => not present.has(mark)) { continue }
     if not is_disputed
         and letter is Letter {
           reach: Reach { factories: some(_), from: some(_), to: some(_), .. },
@@ -316,22 +323,51 @@ fn World.verdict_on(self, carton: Carton) -> Verdict {
   if at_best == :approved and not is_proven { :check_marks } else { at_best }
 }
 
-fn World.could_withdraw(self, carton: Carton) -> Bool {
+fn Reach.could_have(self, carton: Carton) -> Bool {
   made = carton.code[1..].to_int() else panic("a code ends with its day")
+  if made > 4 { return @products.has(carton.product) }  // It can't be read, so it could be any lot.
   places = ["North", "South", "Elsewhere"].filter(place => match carton.code[0] {
     'B' => place != "Elsewhere"
     'Z' => true  // It could be any plant.
     else => place[0] == carton.code[0]
   })
 
+  places.any(factory => @has(Lot { product: carton.product, factory, day: made }))
+}
+
+fn World.could_withdraw(self, carton: Carton) -> Bool {
   @notices.any(notice => {
-    if made > 4 { return notice.reach.products.has(carton.product) }
-    notice.codes.is_empty() and places.any(factory => notice.reach.has(Lot {
-      product: carton.product,
-      factory,
-      day: made,
-    }))
+    notice.reach.could_have(carton) and (notice.codes.is_empty() or carton.code.ends_with("5"))
   })
+}
+
+fn World.counts_against(self, letter: Letter, carton: Carton) -> Bool {
+  letter.reach.could_have(carton)
+    and (letter.food == "meat" or letter.food == "dairy")
+    and not @wants(carton.event, letter)
+}
+
+test "a referral opens each certificate that could cover it, and says which are meat or dairy" (
+  seed: u64,
+) {
+  var dice = Dice { rng: random.new(seed) }
+  world = dice.world()
+  (event_row, product) = (dice.rng.below(2), stock[dice.rng.below(3)])
+  var door = Door { ..Door.new(), files: world.files(), today: day("2026-01-04") }
+  door.restart()
+  door.session.resize((120, 70))
+  _ = door.press("{down.repeat(event_row)}\r{product}")
+  for code in ["N02", "S03", "B03", "Z02", "N05"] {
+    frame = door.press("\r{code}\r{["y", "n"][dice.rng.below(2)].repeat(3)}")
+    if verdict_on(frame) != "REFERRED TO THE SUPERVISOR" { continue }
+    carton = Carton { event: ["Lunch", "Supper"][event_row], product, code, seen: [], absent: [] }
+    screen = frame.text()
+    for at, letter in world.letters {
+      expect screen.contains("Certificate C{at},") == letter.reach.could_have(carton)
+      expect screen.contains("C{at} says it's {letter.food else ""}")
+        == world.counts_against(letter, carton)
+    }
+  }
 }
 
 fn World.status(self, carton: Carton, let_in_at: Verdict) -> Text {
