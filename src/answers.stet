@@ -167,8 +167,11 @@ fn consensus(judged: [Judged]) -> Verdict {
 
 // The notices that keep the supervisor from accepting this carton on her own word.
 pub fn Answer.possible_withdrawals(self, papers: Papers) -> List<Frozen<Withdrawal>> {
-  papers.possible_withdrawals(@readings.map(one => one.reading))
+  papers.possible_withdrawals(@lots())
 }
+
+// Each plant and day that the carton could be from.
+pub fn Answer.lots(self) -> List<Reading> { @readings.map(one => one.reading) }
 
 // The marks of each certificate that the readings rest on, once each.
 pub fn Answer.marks(self) -> List<Text> {

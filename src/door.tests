@@ -63,8 +63,11 @@ pub fn color_of(frame: tui.Frame, words: Str) -> Color? {
   frame.runs().flat_map(row => row).first_where(run => run.text.contains(words))?.style.color
 }
 
-// The screen's text without spaces or borders, so that a name is found wherever its rows break.
-pub fn squeezed(text: Str) -> Text { text.replace("│", "").words().list().join("") }
+// The screen's text without spaces, borders or scroll bars, so that a name is found wherever its
+// rows break.
+pub fn squeezed(text: Str) -> Text {
+  text.replace("│", "").replace("┃", "").words().list().join("")
+}
 
 pub fn expect_shown(frame: tui.Frame, texts: [Str]) {
   screen = squeezed(frame.text())

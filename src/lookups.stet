@@ -5,7 +5,7 @@ import ./days { Day }
 import ./findings { Inspection }
 import ./kitchen { Event, Product }
 import ./lot_code { Code }
-import ./papers { Withdrawal }
+import ./papers { Certificate, Withdrawal }
 import ./rules
 
 pub type Lookup {
@@ -86,6 +86,12 @@ pub fn Lookup.judged_again(
 // If it's referred, the notices that keep her from accepting it.
 pub fn Lookup.barring_notices(self) -> List<Frozen<Withdrawal>> {
   if @answer.verdict is :referred { @answer.possible_withdrawals(@product.papers) } else { [] }
+}
+
+// If it's referred, the meat or dairy certificates that she has to be told of.
+pub fn Lookup.conflicts(self) -> List<Frozen<Certificate>> {
+  if @answer.verdict is not :referred { return [] }
+  @event.policy.conflicts(@product.papers, @answer.lots())
 }
 
 pub fn Lookup.needs_alternative(self) -> Bool { @answer.verdict is :not_approved | :referred }

@@ -30,6 +30,14 @@ pub fn Certificate.may_cover(self, reading: Reading) -> Bool {
   is_within(reading, @plants, @made_from, @made_to)
 }
 
+// Whether it could cover a code that has these readings. One with none could be any lot.
+pub fn Certificate.could_cover(self, readings: [Reading]) -> Bool {
+  claim result == rules.could_cover(self, readings)
+
+  readings.is_empty()
+    or readings.any(reading => could_be_within(reading, @plants, @made_from, @made_to))
+}
+
 pub fn Certificate.first_blank(self) -> Blank? {
   if @plants is none { return :plants }
   if @made_from is none or @made_to is none { return :dates }
@@ -49,10 +57,17 @@ pub fn Withdrawal.covers(self, reading: Reading) -> Bool {
   @scope is :production(plants, from, to) and is_within(reading, plants, from, to)
 }
 
-// A plant code that isn't on file could be any of the notice's plants.
 fn Withdrawal.may_cover(self, reading: Reading) -> Bool {
-  if reading.origin is :plant(_) { return @covers(reading) }
-  @scope is :production(_, from, to) and is_within(reading, none, from, to)
+  @scope is :production(plants, from, to) and could_be_within(reading, plants, from, to)
+}
+
+// A plant code that isn't on file could be any of these plants.
+fn could_be_within(reading: Reading, plants: List<Text>?, from: Day?, to: Day?) -> Bool {
+  if reading.origin is :plant(_) {
+    is_within(reading, plants, from, to)
+  } else {
+    is_within(reading, none, from, to)
+  }
 }
 
 fn is_within(reading: Reading, plants: List<Text>?, from: Day?, to: Day?) -> Bool {

@@ -1,5 +1,7 @@
 // What the kitchen itself accepts at an event.
-import ./papers { Status }
+import ./makers { Reading }
+import ./papers { Certificate, Papers, Status }
+import ./rules
 
 // Food of this status is accepted from any of these agencies, if it meets all of these standards.
 pub data Allowance { status: Status, agencies: List<Text>, standards: List<Text> }
@@ -32,6 +34,21 @@ pub fn Policy.objection(self, status: Status?, agency: Str, standards: [Text]) -
   } else {
     :agency(status)
   }
+}
+
+// The meat or dairy certificates that it doesn't accept, and that could cover a code that has these
+// readings.
+pub fn Policy.conflicts(self, papers: Papers, readings: [Reading]) -> List<Frozen<Certificate>> {
+  claim every certificate: Frozen<Certificate> {
+    result.has(certificate)
+      == (papers.certificates.has(certificate) and rules.is_conflict(certificate, self, readings))
+  }
+
+  papers.certificates.filter(certificate => {
+    certificate.status is some(:meat | :dairy)
+      and not @accepts(certificate.status, certificate.agency, certificate.standards)
+      and certificate.could_cover(readings)
+  })
 }
 
 fn Allowance.is_for(self, status: Status?) -> Bool { status is none or status == @status }

@@ -1,5 +1,5 @@
 // What counts against a carton is put to her at a referral, and an acceptance goes no further.
-import ./door { Door, expect_shown, verdict_on }
+import ./door { Door, down, expect_shown, verdict_on }
 import ./fixtures { sample_files }
 
 const reno_dairy =
@@ -44,4 +44,13 @@ test "a referral for one certificate's blank also opens the one that says dairy"
   frame = door.press(keys)
   expect verdict_on(frame) == "REFERRED TO THE SUPERVISOR"
   expect_shown(frame, ["Certificate {blank}", "Certificate {dairy}", "{dairy} says it's dairy"])
+}
+
+test "a referral says why a dairy certificate won't do, even at an event that takes dairy" {
+  (keys, reason) = each(
+    ("chips\rL63", "CB-0877 says it's dairy. Continental Beth Din isn't accepted for dairy"),
+    ("heavy\r36-26", "LK-4302 says it's dairy. LK-4302 doesn't certify it as chalav Yisrael"),
+  )
+  var door = Door.new()
+  expect_shown(door.press("{down}\r{keys}\r"), [reason])
 }

@@ -6,7 +6,7 @@ import ./findings { Finding, Inspection, Leaning, leaning }
 import ./kitchen { Product }
 import ./makers { Maker, Origin }
 import ./papers { Certificate, Withdrawal }
-import ./policies { Objection }
+import ./policies { Objection, Policy }
 
 // A line takes its color from its leaning, if it has one.
 pub data Line { text: Text, leaning: Leaning? = none }
@@ -123,6 +123,24 @@ pub fn possible_withdrawals(withdrawals: [Frozen<Withdrawal>]) -> List<Section> 
   [Section { title: "Notices that could cover it", lines }]
 }
 
+// Says of each that it's meat or dairy, and why the event doesn't accept it.
+pub fn conflicts(against: [Frozen<Certificate>], policy: Policy) -> List<Section> {
+  if against.is_empty() { return [] }
+  lines = against.map(certificate => {
+    objection = policy.objection(certificate.status, certificate.agency, certificate.standards)
+    status = certificate.status else panic("it says meat or dairy")
+    opening: Text = if objection is :status(_) {
+      ""
+    } else {
+      "{certificate.number} says it's {status.name}. "
+    }
+
+    Line { text: opening + objection_words(certificate, objection), leaning: :no }
+  })
+
+  [Section { title: "Meat or dairy certificates that could cover it", lines }]
+}
+
 // The checklist, with what she has found so far. A referral may no longer rest on the marks that
 // she was asked about, but her answers still bear on what she decides.
 pub fn marks(answer: Answer, inspection: Inspection) -> List<Section> {
@@ -178,11 +196,17 @@ fn period_words(from: Day?, to: Day?) -> Text {
   }
 }
 
-// Opens the certificates that the findings name. If there are none, it opens all the product's, to
-// show what the lot falls outside.
+// Opens the certificates that the findings name, or at a referral, all that could cover the carton.
+// If there are none, it opens all the product's, to show what the lot falls outside.
 pub fn certificates(answer: Answer, product: Product) -> List<Section> {
   on_file = product.papers.certificates
-  cited = on_file.filter(certificate => answer.readings.any(one => cites(one, certificate)))
+  cited = if answer.verdict is :referred {
+    lots = answer.lots()
+    on_file.filter(certificate => certificate.could_cover(lots))
+  } else {
+    on_file.filter(certificate => answer.readings.any(one => cites(one, certificate)))
+  }
+
   if not cited.is_empty() {
     return cited.map(certificate => opened("Certificate", certificate))
   }

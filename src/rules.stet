@@ -63,6 +63,22 @@ pub spec fn could_be_withdrawn(papers: Papers, readings: [Reading]) -> Bool {
   }
 }
 
+// The certificate could cover a code that has these readings, in the sense that a notice could.
+pub spec fn could_cover(certificate: Certificate, readings: [Reading]) -> Bool {
+  readings.size == 0 or any reading in readings {
+    may_be_about(certificate, reading)
+      or (reading.origin is :unlisted(_)
+        and not is_outside(reading, none, certificate.made_from, certificate.made_to))
+  }
+}
+
+// It could cover the code, it says meat or dairy, and the policy doesn't accept it.
+pub spec fn is_conflict(certificate: Certificate, policy: Policy, readings: [Reading]) -> Bool {
+  could_cover(certificate, readings)
+    and certificate.status is some(:meat | :dairy)
+    and not is_accepted(certificate, policy)
+}
+
 // Another certificate that could be about the same lot gives it a different status.
 pub spec fn is_disputed(certificate: Certificate, papers: Papers, reading: Reading) -> Bool {
   any other in papers.certificates {

@@ -242,10 +242,12 @@ fn ask_about_mark(edit state: App, mark: Str) {
 }
 
 fn show_reasons(lookup: Lookup, intake: Intake) {
-  // Another name takes it back to the top, where the notices are.
-  name: Str = if intake is :barred(_) { "notices" } else { "answer" }
+  // Another name takes it back to the top, where the notices and the conflicts are.
+  against = report.conflicts(lookup.conflicts(), lookup.event.policy)
+  name: Text = if intake is :barred(_) { "notices" } else { "answer {against}" }
   ui.scroll(name, takes_focus: intake is not :asking(_), () => {
     if intake is :barred(notices) { show_sections(report.possible_withdrawals(notices)) }
+    show_sections(against)
     show_sections(report.reasons(lookup.answer, lookup.product))
     show_sections(report.marks(lookup.answer, lookup.inspection))
     show_sections(report.certificates(lookup.answer, lookup.product))
