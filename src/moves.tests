@@ -164,6 +164,20 @@ test "a move never makes a delivery stand for an event that wouldn't take it" {
   expect warning_on(door.press("m\r")) == ""
 }
 
+test "the status names the certificate that approves it now, and the record the one it came in by" {
+  var door = door_with_chips()
+  door.add_row(
+    "certificates.csv",
+    "HV-9,Harbor Vaad,CHIP-10,Newark,2026-11-01,2026-11-30,pareve,Passover,Harbor Vaad symbol",
+  )
+  expect_shown(door.press("{list}m{down}\r"), [
+    "Status APPROVED by HV-9 Event Community seder",
+    "12 cartons, approved by HV-2611",
+  ])
+  expect door.files["deliveries.csv"].contains("HV-2611")
+    and not door.files["deliveries.csv"].contains("HV-9")
+}
+
 test "a move doesn't clear a notice, even one that's saved while she chooses" {
   var door = door_with_chips()
   _ = door.press("{list}m")
