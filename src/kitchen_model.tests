@@ -380,8 +380,24 @@ fn World.status(self, carton: Carton, let_in_at: Verdict) -> Text {
   if @could_withdraw(carton) { "LOOK AGAIN" } else { "ACCEPTED" }
 }
 
+// The status has to name enough certificates to approve the carton, and none that has no part in
+// that.
+fn World.check_named(self, carton: Carton, sentence: Str) {
+  numbers = sentence.trim_prefix("APPROVED by ").split(';').map(number => Text(number.trim()))
+  named = numbers.map(number => {
+    at = number[1..].to_int() else panic("it's a C and a position")
+    expect at < @letters.size
+    @letters[at]
+  })
+
+  expect World { ..self, letters: named }.verdict_on(carton) == :approved
+  for letter in named {
+    expect letter.reach.could_have(carton) and @wants(carton.event, letter)
+  }
+}
+
 fn Dice.changed(edit self, world: World) -> World {
-  match @rng.below(5) {
+  match @rng.below(6) {
     0 => world
     1 => World { ..world, letters: world.letters + [@letter()] }
     2 => World {
@@ -389,6 +405,7 @@ fn Dice.changed(edit self, world: World) -> World {
       letters: world.letters.map(one => Letter { ..one, marks: @some_of(marks) }),
     }
     3 => World { ..world, notices: world.notices + [@notice()] }
+    4 => World { ..world, letters: world.letters.reversed() }  // This gives them other numbers.
     else => @world()
   }
 }
@@ -449,6 +466,12 @@ fn check_deliveries(seed: u64) -> Set<Text> {
   entries = load.from_files(files, day("2026-03-01")).deliveries
   statuses = entries.map(entry => delivery_report.status(entry))
   expect statuses == expected.map(((carton, verdict)) => later.status(carton, verdict))
+  for at, entry in entries {
+    if statuses[at] == "APPROVED" {
+      later.check_named(expected[at].0, delivery_report.status_sentence(entry))
+    }
+  }
+
   Set.of(statuses)
 }
 
