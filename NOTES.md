@@ -106,7 +106,8 @@
   2. PULL, if it would now be NOT APPROVED.
   3. LOOK AGAIN, if it was approved and would now be referred or need an unseen mark, or if it was
      accepted and couldn't be now because of a notice.
-  4. APPROVED or ACCEPTED, as it was recorded.
+  4. APPROVED or ACCEPTED, as it was recorded. APPROVED names the certificates that approve it now,
+     one for each reading. The sheet and the line about when it came in keep those that it came in by.
 - A product counts as renamed if its stock code, name or maker has changed, other than in capitals.
 - Every screen warns how many are PULL or LOOK AGAIN for events today or later. If its event's row
   is gone, a delivery stays in the warning while an event of that name is still to come.
@@ -120,8 +121,7 @@
 - `m` reads the files, and offers the events that are today or later, nearest first, other than the
   delivery's own. If there's none she's told so. It does nothing on a REMOVED delivery.
 - Esc cancels the question, and so do Ctrl-L and Ctrl-R.
-- A move changes only the event and its date in the delivery's row. So it still names the
-  certificates that it was let in by, even if it's another that the new event accepts.
+- A move changes only the event and its date in the delivery's row.
 - It's then judged and warned of like any other delivery for the new event.
 - Nothing moves, and she's told why, if the sheet can't be saved, or if since she was asked the
   delivery has been changed or removed, or the event has been renamed, removed, given another date or

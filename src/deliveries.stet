@@ -66,31 +66,40 @@ pub fn Delivery.answer(self, event: Event, product: Product) -> Answer {
 }
 
 pub type Doubt = event_changed | product_changed | referred | unseen_mark | notice
-pub type Standing = stands | pull | look_again(Doubt) | removed(Day)
+
+pub type Standing =
+  // These approve it now, whichever it came in by.
+  | approved(certificates: Text)
+  | accepted
+  | pull
+  | look_again(Doubt)
+  | removed(Day)
+
+pub fn Standing.stands(self) -> Bool { self is :approved(_) | :accepted }
 
 // How a delivery stands, given that its event and its product are still on file.
 pub fn Delivery.standing(self, event: Event, product: Product) -> Standing {
   spec verdict = @answer(event, product).verdict
   spec readings = product.maker.readings(@code(), @day)
 
-  claim result is :stands | :pull | :look_again(_)
+  claim result is not :removed(_)
   claim (result is :pull) == (verdict is :not_approved)
-  claim (result is :stands) == match @basis {
-    :approved(_) => verdict is :approved
-    :accepted(_) =>
-      verdict is not :not_approved and not rules.could_be_withdrawn(product.papers, readings)
-  }
+  claim (result is :approved(_)) == (@basis is :approved(_) and verdict is :approved)
+  claim (result is :accepted)
+    == (@basis is :accepted(_)
+      and verdict is not :not_approved
+      and not rules.could_be_withdrawn(product.papers, readings))
 
   // Whatever the rule above says, nothing that may have been withdrawn is left to be cooked.
-  claim if result is :stands { is_clear_of_notices(self, product) }
+  claim if result.stands() { is_clear_of_notices(self, product) }
 
   answer = @answer(event, product)
   match (@basis, answer.verdict) {
     (_, :not_approved) => :pull
-    (:approved(_), :approved) => :stands
+    (:approved(_), :approved) => :approved(approving_certificates(answer))
     (:approved(_), :referred) => :look_again(:referred)
     (:approved(_), :check_marks) => :look_again(:unseen_mark)
-    (:accepted(_), _) if answer.possible_withdrawals(product.papers).is_empty() => :stands
+    (:accepted(_), _) if answer.possible_withdrawals(product.papers).is_empty() => :accepted
     (:accepted(_), _) => :look_again(:notice)
   }
 }
@@ -132,25 +141,26 @@ pub fn Delivery.admitted(self, event: Event, product: Product) -> Delivery? {
 
   // Nothing is let in that may have been withdrawn, or that she'd at once be told to look at.
   claim if result is some(delivery) {
-    is_clear_of_notices(delivery, product) and delivery.standing(event, product) is :stands
+    is_clear_of_notices(delivery, product) and delivery.standing(event, product).stands()
   }
 
   answer = @answer(event, product)
   match (@basis, answer.verdict) {
-    (:approved(_), :approved) => Delivery { ..self, basis: approval(answer) }
+    (:approved(_), :approved) => Delivery {
+      ..self,
+      basis: :approved(approving_certificates(answer)),
+    }
     (:accepted(_), :referred) if answer.possible_withdrawals(product.papers).is_empty() => self
     else => none
   }
 }
 
 // Names the certificates that approve the readings, once each.
-pub fn approval(answer: Answer) -> Basis {
-  claim result is :approved(_)
-
+pub fn approving_certificates(answer: Answer) -> Text {
   var numbers = List<Text>()
   for one in answer.readings {
     if one.finding is :approved(certificate) { numbers.push_unique(certificate.number) }
   }
 
-  :approved(numbers.join("; "))
+  numbers.join("; ")
 }

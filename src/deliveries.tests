@@ -20,7 +20,7 @@ test "a count is a whole number from 1 to 999" {
 test "an approved delivery is pulled when a notice covers it, and not otherwise" {
   expect under_notice(chips_delivery(), each("Newark,2026-11-03,,", ",,,L6307N2", ",,,")) == :pull
   expect under_notice(chips_delivery(), each("Newark,2026-11-04,,", "Lille,,,", ",,,L6308N2"))
-    == :stands
+    == :approved("HV-2611")
 }
 
 test "an approved delivery is looked at again if it would be referred, or a mark is unseen" {
@@ -31,14 +31,14 @@ test "an approved delivery is looked at again if it would be referred, or a mark
 }
 
 test "an accepted delivery goes by how many of its readings are withdrawn" {
-  expect under_notice(chunks_delivery(), "Albany,2026-03-12,2026-11-02,") == :stands
+  expect under_notice(chunks_delivery(), "Albany,2026-03-12,2026-11-02,") == :accepted
   expect under_notice(chunks_delivery(), "Albany,2026-03-11,2026-03-11,") == :look_again(:notice)
   expect under_notice(chunks_delivery(), "Albany,2026-11-03,2026-11-03,") == :pull
 }
 
 test "any notice for its product could cover an accepted code that can't be read" {
   smudged = Delivery { ..chunks_delivery(), typed_code: "A03" }
-  expect standing_with(smudged, "withdrawals.csv", "Alert,WHIP-4,,,,,") == :stands
+  expect standing_with(smudged, "withdrawals.csv", "Alert,WHIP-4,,,,,") == :accepted
   expect under_notice(smudged, each("Reno,2026-01-01,2026-01-01,", ",,,A121526"))
     == :look_again(:notice)
   expect under_notice(smudged, ",,,") == :pull
@@ -49,19 +49,19 @@ test "a notice for its day at any plant could cover an accepted plant code that 
   expect under_notice(unknown, each("Reno,2026-12-15,2026-12-15,", "Albany,,,"))
     == :look_again(:notice)
   expect under_notice(unknown, each("Reno,2026-12-16,,", "Reno,,2026-12-14,", ",,,A121526"))
-    == :stands
+    == :accepted
   expect under_notice(unknown, ",2026-12-15,2026-12-15,") == :pull
 }
 
 test "an accepted delivery still stands once the papers are in order, with or without marks" {
   marks = each("none", "Hologram")
   row = "X,Lakeside Kashrus,CHUNK-5,Albany,2026-01-01,2026-12-31,pareve,none,{marks}"
-  expect standing_with(chunks_delivery(), "certificates.csv", row) == :stands
+  expect standing_with(chunks_delivery(), "certificates.csv", row) == :accepted
 }
 
 test "a delivery wasn't made after the day that it came in" {
   notice = "Albany,2027-02-01,2027-02-01,"
   early = Delivery { ..chunks_delivery(), typed_code: "A020127" }
-  expect under_notice(early, notice) == :stands
+  expect under_notice(early, notice) == :accepted
   expect under_notice(Delivery { ..early, day: day("2027-02-01") }, notice) == :look_again(:notice)
 }

@@ -117,10 +117,10 @@ fn choose_delivery(edit listing: Listing, entries: [Entry], today: Day) -> Size?
 }
 
 table standing_color(standing: Standing) -> Color {
-  :stands        => :green
-  :pull          => :red
-  :look_again(_) => :yellow
-  :removed(_)    => :usual
+  :approved(_) or :accepted => :green
+  :pull                     => :red
+  :look_again(_)            => :yellow
+  :removed(_)               => :usual
 }
 
 fn show_delivery(entry: Entry, records: Kitchen) {

@@ -25,22 +25,22 @@ pub fn receipt(delivery: Delivery) -> Text {
 }
 
 pub fn status(entry: Entry) -> Text {
-  match (entry.standing, entry.recorded.delivery.basis) {
-    (:stands, :approved(_)) => "APPROVED"
-    (:stands, :accepted(_)) => "ACCEPTED"
-    (:pull, _) => "PULL"
-    (:look_again(_), _) => "LOOK AGAIN"
-    (:removed(_), _) => "REMOVED"
+  match entry.standing {
+    :approved(_) => "APPROVED"
+    :accepted => "ACCEPTED"
+    :pull => "PULL"
+    :look_again(_) => "LOOK AGAIN"
+    :removed(_) => "REMOVED"
   }
 }
 
 pub fn status_sentence(entry: Entry) -> Text {
-  rest: Text = match (entry.standing, entry.recorded.delivery.basis) {
-    (:stands, :approved(certificates)) => " by {certificates}"
-    (:stands, :accepted(_)) => " by the supervisor"
-    (:pull, _) => ", since the files would now refuse it"
-    (:look_again(doubt), _) => ", since {doubt_words(doubt)}"
-    (:removed(day), _) => " on {days.shown(day)}"
+  rest: Text = match entry.standing {
+    :approved(certificates) => " by {certificates}"
+    :accepted => " by the supervisor"
+    :pull => ", since the files would now refuse it"
+    :look_again(doubt) => ", since {doubt_words(doubt)}"
+    :removed(day) => " on {days.shown(day)}"
   }
 
   status(entry) + rest
@@ -66,7 +66,7 @@ pub fn arrival(delivery: Delivery) -> Text {
 
 // What the files now say of a delivery that's PULL or LOOK AGAIN.
 pub fn reasons(entry: Entry, records: Kitchen) -> List<Section> {
-  if entry.standing is :stands | :removed(_) { return [] }
+  if entry.standing is not :pull | :look_again(_) { return [] }
   delivery = entry.recorded.delivery
   product = records.products[entry.product_at else return []]
 

@@ -43,7 +43,7 @@ pub fn App.enter_reply(
   again = Intake.asking(Question { count: question.count, is_repeated: true })
   count = question.count else deliveries.parse_count(reply) else return @set_intake(again)
   basis: Basis = if lookup.answer.verdict is :approved {
-    deliveries.approval(lookup.answer)
+    :approved(deliveries.approving_certificates(lookup.answer))
   } else if question.count is none {
     return @set_intake(:asking(Question { count }))
   } else if reply.is_empty() {

@@ -98,7 +98,7 @@ pub fn Entry.urgency(self, today: Day) -> Urgency {
   match @standing {
     :pull => :pull
     :look_again(_) => :look_again
-    :stands | :removed(_) => :other
+    :approved(_) | :accepted | :removed(_) => :other
   }
 }
 

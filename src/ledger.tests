@@ -25,14 +25,15 @@ test "a delivery follows the files" {
     ("Dark chocolate chips", "Milk chocolate chips", Standing.look_again(:product_changed)),
     ("CHIP-10", "CHIP-11", Standing.look_again(:product_changed)),
     ("Alder Cocoa", "Elder Cocoa", Standing.look_again(:product_changed)),
-    ("HV-2611", "HV-2711", Standing.stands),
+    ("HV-2611", "HV-2711", Standing.approved("HV-2711")),
   )
   expect entry_after(before, after).standing == standing
 }
 
 test "a change of capitals changes nothing" {
   name = each("Adler wedding", "CHIP-10", "chocolate chips", "Alder Cocoa", "The word PAREVE")
-  expect entry_after(name, each(name.upper_ascii(), name.lower_ascii())).standing == :stands
+  expect entry_after(name, each(name.upper_ascii(), name.lower_ascii())).standing
+    == :approved("HV-2611")
 }
 
 test "a delivery that's removed isn't judged" {

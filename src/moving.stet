@@ -58,7 +58,7 @@ fn App.show_move(edit self, outcome: Outcome, pick: Pick, event: Event) {
     outcome is :saved and any entry in @kitchen.deliveries {
       @listing?.highlighted == entry.recorded
         and entry.recorded.delivery == pick.recorded.delivery.moved_to(event)
-        and entry.standing is :stands
+        and entry.standing.stands()
     }
   }
 
@@ -94,7 +94,7 @@ fn App.show_saved_move(edit self, pick: Pick, event: Event) {
 
   entry = @kitchen.deliveries[at]
   listing.highlighted = entry.recorded
-  if entry.standing is :stands {
+  if entry.standing.stands() {
     listing.activity = :moved("{words}.")
   } else {
     @warning = "{words}, but there it's {delivery_report.status(entry)}."
