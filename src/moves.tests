@@ -164,6 +164,27 @@ test "a move never makes a delivery stand for an event that wouldn't take it" {
   expect warning_on(door.press("m\r")) == ""
 }
 
+test "an acceptance holds only at events that have the policy that it was given under" {
+  var door = Door.new()
+  expect_shown(door.press("{down}\rwhipping\r03DEC26 10:1\r+1\rTorn\r"), ["Recorded"])
+  moved = door.press("{list}m\r")
+  expect_shown(moved, ["Moved to Adler wedding, on 2027-01-10, but there it's LOOK AGAIN."])
+  door.restart()
+  for frame in [moved, door.press(list)] {
+    expect_shown(frame, ["Status LOOK AGAIN, since it was accepted under the Dairy policy"])
+    expect warning_on(frame) == "1 delivery is LOOK AGAIN"
+  }
+
+  door.add_row("events.csv", "Shavuot lunch,2027-06-11,Dairy")
+  frame = door.press("m{down}{down}\r")
+  expect_shown(frame, ["Moved to Shavuot lunch, on 2027-06-11.", "Status ACCEPTED"])
+  expect warning_on(frame) == ""
+  door.edit_file("events.csv", "06-11,Dairy", "06-11,Meat")
+  expect_shown(door.press(list), [
+    "Status LOOK AGAIN, since it was accepted under the Dairy policy",
+  ])
+}
+
 test "the status names the certificate that approves it now, and the record the one it came in by" {
   var door = door_with_chips()
   door.add_row(

@@ -1,6 +1,7 @@
 // What counts against a carton is put to her at a referral, and an acceptance goes no further.
-import ./door { Door, down, expect_shown, verdict_on }
-import ./fixtures { sample_files }
+import csv
+import ./door { Door, down, escape, expect_shown, list, listed_on, verdict_on }
+import ./fixtures { chips_row, sample_files }
 
 const reno_dairy =
   "LK-4420,Lakeside Kashrus,CHUNK-5,Reno,2026-06-01,2027-05-31,dairy,none,Lakeside Kashrus symbol"
@@ -53,4 +54,35 @@ test "a referral says why a dairy certificate won't do, even at an event that ta
   )
   var door = Door.new()
   expect_shown(door.press("{down}\r{keys}\r"), [reason])
+}
+
+test "an acceptance from before policies were recorded is LOOK AGAIN, and its sheet still works" {
+  old_rows = [
+    chips_row(),
+    chips_row("L6307-Z9").replace("APPROVED,HV-2611,", "ACCEPTED,,A new plant"),
+  ].map(row => "{row.trim()},Meat")
+  var door = Door.new()
+  door.files["deliveries.csv"] =
+    "\u{feff}{fixtures.deliveries_heading.trim()},Policy\r\n{old_rows.join("\r\n")}\r\n"
+  before = csv.rows(door.files["deliveries.csv"], ',')
+  door.restart()
+  frame = door.press(list)
+  expect listed_on(frame) == ["LOOK AGAIN L6307-Z9", "APPROVED L6307-N2"]
+  expect_shown(frame, ["the policy that it was accepted under wasn't recorded"])
+
+  _ = door.press(escape)
+  expect_shown(door.press("\rchunks\rA031126\r+4\rBy phone\r"), ["Recorded: 4 cartons, ACCEPTED."])
+  door.restart()
+  expect listed_on(door.press(list))
+    == ["LOOK AGAIN L6307-Z9", "ACCEPTED A031126", "APPROVED L6307-N2"]
+  after = csv.rows(door.files["deliveries.csv"], ',')
+  for at, row in before { expect after[at][..row.size] == row }
+}
+
+test "nothing is accepted if the event gets another policy while she gives her reason" {
+  var door = Door.new()
+  _ = door.press("{down}\rwhipping\r03DEC26 10:1\r+1\rTorn")
+  door.edit_file("events.csv", "01-12,Dairy", "01-12,Meat")
+  expect_shown(door.press("\r"), ["NOT RECORDED", "Meat policy", "HV-2640 says it's dairy"])
+  expect not door.files.has("deliveries.csv")
 }
