@@ -28,7 +28,13 @@ data Reach { products: List<Text>, factories: List<Text>?, from: Int?, to: Int? 
 data Letter { reach: Reach, agency: Text, food: Text?, standards: List<Text>, marks: List<Text>? }
 data Notice { reach: Reach, codes: List<Text> }
 data Rule { event: Text, food: Text, agencies: List<Text>, standards: List<Text> }
-data World { letters: List<Letter>, notices: List<Notice>, rules: List<Rule> }
+
+data World {
+  letters: List<Letter>,
+  notices: List<Notice>,
+  rules: List<Rule>,
+  is_swapped: Bool = false,  // Each of the two events has the other's policy.
+}
 
 // Draws a world in which most things are in order, so that each flaw often decides a case alone.
 type Dice { rng: random.Rng }
@@ -120,8 +126,9 @@ fn World.files(self) -> load.Files {
   notices = @notices.map(notice => "W,{notice.reach.cells()},{notice.codes.join(";")},")
   allowed =
     @rules.map(rule => "{rule.event},{rule.food},{listed(rule.agencies)},{listed(rule.standards)}")
+  (first, second) = if @is_swapped { ("Supper", "Lunch") } else { ("Lunch", "Supper") }
   Map.of_pairs([
-    ("events.csv", "event,date,policy\nA,2026-01-04,Lunch\nB,2026-01-05,Supper\n"),
+    ("events.csv", "event,date,policy\nA,2026-01-04,{first}\nB,2026-01-05,{second}\n"),
     ("policy.csv", sheet("policy,status,agencies,standards", allowed)),
     (
       "products.csv",
@@ -316,6 +323,12 @@ test "the kitchens that are drawn often reach every verdict" {
 // A carton, and what she answered about its marks.
 data Carton { event: Text, product: Text, code: Text, seen: List<Text>, absent: List<Text> }
 
+// The carton, under the policy that its event has in this world.
+fn World.placed(self, carton: Carton) -> Carton {
+  if not @is_swapped { return carton }
+  Carton { ..carton, event: if carton.event == "Lunch" { "Supper" } else { "Lunch" } }
+}
+
 fn World.verdict_on(self, carton: Carton) -> Verdict {
   not_ruled_out = marks.filter(mark => not carton.absent.has(mark))
   at_best = @verdict(carton.event, carton.product, carton.code, not_ruled_out)
@@ -371,13 +384,17 @@ test "a referral opens each certificate that could cover it, and says which are 
 }
 
 fn World.status(self, carton: Carton, let_in_at: Verdict) -> Text {
-  now = @verdict_on(carton)
+  now = @verdict_on(@placed(carton))
   if now == :not_approved { return "PULL" }
   if let_in_at == :approved {
     return if now == :approved { "APPROVED" } else { "LOOK AGAIN" }
   }
 
-  if @could_withdraw(carton) { "LOOK AGAIN" } else { "ACCEPTED" }
+  if @upholds_acceptance(carton) { "ACCEPTED" } else { "LOOK AGAIN" }
+}
+
+fn World.upholds_acceptance(self, carton: Carton) -> Bool {
+  not @is_swapped and not @could_withdraw(carton)
 }
 
 // The status has to name enough certificates to approve the carton, and none that has no part in
@@ -397,7 +414,7 @@ fn World.check_named(self, carton: Carton, sentence: Str) {
 }
 
 fn Dice.changed(edit self, world: World) -> World {
-  match @rng.below(6) {
+  match @rng.below(7) {
     0 => world
     1 => World { ..world, letters: world.letters + [@letter()] }
     2 => World {
@@ -406,6 +423,7 @@ fn Dice.changed(edit self, world: World) -> World {
     }
     3 => World { ..world, notices: world.notices + [@notice()] }
     4 => World { ..world, letters: world.letters.reversed() }  // This gives them other numbers.
+    5 => World { ..world, is_swapped: true }
     else => @world()
   }
 }
@@ -453,8 +471,8 @@ fn check_deliveries(seed: u64) -> Set<Text> {
 
     verdict = world.verdict_on(carton)
     is_let_in = [world, at_entry].all(papers => {
-      papers.verdict_on(carton) == verdict
-        and (verdict == :approved or (verdict == :referred and not papers.could_withdraw(carton)))
+      papers.verdict_on(papers.placed(carton)) == verdict
+        and (verdict == :approved or (verdict == :referred and papers.upholds_acceptance(carton)))
     })
 
     expect (state.step is :answered(_, :recorded(_))) == is_let_in
@@ -468,7 +486,7 @@ fn check_deliveries(seed: u64) -> Set<Text> {
   expect statuses == expected.map(((carton, verdict)) => later.status(carton, verdict))
   for at, entry in entries {
     if statuses[at] == "APPROVED" {
-      later.check_named(expected[at].0, delivery_report.status_sentence(entry))
+      later.check_named(later.placed(expected[at].0), delivery_report.status_sentence(entry))
     }
   }
 
