@@ -1,13 +1,7 @@
 # Notes
 
 ## Open questions
-- Should a move be refused when the new event doesn't take the cartons, as with dairy cream for a
-  meat meal, or year-round chips for the seder? The ticket has it arrive as APPROVED or ACCEPTED, but
-  rules 1, 2, 4 and 9 forbid showing that. For now it moves, is at once PULL or LOOK AGAIN there, and
-  she's told so. She can move it back.
-- Should her reason for accepting a carton hold under another policy? For now it does, as the ticket
-  says, unless the files refuse the carton there. So one with a smudged code that she accepted for
-  the wedding is still ACCEPTED at the seder.
+None.
 
 ## Rules that must always hold
 1. A case is approved only if a certificate covers its plant and its production date, and the
@@ -28,6 +22,7 @@
 12. A move never loses or doubles a delivery, or changes another one.
 13. Once I'm told that it's moved, neither a crash nor a second copy of the program loses the move.
 14. No mark is answered while I can't read its question.
+15. My acceptance never stands under another policy.
 
 ## Other rules
 - If two certificates cover a lot, and one says pareve and the other dairy, a case that one of them
@@ -95,7 +90,7 @@
   notice withdraws that day's production at any plant. Its verdict doesn't change.
 - One answer makes one delivery at most. A count that isn't taken is cleared, to be typed again.
 - Just before recording, the carton is judged again by the files, with her answers about the marks.
-  If the verdict has changed, even for the better, or it can no longer be accepted, nothing is
+  If the verdict has changed, even for the better, or her acceptance wouldn't stand, nothing is
   recorded and she's shown the new answer.
 - If a delivery can't be saved she's told so, and can press `+` again at the same answer.
 
@@ -105,9 +100,11 @@
   1. LOOK AGAIN, if its event or product has been renamed or removed, or the event's date has changed.
   2. PULL, if it would now be NOT APPROVED.
   3. LOOK AGAIN, if it was approved and would now be referred or need an unseen mark, or if it was
-     accepted and couldn't be now because of a notice.
+     accepted under another policy or an unrecorded one, or couldn't be now because of a notice.
   4. APPROVED or ACCEPTED, as it was recorded. APPROVED names the certificates that approve it now,
      one for each reading. The sheet and the line about when it came in keep those that it came in by.
+- A policy is known by its name, whatever its capitals. So renaming one puts its acceptances in doubt,
+  and changing what it accepts doesn't by itself. Back under that name, an acceptance stands again.
 - A product counts as renamed if its stock code, name or maker has changed, other than in capitals.
 - Every screen warns how many are PULL or LOOK AGAIN for events today or later. If its event's row
   is gone, a delivery stays in the warning while an event of that name is still to come.
@@ -122,7 +119,8 @@
   delivery's own. If there's none she's told so. It does nothing on a REMOVED delivery.
 - Esc cancels the question, and so do Ctrl-L and Ctrl-R.
 - A move changes only the event and its date in the delivery's row.
-- It's then judged and warned of like any other delivery for the new event.
+- It goes ahead even if the new event doesn't take the cartons. The delivery is then judged and warned
+  of like any other for that event.
 - Nothing moves, and she's told why, if the sheet can't be saved, or if since she was asked the
   delivery has been changed or removed, or the event has been renamed, removed, given another date or
   policy, or has passed.

@@ -3,7 +3,7 @@ part intake, moving
 
 import ./alternatives
 import ./days { Day }
-import ./deliveries { Basis, Count, Delivery }
+import ./deliveries { Acceptance, Basis, Count, Delivery }
 import ./delivery_report
 import ./kitchen { Event, Kitchen, Product }
 import ./ledger { Pick, Recorded }

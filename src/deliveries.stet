@@ -6,6 +6,7 @@ import ./findings { Inspection }
 import ./kitchen { Event, Product }
 import ./lot_code { Code }
 import ./makers { Reading }
+import ./policies { Policy }
 import ./rules
 
 pub type Count = Int where 1 <= it <= 999
@@ -13,7 +14,14 @@ pub type Count = Int where 1 <= it <= 999
 pub fn parse_count(text: Str) -> Count? { Count.of(try text.parse_digits(10)) }
 
 // Why the cartons were let in: on the papers, or on the supervisor's own word.
-pub type Basis = approved(certificates: Text) | accepted(reason: Text)
+pub type Basis = approved(certificates: Text) | accepted(Acceptance)
+
+// Her own word, and what she gave it for. Older rows don't name the policy.
+pub data Acceptance { reason: Text, policy_name: Text? }
+
+fn Acceptance.is_under(self, policy: Policy) -> Bool {
+  @policy_name is some(name) and name_key(name) == name_key(policy.name)
+}
 
 // It holds names and not the records themselves, which may since have changed or gone.
 pub data Delivery {
@@ -65,7 +73,13 @@ pub fn Delivery.answer(self, event: Event, product: Product) -> Answer {
   answers.look_up(product.maker, product.papers, event.policy, @code(), inspection, @day)
 }
 
-pub type Doubt = event_changed | product_changed | referred | unseen_mark | notice
+pub type Doubt =
+  | event_changed
+  | product_changed
+  | referred
+  | unseen_mark
+  | other_policy(accepted_under: Text?)
+  | notice
 
 pub type Standing =
   // These approve it now, whichever it came in by.
@@ -80,15 +94,11 @@ pub fn Standing.stands(self) -> Bool { self is :approved(_) | :accepted }
 // How a delivery stands, given that its event and its product are still on file.
 pub fn Delivery.standing(self, event: Event, product: Product) -> Standing {
   spec verdict = @answer(event, product).verdict
-  spec readings = product.maker.readings(@code(), @day)
 
   claim result is not :removed(_)
   claim (result is :pull) == (verdict is :not_approved)
   claim (result is :approved(_)) == (@basis is :approved(_) and verdict is :approved)
-  claim (result is :accepted)
-    == (@basis is :accepted(_)
-      and verdict is not :not_approved
-      and not rules.could_be_withdrawn(product.papers, readings))
+  claim (result is :accepted) == (verdict is not :not_approved and is_upheld(self, event, product))
 
   // Whatever the rule above says, nothing that may have been withdrawn is left to be cooked.
   claim if result.stands() { is_clear_of_notices(self, product) }
@@ -99,9 +109,28 @@ pub fn Delivery.standing(self, event: Event, product: Product) -> Standing {
     (:approved(_), :approved) => :approved(approving_certificates(answer))
     (:approved(_), :referred) => :look_again(:referred)
     (:approved(_), :check_marks) => :look_again(:unseen_mark)
-    (:accepted(_), _) if answer.possible_withdrawals(product.papers).is_empty() => :accepted
-    (:accepted(_), _) => :look_again(:notice)
+    (:accepted(acceptance), _) => if acceptance.doubt(answer, event, product) is some(doubt) {
+      :look_again(doubt)
+    } else {
+      :accepted
+    }
   }
+}
+
+// Why her word no longer covers a carton that gets this answer.
+fn Acceptance.doubt(self, answer: Answer, event: Event, product: Product) -> Doubt? {
+  if not @is_under(event.policy) { return :other_policy(@policy_name) }
+  if not answer.possible_withdrawals(product.papers).is_empty() { return :notice }
+  none
+}
+
+// She accepted it under this event's policy, and no notice could cover it.
+spec fn is_upheld(delivery: Delivery, event: Event, product: Product) -> Bool {
+  readings = product.maker.readings(delivery.code(), delivery.day)
+  delivery.basis is :accepted(acceptance)
+    and acceptance.policy_name is some(name)
+    and name_key(name) == name_key(event.policy.name)
+    and not rules.could_be_withdrawn(product.papers, readings)
 }
 
 pub spec fn is_clear_of_notices(delivery: Delivery, product: Product) -> Bool {
@@ -122,11 +151,10 @@ pub spec fn is_clear_of_notices(delivery: Delivery, product: Product) -> Bool {
 // rests on, or none if the verdict is no longer the one that she saw, or it can't be accepted.
 pub fn Delivery.admitted(self, event: Event, product: Product) -> Delivery? {
   spec verdict = @answer(event, product).verdict
-  spec readings = product.maker.readings(@code(), @day)
 
   claim (result is not none) == match @basis {
     :approved(_) => verdict is :approved
-    :accepted(_) => verdict is :referred and not rules.could_be_withdrawn(product.papers, readings)
+    :accepted(_) => verdict is :referred and is_upheld(self, event, product)
   }
 
   // It's what she gave, and what she accepts is never recorded as approved.
@@ -150,7 +178,7 @@ pub fn Delivery.admitted(self, event: Event, product: Product) -> Delivery? {
       ..self,
       basis: :approved(approving_certificates(answer)),
     }
-    (:accepted(_), :referred) if answer.possible_withdrawals(product.papers).is_empty() => self
+    (:accepted(acceptance), :referred) if acceptance.doubt(answer, event, product) is none => self
     else => none
   }
 }

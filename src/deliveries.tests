@@ -65,3 +65,11 @@ test "a delivery wasn't made after the day that it came in" {
   expect under_notice(early, notice) == :accepted
   expect under_notice(Delivery { ..early, day: day("2027-02-01") }, notice) == :look_again(:notice)
 }
+
+test "an acceptance goes by its policy's name, whatever its capitals, but PULL comes first" {
+  under_dairy = Delivery { ..chunks_delivery(), basis: fixtures.accepted("By phone", "Dairy") }
+  expect standing_with(under_dairy, "policy.csv", "") == :look_again(:other_policy("Dairy"))
+  expect under_notice(under_dairy, ",,,") == :pull
+  under_meat = Delivery { ..chunks_delivery(), basis: fixtures.accepted("By phone", "MEAT") }
+  expect standing_with(under_meat, "policy.csv", "Meat,pareve,Far Kosher,none") == :accepted
+}

@@ -130,7 +130,11 @@ fn show_delivery(entry: Entry, records: Kitchen) {
   bar("Product", "{delivery.product_name}, by {delivery.maker_name} ({delivery.stock_code})")
   bar("Code", delivery.typed_code)
   bar("Came in", delivery_report.arrival(delivery))
-  if delivery.basis is :accepted(reason) { bar("Reason", reason) }
+  if delivery.basis is :accepted(acceptance) {
+    if acceptance.policy_name is some(name) { bar("Under", "{name} policy") }
+    bar("Reason", acceptance.reason)
+  }
+
   for mark in delivery.inspection.seen { bar("Mark", "[yes] {mark}") }
   for mark in delivery.inspection.absent { bar("Mark", "[no]  {mark}") }
   show_sections(delivery_report.reasons(entry, records))

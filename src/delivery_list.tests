@@ -1,4 +1,6 @@
 // The warning and the list, for deliveries that are already in the sheet.
+import ./deliveries { Delivery }
+import ./delivery_sheet
 import ./door {
   Door, alert_42, color_of, down, escape, expect_shown, lines_of, list, listed_on, reload,
   verdict_on, warning_on,
@@ -152,7 +154,12 @@ test "the highlight stays on its delivery when the list is reordered or the shee
 
 test "Right reads on through a delivery that doesn't fit" {
   reason = "{"word ".repeat(400)}the end"
-  var door = Door.with_deliveries([chips_row().replace("APPROVED,HV-2611,", "ACCEPTED,,{reason}")])
+  var door = Door.new()
+  door.files["deliveries.csv"] = delivery_sheet.with_delivery(delivery_sheet.empty(), Delivery {
+    ..fixtures.chips_delivery(),
+    basis: fixtures.accepted(reason),
+  })
+
   frame = door.press(list)
   expect listed_on(frame) == ["ACCEPTED L6307-N2"] and not frame.text().contains("the end")
   expect_shown(door.press("\x1b[C".repeat(30)), ["the end", "The word PAREVE"])

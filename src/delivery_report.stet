@@ -46,12 +46,17 @@ pub fn status_sentence(entry: Entry) -> Text {
   status(entry) + rest
 }
 
-table doubt_words(doubt: Doubt) -> Str {
-  :event_changed   => "its event has been renamed, removed or given another date"
-  :product_changed => "its product has been renamed or removed"
-  :referred        => "it would now be referred"
-  :unseen_mark     => "it now needs a mark that hasn't been seen"
-  :notice          => "a notice could now cover it"
+fn doubt_words(doubt: Doubt) -> Text {
+  match doubt {
+    :event_changed => "its event has been renamed, removed or given another date"
+    :product_changed => "its product has been renamed or removed"
+    :referred => "it would now be referred"
+    :unseen_mark => "it now needs a mark that hasn't been seen"
+    :other_policy(some(name)) =>
+      "it was accepted under the {name} policy, and its event has another"
+    :other_policy(none) => "the policy that it was accepted under wasn't recorded"
+    :notice => "a notice could now cover it"
+  }
 }
 
 // This has no capitals, so that a delivery that no longer stands can't be taken for one that does.

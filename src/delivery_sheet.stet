@@ -2,7 +2,7 @@
 import csv
 import unicode { name_key }
 import ./days { Day }
-import ./deliveries { Basis, Delivery }
+import ./deliveries { Acceptance, Basis, Delivery }
 import ./findings { Inspection }
 import ./kitchen { Event }
 import ./ledger { Recorded }
@@ -15,8 +15,12 @@ const columns: [Str; 14] = [
   "marks_absent", "let_in_as", "certificates", "reason", "removed",
 ]
 
+// An older sheet lacks these until a delivery needs them. Their names are unlikely to be ones that
+// she has given to columns of her own.
+const later_columns: [Str; 1] = ["accepted_under"]
+
 pub fn read_all(text: Str) -> List<Recorded> {
-  sheet.rows(file_name, text, columns).map(written => {
+  sheet.rows(file_name, text, columns, later_columns).map(written => {
     row = written.unescaped()
     Recorded {
       row: row.number,
@@ -58,18 +62,47 @@ fn read_basis(row: Row) -> Basis {
   word = row.required("let_in_as")
   match name_key(word) {
     "approved" => :approved(row.required("certificates"))
-    "accepted" => :accepted(row.required("reason"))
+    "accepted" => :accepted(Acceptance {
+      reason: row.required("reason"),
+      policy_name: if row.cell("accepted_under").is_empty() {
+        none
+      } else {
+        row.cell("accepted_under")
+      },
+    })
     else => fail row.mistake("\"let_in_as\" should be APPROVED or ACCEPTED, not {word}")
   }
 }
 
 // Excel needs the byte-order mark, to read the sheet as UTF-8.
-pub fn empty() -> Text { "\u{feff}{columns.join(",")}\r\n" }
+pub fn empty() -> Text { "\u{feff}{columns.join(",")},{later_columns.join(",")}\r\n" }
 
 // Adds a row to a sheet that has been read with no mistake.
 pub fn with_delivery(text: Str, delivery: Delivery) -> Text {
   cells = cells_of(delivery)
-  changed(text, headings => [:append(headings.map(heading => cells.get(heading) else ""))])
+  var widened = Text(text)
+  for column in later_columns {
+    if cells.has(column) { widened = with_column(widened, column) }
+  }
+
+  changed(widened, headings => [:append(headings.map(heading => cells.get(heading) else ""))])
+}
+
+// Adds the column on the right, unless the sheet has it.
+fn with_column(text: Str, column: Str) -> Text {
+  var reader = csv.reader(text, ','), below = List<Size>()
+  {
+    headings = sheet.read_headings(edit reader)
+    if headings.has(column) { return text }
+    (top, place) = (reader.row_number, headings.size)
+    while reader.next() { below.push(reader.row_number) }
+
+    // The library doesn't lengthen a row for a blank, so each cell is filled and then cleared.
+    filled = changed(text, _ => ([top] + below).map(row => csv.Change.set(row, place, column)))
+    changed(filled, _ => below.map(row => csv.Change.set(row, place, "")))
+  } catch _ {
+    panic("the sheet has just been read")
+  }
 }
 
 pub fn with_removal(text: Str, row: Size, today: Day) -> Text {
@@ -102,7 +135,10 @@ fn cells_of(delivery: Delivery) -> Map<Text, Text> {
   match delivery.basis {
     :approved(certificates) =>
       (cells["let_in_as"], cells["certificates"]) = ("APPROVED", certificates)
-    :accepted(reason) => (cells["let_in_as"], cells["reason"]) = ("ACCEPTED", reason)
+    :accepted(acceptance) => {
+      (cells["let_in_as"], cells["reason"]) = ("ACCEPTED", acceptance.reason)
+      if acceptance.policy_name is some(name) { cells["accepted_under"] = name }
+    }
   }
 
   cells

@@ -36,22 +36,33 @@ test "a sheet that has lost its headings isn't taken for one with no deliveries"
 }
 
 test "a new sheet has a row for each delivery, which a spreadsheet won't convert or run" {
-  sly = Delivery { ..chunks_delivery(), typed_code: "03NOV26", basis: :accepted("=1+1") }
+  sly = Delivery { ..chunks_delivery(), typed_code: "03NOV26", basis: fixtures.accepted("=1+1") }
   expect csv.rows(with_delivery(with_delivery(empty(), chips_delivery()), sly), ',')[1..]
       .map(row => row.join("|"))
     == [
       "2027-01-10|Adler wedding|2027-01-10|CHIP-10|Dark chocolate chips, 10 kg|Alder Cocoa|'L6307-N2|12"
-        + "|Harbor Vaad symbol; The word PAREVE beside the symbol||APPROVED|HV-2611||",
+        + "|Harbor Vaad symbol; The word PAREVE beside the symbol||APPROVED|HV-2611|||",
       "2027-01-10|Adler wedding|2027-01-10|CHUNK-5|Dark chocolate chunks, 5 kg|Brightwater|'03NOV26|4"
-        + "|||ACCEPTED||'=1+1|",
+        + "|||ACCEPTED||'=1+1||Meat",
     ]
 }
 
 test "her own columns and rows are kept as they are, even with no last line break" {
   before = "Shelf,{deliveries_heading.upper_ascii()}\"top,  left\",{chips_row().trim()}"
-  after = with_delivery(before, chunks_delivery())
+  after = with_delivery(before, chips_delivery())
   expect after.starts_with(before)
-  expect read_all(after).map(one => one.delivery) == [chips_delivery(), chunks_delivery()]
+  expect read_all(after).map(one => one.delivery) == [chips_delivery(), chips_delivery()]
+}
+
+test "an older sheet gets a column when an acceptance needs it, and keeps all that it had" {
+  (heading, row) =
+    ("Shelf,{deliveries_heading.upper_ascii().trim()}", "\"top,\nleft\",{chips_row().trim()}")
+  (above, blank, end) = (each("", "\u{feff}", "\n"), ",".repeat(14), each("", "\n"))
+  after = with_delivery("{above}{heading}\n{row}\n\n{blank}\n{row}{end}", chunks_delivery())
+  expect after.starts_with("{above}{heading},accepted_under\n{row},\n\n{blank},\n{row},\n")
+  expect read_all(after).map(one => one.delivery)
+    == [chips_delivery(), chips_delivery(), chunks_delivery()]
+  expect with_delivery(after, chunks_delivery()).starts_with(after)
 }
 
 const awkward: [Str; 18] = [
@@ -92,7 +103,7 @@ test "whatever she types or names things, it's read back the same" (
     stock_code: name,
     typed_code: awkward_text(typed),
     inspection: if is_accepted { Inspection { absent: marks } } else { Inspection { seen: marks } },
-    basis: if is_accepted { :accepted(name) } else { :approved(name) },
+    basis: if is_accepted { fixtures.accepted(name, name) } else { :approved(name) },
   }
 
   expect read_all(with_delivery(empty(), delivery)).map(one => one.delivery) == [delivery]

@@ -1,7 +1,7 @@
 // The sample kitchen, and other helpers that several modules' tests share.
 import system { FakeDisk }
 import ./days { Day }
-import ./deliveries { Delivery }
+import ./deliveries { Acceptance, Basis, Delivery }
 import ./findings { Inspection }
 import ./kitchen { Event, Kitchen }
 import ./load { Files }
@@ -44,6 +44,10 @@ pub fn chips_delivery() -> Delivery {
   }
 }
 
+pub fn accepted(reason: Str, policy_name: Str = "Meat") -> Basis {
+  :accepted(Acceptance { reason, policy_name: Text(policy_name) })
+}
+
 // Four cartons of chunks that were referred, since they're from 11 March or 3 November.
 pub fn chunks_delivery() -> Delivery {
   Delivery {
@@ -54,10 +58,11 @@ pub fn chunks_delivery() -> Delivery {
     typed_code: "A031126",
     count: 4,
     inspection: Inspection {},
-    basis: :accepted(`Agency says "3 November", by phone`),
+    basis: accepted(`Agency says "3 November", by phone`),
   }
 }
 
+// This is an older sheet's, without the columns that only an acceptance needs.
 pub const deliveries_heading = "day,event,event_date,product,name,maker,code,count,"
   + "marks_seen,marks_absent,let_in_as,certificates,reason,removed\n"
 

@@ -49,7 +49,7 @@ pub fn App.enter_reply(
   } else if reply.is_empty() {
     return @set_intake(again)
   } else {
-    :accepted(reply)
+    :accepted(Acceptance { reason: reply, policy_name: lookup.event.policy.name })
   }
 
   delivery = Delivery {
@@ -89,7 +89,7 @@ fn App.show_outcome(edit self, outcome: Outcome, before: Lookup, delivery: Deliv
   :typing_code(event, product) = @step else panic("a reload that has no warning keeps her choices")
   lookup = before.judged_again(event, product, @kitchen.products, delivery.day)
   notices = lookup.barring_notices()
-  is_unchanged = lookup.answer.verdict == before.answer.verdict and notices.is_empty()
+  is_unchanged = delivery.admitted(event, product) is not none
   (intake, why): (Intake, Text?) = match outcome {
     :saved if is_unchanged => (:recorded(delivery), none)
     :saved => (:closed, "but the answer has changed since")

@@ -14,24 +14,28 @@ pub fn Mistake.describe(self) -> Text {
 pub type Row { file: Text, pub readonly number: Size, cells: Map<Text, Text> }
 
 // Returns the rows that aren't blank. Every one of `columns` has to be there, since a misspelled
-// heading would otherwise read as a column of blanks. Other columns are the owner's own notes.
-pub fn rows(file: Str, text: Str, columns: [Str]) -> List<Row> {
-  read_rows(file, text, columns) catch csv.ParseError(e) {
+// heading would otherwise read as a column of blanks. Only an `optional` one does that. Other
+// columns are the owner's own notes.
+pub fn rows(file: Str, text: Str, columns: [Str], optional: [Str] = []) -> List<Row> {
+  read_rows(file, text, columns, optional) catch csv.ParseError(e) {
     fail Mistake { file, message: "on line {e.line}, {e.kind.message()}" }
   }
 }
 
 // A `csv.named_reader` would refuse two of the owner's own columns that have the same heading.
-fn read_rows(file: Str, text: Str, columns: [Str]) -> List<Row> {
+fn read_rows(file: Str, text: Str, columns: [Str], optional: [Str]) -> List<Row> {
   var reader = csv.reader(text, ','), found = List<Row>()
   headings = read_headings(edit reader)
-  places = Map.of(columns, column => {
+  places = Map.of(columns + optional, column => {
     if headings.count(heading => heading == column) > 1 {
       fail Mistake { file, message: "on line {reader.line}, two columns are called \"{column}\"" }
     }
 
     place = headings.find(column)
-      else fail Mistake { file, message: "there's no column \"{column}\"" }
+    if place is none and not optional.has(column) {
+      fail Mistake { file, message: "there's no column \"{column}\"" }
+    }
+
     (Text(column), place)
   })
 
@@ -41,7 +45,9 @@ fn read_rows(file: Str, text: Str, columns: [Str]) -> List<Row> {
     }
 
     if reader.row.all(cell => tidy(cell).is_empty()) { continue }
-    cells = Map.of_pairs(places.map((column, place) => (column, tidy(reader.row[place]))))
+    cells = Map.of_pairs(
+      places.map((column, place) => (column, place.map(at => tidy(reader.row[at])) else ""))
+    )
     found.push(Row { file, number: reader.row_number, cells })
   }
 
