@@ -1,6 +1,6 @@
 // What counts against a carton is put to her at a referral, and an acceptance goes no further.
 import csv
-import ./door { Door, down, escape, expect_shown, list, listed_on, verdict_on }
+import ./door { Door, down, escape, expect_shown, list, listed_on, verdict_on, warning_on }
 import ./fixtures { chips_row, sample_files }
 
 const reno_dairy =
@@ -85,4 +85,30 @@ test "nothing is accepted if the event gets another policy while she gives her r
   door.edit_file("events.csv", "01-12,Dairy", "01-12,Meat")
   expect_shown(door.press("\r"), ["NOT RECORDED", "Meat policy", "HV-2640 says it's dairy"])
   expect not door.files.has("deliveries.csv")
+}
+
+test "an acceptance stands against a dairy certificate only if the referral showed it" {
+  was_shown = each(true, false)
+  var door = Door.new()
+  if was_shown { door.add_row("certificates.csv", reno_dairy) }
+  expect_shown(door.press("{reno_chunks}+1\rBy phone\r"), ["Recorded: 1 carton, ACCEPTED."])
+  if not was_shown { door.add_row("certificates.csv", reno_dairy) }
+  door.restart()
+  frame = door.press(list)
+  if was_shown {
+    expect listed_on(frame) == ["ACCEPTED R121226"] and warning_on(frame) == ""
+  } else {
+    expect listed_on(frame) == ["LOOK AGAIN R121226"]
+    expect warning_on(frame) == "1 delivery is LOOK AGAIN"
+    expect_shown(frame, ["LK-4420 says it's dairy", "Certificate LK-4420"])
+  }
+}
+
+test "a dairy certificate that's added while she gives her reason is shown, and nothing is recorded" {
+  var door = Door.new()
+  _ = door.press("{reno_chunks}{down.repeat(each(0, 9))}+1\rBy phone")
+  door.add_row("certificates.csv", reno_dairy)
+  expect_shown(door.press("\r"), ["NOT RECORDED", "LK-4420 says it's dairy", "Certificate LK-4420"])
+  expect not door.files.has("deliveries.csv")
+  expect_shown(door.press("+1\rStill fine\r"), ["Recorded: 1 carton, ACCEPTED."])
 }
