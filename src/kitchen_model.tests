@@ -320,8 +320,17 @@ test "the kitchens that are drawn often reach every verdict" {
   expect List.filled_by(100, seed => check_kitchen(u64(seed))).count(seen => seen.size == 4) >= 20
 }
 
-// A carton, and what she answered about its marks.
-data Carton { event: Text, product: Text, code: Text, seen: List<Text>, absent: List<Text> }
+// A carton, what she answered about its marks, and what she was told against it.
+data Carton {
+  event: Text,
+  product: Text,
+  code: Text,
+  seen: List<Text>,
+  absent: List<Text>,
+  told: List<Warning> = [],
+}
+
+data Warning { number: Int, agency: Text, food: Text? }
 
 // The carton, under the policy that its event has in this world.
 fn World.placed(self, carton: Carton) -> Carton {
@@ -394,7 +403,20 @@ fn World.status(self, carton: Carton, let_in_at: Verdict) -> Text {
 }
 
 fn World.upholds_acceptance(self, carton: Carton) -> Bool {
-  not @is_swapped and not @could_withdraw(carton)
+  not @is_swapped
+    and not @could_withdraw(carton)
+    and @warnings(carton).all(warning => carton.told.has(warning))
+}
+
+fn World.warnings(self, carton: Carton) -> List<Warning> {
+  var found = List<Warning>()
+  for number, letter in @letters {
+    if @counts_against(letter, carton) {
+      found.push(Warning { number, agency: letter.agency, food: letter.food })
+    }
+  }
+
+  found
 }
 
 // The status has to name enough certificates to approve the carton, and none that has no part in
@@ -414,7 +436,7 @@ fn World.check_named(self, carton: Carton, sentence: Str) {
 }
 
 fn Dice.changed(edit self, world: World) -> World {
-  match @rng.below(7) {
+  match @rng.below(8) {
     0 => world
     1 => World { ..world, letters: world.letters + [@letter()] }
     2 => World {
@@ -424,6 +446,7 @@ fn Dice.changed(edit self, world: World) -> World {
     3 => World { ..world, notices: world.notices + [@notice()] }
     4 => World { ..world, letters: world.letters.reversed() }  // This gives them other numbers.
     5 => World { ..world, is_swapped: true }
+    6 => World { ..world, letters: world.letters.map(one => Letter { ..one, food: @food() }) }
     else => @world()
   }
 }
@@ -451,6 +474,7 @@ fn check_deliveries(seed: u64) -> Set<Text> {
       state.answer_mark(is_there)
     }
 
+    carton.told = world.warnings(carton)
     state.start_letting_in()
     for reply in ["1", "A reason"] {
       if edit state.step is :answered(_, :asking(question)) { question.typed = reply }
