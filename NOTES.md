@@ -1,7 +1,11 @@
 # Notes
 
 ## Open questions
-None.
+- Is a dairy certificate unacceptable at an event that takes dairy, but not from that agency or
+  without chalav Yisrael? For now it is: a referral warns of it, and one that's filed later makes an
+  acceptance LOOK AGAIN. Likewise for meat.
+- Was she shown a dairy certificate that the referral opened, but didn't warn of because policy.csv
+  then accepted it? For now she wasn't, so if that policy stops accepting it, the delivery is LOOK AGAIN.
 
 ## Rules that must always hold
 1. A case is approved only if a certificate covers its plant and its production date, and the
@@ -22,7 +26,8 @@ None.
 12. A move never loses or doubles a delivery, or changes another one.
 13. Once I'm told that it's moved, neither a crash nor a second copy of the program loses the move.
 14. No mark is answered while I can't read its question.
-15. My acceptance never stands under another policy.
+15. My acceptance never stands under another policy, or against an unacceptable meat or dairy
+    certificate that I wasn't shown.
 
 ## Other rules
 - If two certificates cover a lot, and one says pareve and the other dairy, a case that one of them
@@ -100,11 +105,14 @@ None.
   1. LOOK AGAIN, if its event or product has been renamed or removed, or the event's date has changed.
   2. PULL, if it would now be NOT APPROVED.
   3. LOOK AGAIN, if it was approved and would now be referred or need an unseen mark, or if it was
-     accepted under another policy or an unrecorded one, or couldn't be now because of a notice.
+     accepted under another policy or an unrecorded one, or a notice could now cover it, or a meat
+     or dairy certificate could that the event doesn't accept and that she wasn't shown.
   4. APPROVED or ACCEPTED, as it was recorded. APPROVED names the certificates that approve it now,
      one for each reading. The sheet and the line about when it came in keep those that it came in by.
 - A policy is known by its name, whatever its capitals. So renaming one puts its acceptances in doubt,
   and changing what it accepts doesn't by itself. Back under that name, an acceptance stands again.
+- She was shown a certificate if the referral's reasons said that it's meat or dairy. It's known by its
+  number, agency and status, whatever their capitals, so if one of those changes, it's a new one.
 - A product counts as renamed if its stock code, name or maker has changed, other than in capitals.
 - Every screen warns how many are PULL or LOOK AGAIN for events today or later. If its event's row
   is gone, a delivery stays in the warning while an event of that name is still to come.

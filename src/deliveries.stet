@@ -6,6 +6,7 @@ import ./findings { Inspection }
 import ./kitchen { Event, Product }
 import ./lot_code { Code }
 import ./makers { Reading }
+import ./papers { Certificate }
 import ./policies { Policy }
 import ./rules
 
@@ -17,7 +18,22 @@ pub fn parse_count(text: Str) -> Count? { Count.of(try text.parse_digits(10)) }
 pub type Basis = approved(certificates: Text) | accepted(Acceptance)
 
 // Her own word, and what she gave it for. Older rows don't name the policy.
-pub data Acceptance { reason: Text, policy_name: Text? }
+pub data Acceptance {
+  reason: Text,
+  policy_name: Text?,
+  // The `statement` of each meat or dairy certificate that the referral warned her of.
+  shown: List<Text> = [],
+}
+
+// It has no semicolon, since the sheet lists these with semicolons between.
+pub fn statement(certificate: Certificate) -> Text {
+  says: Text = certificate.status?.name else "no status"
+  "{certificate.number} ({certificate.agency}) says {says}".replace(";", ",")
+}
+
+fn Acceptance.was_shown(self, certificate: Certificate) -> Bool {
+  @shown.any(shown => name_key(shown) == name_key(statement(certificate)))
+}
 
 fn Acceptance.is_under(self, policy: Policy) -> Bool {
   @policy_name is some(name) and name_key(name) == name_key(policy.name)
@@ -80,6 +96,7 @@ pub type Doubt =
   | unseen_mark
   | other_policy(accepted_under: Text?)
   | notice
+  | unshown_certificate
 
 pub type Standing =
   // These approve it now, whichever it came in by.
@@ -121,16 +138,24 @@ pub fn Delivery.standing(self, event: Event, product: Product) -> Standing {
 fn Acceptance.doubt(self, answer: Answer, event: Event, product: Product) -> Doubt? {
   if not @is_under(event.policy) { return :other_policy(@policy_name) }
   if not answer.possible_withdrawals(product.papers).is_empty() { return :notice }
+  conflicts = event.policy.conflicts(product.papers, answer.lots())
+  if not conflicts.all(certificate => @was_shown(certificate)) { return :unshown_certificate }
   none
 }
 
-// She accepted it under this event's policy, and no notice could cover it.
+// She accepted it under this event's policy, no notice could cover it, and she was shown each meat
+// or dairy certificate that counts against it.
 spec fn is_upheld(delivery: Delivery, event: Event, product: Product) -> Bool {
   readings = product.maker.readings(delivery.code(), delivery.day)
   delivery.basis is :accepted(acceptance)
     and acceptance.policy_name is some(name)
     and name_key(name) == name_key(event.policy.name)
     and not rules.could_be_withdrawn(product.papers, readings)
+    and every certificate in product.papers.certificates {
+      if rules.is_conflict(certificate, event.policy, readings) {
+        any shown in acceptance.shown { name_key(shown) == name_key(statement(certificate)) }
+      }
+    }
 }
 
 pub spec fn is_clear_of_notices(delivery: Delivery, product: Product) -> Bool {

@@ -132,6 +132,7 @@ fn show_delivery(entry: Entry, records: Kitchen) {
   bar("Came in", delivery_report.arrival(delivery))
   if delivery.basis is :accepted(acceptance) {
     if acceptance.policy_name is some(name) { bar("Under", "{name} policy") }
+    for statement in acceptance.shown { bar("Shown", statement) }
     bar("Reason", acceptance.reason)
   }
 

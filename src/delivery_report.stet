@@ -1,7 +1,8 @@
 // Puts deliveries into words.
+import ./answers { Answer }
 import ./days { Day }
 import ./deliveries { Delivery, Doubt }
-import ./kitchen { Kitchen }
+import ./kitchen { Kitchen, Product }
 import ./ledger { Entry }
 import ./report { Section }
 
@@ -56,6 +57,7 @@ fn doubt_words(doubt: Doubt) -> Text {
       "it was accepted under the {name} policy, and its event has another"
     :other_policy(none) => "the policy that it was accepted under wasn't recorded"
     :notice => "a notice could now cover it"
+    :unshown_certificate => "a meat or dairy certificate that you weren't shown could cover it"
   }
 }
 
@@ -84,7 +86,20 @@ pub fn reasons(entry: Entry, records: Kitchen) -> List<Section> {
     )
   }
 
-  answer = delivery.answer(records.events[entry.event_at else panic("it was judged")], product)
+  event = records.events[entry.event_at else panic("it was judged")]
+  answer = delivery.answer(event, product)
+  against = if entry.standing is :pull | :look_again(:unseen_mark) {
+    []
+  } else {
+    event.policy.conflicts(product.papers, answer.lots())
+  }
+
+  report.conflicts(against, event.policy)
+    + findings_of(answer, delivery, product)
+    + against.map(certificate => report.opened("Certificate", certificate))
+}
+
+fn findings_of(answer: Answer, delivery: Delivery, product: Product) -> List<Section> {
   if answer.verdict is :check_marks {
     return report.marks(answer, delivery.inspection.respelled(product.papers))
   }

@@ -17,7 +17,7 @@ const columns: [Str; 14] = [
 
 // An older sheet lacks these until a delivery needs them. Their names are unlikely to be ones that
 // she has given to columns of her own.
-const later_columns: [Str; 1] = ["accepted_under"]
+const later_columns: [Str; 2] = ["accepted_under", "certificates_shown"]
 
 pub fn read_all(text: Str) -> List<Recorded> {
   sheet.rows(file_name, text, columns, later_columns).map(written => {
@@ -69,6 +69,7 @@ fn read_basis(row: Row) -> Basis {
       } else {
         row.cell("accepted_under")
       },
+      shown: row.items("certificates_shown"),
     })
     else => fail row.mistake("\"let_in_as\" should be APPROVED or ACCEPTED, not {word}")
   }
@@ -138,6 +139,7 @@ fn cells_of(delivery: Delivery) -> Map<Text, Text> {
     :accepted(acceptance) => {
       (cells["let_in_as"], cells["reason"]) = ("ACCEPTED", acceptance.reason)
       if acceptance.policy_name is some(name) { cells["accepted_under"] = name }
+      cells["certificates_shown"] = acceptance.shown.join("; ")
     }
   }
 

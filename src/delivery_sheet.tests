@@ -1,3 +1,4 @@
+import ./papers { Certificate }
 import ./wording { tidy }
 import ./fixtures { chips_delivery, chunks_delivery, chips_row, day, deliveries_heading }
 
@@ -41,9 +42,9 @@ test "a new sheet has a row for each delivery, which a spreadsheet won't convert
       .map(row => row.join("|"))
     == [
       "2027-01-10|Adler wedding|2027-01-10|CHIP-10|Dark chocolate chips, 10 kg|Alder Cocoa|'L6307-N2|12"
-        + "|Harbor Vaad symbol; The word PAREVE beside the symbol||APPROVED|HV-2611|||",
+        + "|Harbor Vaad symbol; The word PAREVE beside the symbol||APPROVED|HV-2611||||",
       "2027-01-10|Adler wedding|2027-01-10|CHUNK-5|Dark chocolate chunks, 5 kg|Brightwater|'03NOV26|4"
-        + "|||ACCEPTED||'=1+1||Meat",
+        + "|||ACCEPTED||'=1+1||Meat|",
     ]
 }
 
@@ -54,12 +55,14 @@ test "her own columns and rows are kept as they are, even with no last line brea
   expect read_all(after).map(one => one.delivery) == [chips_delivery(), chips_delivery()]
 }
 
-test "an older sheet gets a column when an acceptance needs it, and keeps all that it had" {
+test "an older sheet gets the columns that an acceptance needs, and keeps all that it had" {
   (heading, row) =
     ("Shelf,{deliveries_heading.upper_ascii().trim()}", "\"top,\nleft\",{chips_row().trim()}")
   (above, blank, end) = (each("", "\u{feff}", "\n"), ",".repeat(14), each("", "\n"))
   after = with_delivery("{above}{heading}\n{row}\n\n{blank}\n{row}{end}", chunks_delivery())
-  expect after.starts_with("{above}{heading},accepted_under\n{row},\n\n{blank},\n{row},\n")
+  expect after.starts_with(
+    "{above}{heading},accepted_under,certificates_shown\n{row},,\n\n{blank},,\n{row},,\n"
+  )
   expect read_all(after).map(one => one.delivery)
     == [chips_delivery(), chips_delivery(), chunks_delivery()]
   expect with_delivery(after, chunks_delivery()).starts_with(after)
@@ -97,13 +100,18 @@ test "whatever she types or names things, it's read back the same" (
 ) {
   name = if awkward_text(named).is_empty() { "x" } else { awkward_text(named) }
   marks = name.split(';').map(mark => tidy(mark)).filter(mark => not mark.is_empty())
+  dairy = fixtures.sample_kitchen().products[0].papers.certificates[1]
+  shown = [Certificate { ..dairy, number: name }, Certificate { ..dairy, agency: name }].map(
+    one => deliveries.statement(one)
+  )
+  acceptance = Acceptance { reason: name, policy_name: name, shown }
   delivery = Delivery {
     ..chips_delivery(),
     event_name: name,
     stock_code: name,
     typed_code: awkward_text(typed),
     inspection: if is_accepted { Inspection { absent: marks } } else { Inspection { seen: marks } },
-    basis: if is_accepted { fixtures.accepted(name, name) } else { :approved(name) },
+    basis: if is_accepted { :accepted(acceptance) } else { :approved(name) },
   }
 
   expect read_all(with_delivery(empty(), delivery)).map(one => one.delivery) == [delivery]

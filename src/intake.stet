@@ -49,7 +49,11 @@ pub fn App.enter_reply(
   } else if reply.is_empty() {
     return @set_intake(again)
   } else {
-    :accepted(Acceptance { reason: reply, policy_name: lookup.event.policy.name })
+    :accepted(Acceptance {
+      reason: reply,
+      policy_name: lookup.event.policy.name,
+      shown: lookup.conflicts().map(certificate => deliveries.statement(certificate)),
+    })
   }
 
   delivery = Delivery {

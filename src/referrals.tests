@@ -112,3 +112,25 @@ test "a dairy certificate that's added while she gives her reason is shown, and 
   expect not door.files.has("deliveries.csv")
   expect_shown(door.press("+1\rStill fine\r"), ["Recorded: 1 carton, ACCEPTED."])
 }
+
+test "what she was shown of a certificate holds until it says something else, or isn't the same one" {
+  (before, after, status) = each(
+    ("LK-4420", "lk-4420", "ACCEPTED"),
+    ("2026-06-01", "2026-07-01", "ACCEPTED"),
+    ("dairy", "meat", "LOOK AGAIN"),
+    ("LK-4420", "LK-4421", "LOOK AGAIN"),
+    ("Lakeside Kashrus,", "Far Kosher,", "LOOK AGAIN"),
+  )
+  var door = Door.new()
+  door.add_row("certificates.csv", reno_dairy)
+  expect_shown(door.press("{reno_chunks}+1\rBy phone\r{list}"), ["Shown LK-4420"])
+  door.edit_file("certificates.csv", reno_dairy, reno_dairy.replace(before, after))
+  expect listed_on(door.press(list)) == ["{status} R121226"]
+}
+
+test "the list shows the dairy certificate for an approved delivery that a blank now refers" {
+  var door = Door.with_deliveries([chips_row()])
+  door.edit_file("certificates.csv", "02-28,pareve", "02-28,")
+  door.edit_file("certificates.csv", "CHIP-10,Lille", "CHIP-10,Newark")
+  expect_shown(door.press(list), ["LOOK AGAIN", "CB-0877 says it's dairy"])
+}

@@ -227,7 +227,7 @@ fn cites(judged: Judged, certificate: Frozen<Certificate>) -> Bool {
   }
 }
 
-fn opened(heading: Str, certificate: Certificate) -> Section {
+pub fn opened(heading: Str, certificate: Certificate) -> Section {
   status: Text = certificate.status?.name else "(status not stated)"
   plants = certificate.plants?.join(", ") else "(plant not stated)"
   (from, to) = (stated_day(certificate.made_from), stated_day(certificate.made_to))
