@@ -42,7 +42,8 @@
   The decision is her own. It's recorded only if she accepts the carton.
 - A referral opens every certificate that could cover the carton, in the sense that a notice could.
   Its reasons begin with each of them that says meat or dairy and that the event doesn't accept,
-  whether for its status, its agency or a standard that it lacks.
+  whether for its status, its agency or a standard that it lacks. In case the reasons are out of view,
+  `+` says again that the carton may be meat or dairy.
 - A notice that's saved while she's checking the marks doesn't change that answer, since the files
   are read when its code is entered. It counts once she lets the carton in, or presses Ctrl-R and Enter.
 - At a mark's question, any letter or digit but y, n and p ends the questions. Until she leaves that

@@ -134,3 +134,11 @@ test "the list shows the dairy certificate for an approved delivery that a blank
   door.edit_file("certificates.csv", "CHIP-10,Lille", "CHIP-10,Newark")
   expect_shown(door.press(list), ["LOOK AGAIN", "CB-0877 says it's dairy"])
 }
+
+test "she can't begin to accept what may be dairy without being told, even with no room for reasons" {
+  var door = Door.new()
+  door.add_row("certificates.csv", reno_dairy)
+  door.session.resize((80, 7))
+  expect not door.press(reno_chunks).text().contains("dairy")
+  expect_shown(door.press("+12"), ["It may be dairy. How many cartons, from 1 to 999? 12"])
+}

@@ -5,7 +5,7 @@ import ./days { Day }
 import ./findings { Finding, Inspection, Leaning, leaning }
 import ./kitchen { Product }
 import ./makers { Maker, Origin }
-import ./papers { Certificate, Withdrawal }
+import ./papers { Certificate, Status, Withdrawal }
 import ./policies { Objection, Policy }
 
 // A line takes its color from its leaning, if it has one.
@@ -139,6 +139,13 @@ pub fn conflicts(against: [Frozen<Certificate>], policy: Policy) -> List<Section
   })
 
   [Section { title: "Meat or dairy certificates that could cover it", lines }]
+}
+
+// The same in a few words.
+pub fn caution(against: [Frozen<Certificate>]) -> Text? {
+  statuses = Status.all.filter(status => against.any(certificate => certificate.status == status))
+  if statuses.is_empty() { return none }
+  "It may be {statuses.map(status => status.name).join(" or ")}."
 }
 
 // The checklist, with what she has found so far. A referral may no longer rest on the marks that

@@ -193,7 +193,7 @@ fn show_answer(edit state: App, lookup: Lookup, intake: Intake, today: Day) -> B
   ui.label("Code     {state.typed_code.trim().upper_ascii()}")
   var is_entered = false
   if intake is :asking(question) {
-    banner_with(lookup.answer.verdict, () => is_entered = ask(edit state, question))
+    banner_with(lookup.answer.verdict, () => is_entered = ask(edit state, question, lookup))
   } else if intake is :interrupted {
     sentence = answer_sentence(lookup, intake)
     _ = marks_banner(sentence, if_cut: sentence)
@@ -259,9 +259,16 @@ fn show_reasons(lookup: Lookup, intake: Intake) {
 }
 
 // This takes the one row of the banner's sentence, since the longest names leave no more.
-fn ask(edit state: App, question: Question) -> Bool {
+fn ask(edit state: App, question: Question, lookup: Lookup) -> Bool {
   var typed = copy question.typed, is_entered = false
   ui.row(gap: 1, () => {
+    // The reasons say this too, but they may be out of view.
+    if question.count is none
+        and not question.is_repeated
+        and report.caution(lookup.conflicts()) is some(caution) {
+      ui.label(caution, style: Style { bold: true })
+    }
+
     ui.label(question_words(question.count is not none, question.is_repeated))
     is_entered = ui.text_input("reply", edit typed)
   })
