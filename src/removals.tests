@@ -1,5 +1,7 @@
 // Removing one of several deliveries that are alike, while the sheet changes under the list.
+import random
 import ./door { Door, down, expect_shown, list, listed_on }
+import ./fixtures { chips_row, deliveries_heading }
 
 // One delivery, and then two that are alike, with the latest highlighted in the list.
 fn door_with_twins() -> Door {
@@ -40,4 +42,92 @@ test "the twin of a removed delivery is removed too, or she's told, and can try 
 
   expect listed_on(frame)[..2] == ["REMOVED L6307-N2", "REMOVED L6307-N2"]
   expect not frame.text().contains("wasn't removed")
+}
+
+// The model knows which delivery is which by its `id`. The sheet shows that only if she keeps a
+// column of shelves.
+data Row { id: Int, is_twin: Bool, event: Text, removed_on: Text }
+
+const wedding = "Adler wedding,2027-01-10"
+const breakfast = "Day school breakfast,2027-01-12"
+
+fn Row.line(self, has_shelves: Bool) -> Text {
+  cells = chips_row(if @is_twin { "L6307-N2" } else { "L6310-N2" }, @event).trim()
+  "{cells}{@removed_on},{if has_shelves { "shelf {@id}" } else { "" }}"
+}
+
+fn sheet_of(rows: [Row], has_shelves: Bool) -> Text {
+  "{deliveries_heading.trim()},Shelf\n{rows.map(row => "{row.line(has_shelves)}\n").join("")}"
+}
+
+// Does something to the sheet, as she might by hand or in another copy. Nothing here makes one row
+// the very image of what another was, since no program could tell those apart.
+fn disturb(edit rows: List<Row>, edit rng: random.Rng, new_id: Int, has_shelves: Bool) {
+  (at, other) = (rng.below(rows.size), rng.below(rows.size))
+  match rng.below(5) {
+    0 => _ = rows.remove(at)
+    1 => rows.swap(at, other)
+    2 => rows[at].event = "Community seder,2027-04-21"
+    3 => rows[at].removed_on = "2027-01-09"
+    else => rows.push(Row { id: new_id, is_twin: has_shelves, event: wedding, removed_on: "" })
+  }
+}
+
+// Returns whether it was removed.
+fn check_removal(seed: u64) -> Bool {
+  var rng = random.new(seed)
+  (chosen, has_shelves) = (rng.below(4), rng.below(2) == 0)
+  before = List.filled_by(4, id => Row {
+    id,
+    is_twin: id == chosen or rng.below(2) == 0,
+    event: if rng.below(4) == 0 { breakfast } else { wedding },
+    removed_on: if id != chosen and rng.below(4) == 0 { "2027-01-08" } else { "" },
+  })
+
+  var door = Door.new(), rows = copy before
+  door.files["deliveries.csv"] = sheet_of(rows, has_shelves)
+  _ = door.press(list + down.repeat(3 - chosen))
+  for count in 0..rng.below(4) { disturb(edit rows, edit rng, 4 + count, has_shelves) }
+
+  edited = sheet_of(rows, has_shelves)
+  door.files["deliveries.csv"] = edited
+  if door.press("xy").text().contains("It wasn't removed, since") {
+    expect door.files["deliveries.csv"] == edited
+    expect rows.filter(row => row.is_twin) != before.filter(row => row.is_twin)
+    return false
+  }
+
+  expect rows.has(before[chosen])
+  for edit row in rows {
+    if row.id == chosen { row.removed_on = "2027-01-10" }
+  }
+
+  // Of rows that are the same in every cell, there's no saying which is where.
+  expect door.files["deliveries.csv"].lines().sorted()
+    == sheet_of(rows, has_shelves).lines().sorted()
+  true
+}
+
+test "whatever is done to the sheet, the very one that she chose is removed, or she's told" {
+  outcomes = List.filled_by(400, seed => check_removal(u64(seed)))
+  expect outcomes.count(is_removed => is_removed) >= 100
+    and outcomes.count(is_removed => not is_removed) >= 100
+}
+
+test "her own column tells twins apart, though a sort swaps them while she's asked" {
+  rows = [0, 1].map(id => Row { id, is_twin: true, event: wedding, removed_on: "" })
+  (ask, answer, words) = each(("x", "y", "It wasn't removed"), ("m", "\r", "It wasn't moved"))
+  var door = Door.new()
+  door.files["deliveries.csv"] = sheet_of(rows, has_shelves: true)
+  _ = door.press(list + ask)
+  swapped = sheet_of(rows.reversed(), has_shelves: true)
+  door.files["deliveries.csv"] = swapped
+  expect_shown(door.press(answer), [words])
+  expect door.files["deliveries.csv"] == swapped
+
+  // The highlight is still on the one that she chose.
+  _ = door.press(ask + answer)
+  expect door.files["deliveries.csv"].lines()[1..]
+      .map(line => line == rows[0].line(true) or line == rows[1].line(true))
+    == [false, true]
 }
