@@ -28,6 +28,7 @@
 14. No mark is answered while I can't read its question.
 15. My acceptance never stands under another policy, or against an unacceptable meat or dairy
     certificate that I wasn't shown.
+16. Removing a delivery never changes another one, and never fails silently.
 
 ## Other rules
 - If two certificates cover a lot, and one says pareve and the other dairy, a case that one of them
@@ -134,6 +135,12 @@
   delivery has been changed or removed, or the event has been renamed, removed, given another date or
   policy, or has passed.
 - Rows that are alike in all but their event and removal are told apart by their order. If one of
-  them is edited or deleted by hand after the list is read, or another event's is sorted into its
-  place, nothing moves, and she can try again.
-- A delivery isn't removed if another copy has moved it since the list was read.
+  them is edited or deleted by hand after the list is read, or one with another event or other notes
+  in her own columns is sorted into its place, nothing moves, and she can try again.
+
+### Removing a delivery
+- It's removed only if it and each row that's like it read as they did when the list was read, in the
+  same order and with the same notes in her own columns. Other rows don't matter, and nor does a new
+  one that's the same in every cell. Otherwise nothing changes, she's told, and she can choose it again.
+- That holds even if it was another copy that moved or removed a twin, since the sheet would read the
+  same had it been hers, and the two been swapped.

@@ -6,7 +6,7 @@ import ./days { Day }
 import ./deliveries { Acceptance, Basis, Count, Delivery }
 import ./delivery_report
 import ./kitchen { Event, Kitchen, Product }
-import ./ledger { Pick, Recorded }
+import ./ledger { Pick, Removal }
 import ./lookups { Lookup }
 import ./lot_code { Code }
 import ./papers { Withdrawal }
@@ -22,7 +22,8 @@ pub type Step =
   | answered(Lookup, Intake)
 
 // The list of deliveries, which is shown in front of the step that she's at.
-pub data Listing { highlighted: Recorded? = none, activity: Activity = :browsing }
+// `highlighted` is a position in the kitchen's deliveries.
+pub data Listing { highlighted: Size? = none, activity: Activity = :browsing }
 
 pub type Activity = browsing | confirming_removal | moving(Move) | moved(receipt: Text)
 
@@ -113,6 +114,10 @@ pub fn App.reload(edit self, load: fn() -> Kitchen fails Mistake) {
     @highlighted_stock_code = none
   }
 
+  if edit @listing is some(listing) and listing.highlighted is some(at) {
+    listing.highlighted = ledger.find_again(@kitchen.deliveries, at, records.deliveries)
+  }
+
   (@step, @warning) = find_again(@step, records)
   @kitchen = Frozen.of(records)
 }
@@ -124,11 +129,11 @@ pub fn App.list_deliveries(edit self, load: fn() -> Kitchen fails Mistake) {
 
 pub fn App.remove_delivery(
   edit self,
-  recorded: Recorded,
+  position: Size,
   load: fn() -> Kitchen fails Mistake,
   save: fn(Change) -> Outcome,
 ) {
-  outcome = save(:remove(recorded))
+  outcome = save(:remove(Removal(@kitchen.deliveries, position)))
   @reload(load)
   problem: Text = match outcome {
     :saved => return

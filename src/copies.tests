@@ -2,7 +2,7 @@
 // alike, but a model that's written from the ticket knows which is which.
 import ./deliveries { Delivery }
 import ./fixtures { chips_delivery, sample_files, sample_kitchen, sample_today }
-import ./ledger { Entry, Pick }
+import ./ledger { Entry, Pick, Removal }
 import ./load
 import ./store { Change }
 
@@ -39,9 +39,12 @@ fn check_steps(steps: [(Bool, Action)]) {
       }
       :remove(choice) => {
         at = choice % seen.rows.size
-        is_allowed = rows[at].event == seen.rows[at].event
+
+        // Any row that has changed could be hers, if the sheet had been sorted too.
+        is_allowed = not rows[at].is_removed
+          and rows == seen.rows + List.filled(rows.size - seen.rows.size, seen.rows[at])
         if is_allowed { rows[at].is_removed = true }
-        :remove(seen.entries[at].recorded)
+        :remove(Removal(seen.entries, at))
       }
     }
 

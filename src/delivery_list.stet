@@ -40,8 +40,8 @@ fn show_deliveries(
   })
 
   if listing.activity is :moved(receipt) { ui.text(receipt, style: Style { bold: true }) }
-  if confirm_removal(edit listing) and listing.highlighted is some(recorded) {
-    state.remove_delivery(copy recorded, load, save)
+  if confirm_removal(edit listing) and listing.highlighted is some(at) {
+    state.remove_delivery(at, load, save)
   }
 
   if to_move is some(at) { state.start_moving(at, today, load) }
@@ -92,8 +92,7 @@ fn choose_delivery(edit listing: Listing, entries: [Entry], today: Day) -> Size?
   ui.panel("Deliveries", height: :fill, padding: (1, 0), () => {
     if entries.is_empty() { return ui.text("Nothing has been let in yet.") }
     order = ledger.listed(entries, today)
-    kept = if listing.highlighted is some(one) { ledger.find_again(entries, one) } else { none }
-    before = order.find_where(position => position == kept) else 0
+    before = order.find_where(position => position == listing.highlighted) else 0
     at = ui.table_list("deliveries", delivery_columns, order.size, before, (row, column) => {
       entry = entries[order[row]]
       delivery = entry.recorded.delivery
@@ -109,7 +108,7 @@ fn choose_delivery(edit listing: Listing, entries: [Entry], today: Day) -> Size?
     })
 
     if at != before { listing.activity = :browsing }  // What was asked or said was about another.
-    listing.highlighted = entries[order[at]].recorded
+    listing.highlighted = order[at]
     chosen = order[at]
   })
 

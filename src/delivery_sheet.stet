@@ -26,6 +26,7 @@ pub fn read_all(text: Str) -> List<Recorded> {
       row: row.number,
       delivery: read_delivery(row),
       removed_on: row.optional_day("removed"),
+      notes: row.notes,
     }
   })
 }

@@ -5,7 +5,18 @@ import ./deliveries { Delivery, Standing }
 import ./kitchen { Event, Product }
 
 // A row of deliveries.csv.
-pub data Recorded { row: Size, delivery: Delivery, removed_on: Day? }
+pub data Recorded {
+  row: Size,
+  delivery: Delivery,
+  removed_on: Day?,
+  // These are her own columns, which may be all that tells two deliveries apart.
+  notes: List<(Text, Text)> = [],
+}
+
+// Whether they read the same, wherever they are in the sheet.
+fn Recorded.reads_as(self, other: Recorded) -> Bool {
+  @delivery == other.delivery and @removed_on == other.removed_on and @notes == other.notes
+}
 
 pub data Entry {
   recorded: Recorded,
@@ -115,34 +126,29 @@ pub fn listed(entries: [Entry], today: Day) -> List<Size> {
   positions.sorted_by(at => (Int(entries[at].urgency(today)), -at))
 }
 
-// Finds a delivery in a sheet that has been read again. Two may be alike in all but their rows, so
-// its row is tried first.
-pub fn find_again(entries: [Entry], before: Recorded) -> Size? {
-  claim if result is some(at) {
-    at < entries.size and entries[at].recorded.delivery == before.delivery
+// Where the highlight goes in a sheet that has been read again. This is only a best guess, so
+// nothing is changed by it until she has seen it.
+pub fn find_again(before: [Entry], at: Size, after: [Entry]) -> Size? {
+  claim if result is some(found) {
+    found < after.size and after[found].recorded.delivery.is_like(before[at].recorded.delivery)
   }
 
-  entries.find_where(entry => {
-    entry.recorded.row == before.row and entry.recorded.delivery == before.delivery
-  })
-    else entries.find_where(
-      entry => entry.recorded == Recorded { ..before, row: entry.recorded.row }
-    )
+  recorded = before[at].recorded
+  (was, now) = (peers_of(before, recorded.delivery), peers_of(after, recorded.delivery))
+  same_before = was.filter(peer => before[peer].recorded.reads_as(recorded))
+  same_now = now.filter(peer => after[peer].recorded.reads_as(recorded))
+
+  // If it's as it was, it may have been sorted among its peers. If not, it has kept its rank.
+  if same_now.size == same_before.size and now.size <= was.size {
+    same_now[same_before.count(peer => peer < at)]
+  } else {
+    now.get(was.count(peer => peer < at)) else same_now.first()
+  }
 }
 
-// Whether its row is now for another event, so that `find_again` could only find a twin.
-pub fn has_moved(entries: [Entry], before: Recorded) -> Bool {
-  entries.any(entry => {
-    delivery = entry.recorded.delivery
-    entry.recorded.row == before.row
-      and delivery.is_like(before.delivery)
-      and delivery != before.delivery
-  })
-}
-
-// A delivery that she has chosen to move. The rows that are like it are its peers. This program
-// never changes their order, so its rank among them tells it from the others, even once one has
-// been moved or the rows have been renumbered.
+// A delivery that she has chosen to move or remove. The rows that are like it are its peers. This
+// program never changes their order, so its rank among them tells it from the others, even once one
+// has been moved or the rows have been renumbered.
 pub data Pick { recorded: Recorded, rank: Size, peer_count: Size } where rank < peer_count
 
 pub fn Pick.new(entries: [Entry], at: Size) -> Pick {
@@ -161,7 +167,7 @@ pub fn Pick.moved_to(self, event: Event) -> Pick {
 }
 
 // Finds it in a sheet that has been read again, unless it has been changed or removed. If a peer is
-// missing, that may be the one that she chose.
+// missing, or the notes aren't its own, a peer may have taken its place.
 pub fn Pick.find(self, entries: [Entry]) -> Size? {
   claim if result is some(at) {
     at < entries.size
@@ -173,6 +179,7 @@ pub fn Pick.find(self, entries: [Entry]) -> Size? {
     (result == some(at))
       == (entries[at].recorded.delivery == @recorded.delivery
         and entries[at].recorded.removed_on is none
+        and (@peer_count == 1 or entries[at].recorded.notes == @recorded.notes)
         and peers_above(entries, at, @recorded.delivery) == @rank
         and peers_above(entries, entries.size, @recorded.delivery) >= @peer_count)
   }
@@ -181,7 +188,31 @@ pub fn Pick.find(self, entries: [Entry]) -> Size? {
   if peers.size < @peer_count { return none }
   at = peers[@rank]
   found = entries[at].recorded
+  if @peer_count > 1 and found.notes != @recorded.notes { return none }
   if found.delivery == @recorded.delivery and found.removed_on is none { at } else { none }
+}
+
+// A delivery that she has chosen to remove, and its peers as she saw them.
+pub data Removal { pick: Pick, peers: List<Recorded> }
+
+pub fn Removal.new(entries: [Entry], at: Size) -> Removal {
+  claim result.pick == Pick(entries, at)
+
+  peers = peers_of(entries, entries[at].recorded.delivery)
+  Removal { pick: Pick(entries, at), peers: peers.map(peer => entries[peer].recorded) }
+}
+
+// Finds it only if its peers read as they did, and any new one reads as it does. A peer that has
+// changed could be the very one that she chose, sorted into another place. Nothing is warned of
+// once it's removed, so that isn't left to chance.
+pub fn Removal.find(self, entries: [Entry]) -> Size? {
+  claim result is none or result == @pick.find(entries)
+
+  for rank, at in peers_of(entries, @pick.recorded.delivery) {
+    if not entries[at].recorded.reads_as(@peers.get(rank) else @pick.recorded) { return none }
+  }
+
+  @pick.find(entries)
 }
 
 // Whatever other copies have added, moved or removed, it finds that very row or nothing, and
@@ -204,8 +235,10 @@ pub proof fn pick_is_never_mistaken(before: [Entry], after: [Entry], at: Size) {
 
 // Rows have at most been added at the end, moved to other events or marked REMOVED.
 pub spec fn keeps_rows(before: [Entry], after: [Entry]) -> Bool {
-  before.size <= after.size
-    and every at, entry in before { after[at].recorded.delivery.is_like(entry.recorded.delivery) }
+  before.size <= after.size and every at, entry in before {
+    after[at].recorded.delivery.is_like(entry.recorded.delivery)
+      and after[at].recorded.notes == entry.recorded.notes
+  }
 }
 
 fn peers_of(entries: [Entry], delivery: Delivery) -> List<Size> {

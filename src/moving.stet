@@ -55,8 +55,8 @@ pub fn App.move_delivery(
 fn App.show_move(edit self, outcome: Outcome, pick: Pick, event: Event) {
   // There's a receipt only for a move that was saved, and a delivery that stands where it now is.
   claim if has_receipt(self) and not has_receipt(old self) {
-    outcome is :saved and any entry in @kitchen.deliveries {
-      @listing?.highlighted == entry.recorded
+    outcome is :saved and any at, entry in @kitchen.deliveries {
+      @listing?.highlighted == at
         and entry.recorded.delivery == pick.recorded.delivery.moved_to(event)
         and entry.standing.stands()
     }
@@ -93,7 +93,7 @@ fn App.show_saved_move(edit self, pick: Pick, event: Event) {
   }
 
   entry = @kitchen.deliveries[at]
-  listing.highlighted = entry.recorded
+  listing.highlighted = at
   if entry.standing.stands() {
     listing.activity = :moved("{words}.")
   } else {

@@ -131,3 +131,19 @@ test "her own column tells twins apart, though a sort swaps them while she's ask
       .map(line => line == rows[0].line(true) or line == rows[1].line(true))
     == [false, true]
 }
+
+test "the highlight stays on its twin when the rows have shifted by the next reload" {
+  var door = door_with_twins()
+  _ = door.press("xy{down}")
+  door.keep_lines([0, 2, 3])
+  expect_shown(door.press(list), ["Status APPROVED"])
+}
+
+test "a note that's added to a delivery with no twin doesn't stop its move" {
+  row = Row { id: 0, is_twin: true, event: wedding, removed_on: "" }
+  var door = Door.new()
+  door.files["deliveries.csv"] = sheet_of([row], has_shelves: false)
+  _ = door.press("{list}m")
+  door.files["deliveries.csv"] = sheet_of([row], has_shelves: true)
+  expect_shown(door.press("\r"), ["Moved to Day school breakfast"])
+}

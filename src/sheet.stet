@@ -11,7 +11,13 @@ pub fn Mistake.describe(self) -> Text {
   if @row is some(row) { "{@file}, row {row}: {@message}" } else { "{@file}: {@message}" }
 }
 
-pub type Row { file: Text, pub readonly number: Size, cells: Map<Text, Text> }
+pub type Row {
+  file: Text,
+  pub readonly number: Size,
+  cells: Map<Text, Text>,
+  // What the owner has written in her own columns, each with its heading.
+  pub readonly notes: List<(Text, Text)>,
+}
 
 // Returns the rows that aren't blank. Every one of `columns` has to be there, since a misspelled
 // heading would otherwise read as a column of blanks. Only an `optional` one does that. Other
@@ -39,6 +45,7 @@ fn read_rows(file: Str, text: Str, columns: [Str], optional: [Str]) -> List<Row>
     (Text(column), place)
   })
 
+  own_places = List.filled_by(headings.size, at => at).filter(at => not places.has(headings[at]))
   while reader.next() {
     if reader.row.size != headings.size {
       fail Mistake { file, message: "on line {reader.line}, there isn't one cell for each heading" }
@@ -48,7 +55,10 @@ fn read_rows(file: Str, text: Str, columns: [Str], optional: [Str]) -> List<Row>
     cells = Map.of_pairs(
       places.map((column, place) => (column, place.map(at => tidy(reader.row[at])) else ""))
     )
-    found.push(Row { file, number: reader.row_number, cells })
+    notes = own_places
+      .map(at => (copy headings[at], tidy(reader.row[at])))
+      .filter(note => not note.1.is_empty())
+    found.push(Row { file, number: reader.row_number, cells, notes })
   }
 
   found

@@ -23,7 +23,7 @@ test "two columns of her own may have the same heading" {
   expect mistake_in("name,Notes,date,Notes\na,x,2027-01-10,y\n") == "none"
 }
 
-test "other columns change nothing, whatever they're called and wherever they are" (
+test "other columns are only notes, whatever they're called and wherever they are" (
   extras: List<(u8, u8)>,
 ) {
   own_headings: List<Text> = ["", " ", "notes", "Notes", "name 2"]
@@ -33,7 +33,7 @@ test "other columns change nothing, whatever they're called and wherever they ar
   }
 
   text = "{columns.map(column => column.0).join(",")}\n{columns.map(column => column.1).join(",")}"
-  expect rows("a.csv", text, ["name", "date"])
+  expect rows("a.csv", text, ["name", "date"]).map(row => Row { ..row, notes: [] })
     == rows("a.csv", "name,date\nRye,2027-01-10", ["name", "date"])
 }
 

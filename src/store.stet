@@ -5,14 +5,14 @@ import ./days { Day }
 import ./deliveries { Delivery }
 import ./delivery_sheet
 import ./kitchen { Event, Kitchen }
-import ./ledger { Pick, Recorded }
+import ./ledger { Pick, Recorded, Removal }
 import ./load { Files }
 import ./sheet { Mistake }
 
 // Another copy's turn takes a moment, unless that copy has been suspended.
 const longest_wait = 5s
 
-pub type Change = let_in(Delivery) | remove(Recorded) | move(Pick, Event)
+pub type Change = let_in(Delivery) | remove(Removal) | move(Pick, Event)
 
 pub type Outcome =
   | saved              // It will outlast a power cut.
@@ -22,7 +22,7 @@ pub type Outcome =
 
 pub table Refusal  | words: Str {
   answer_changed   | "the answer has changed"
-  row_changed      | "its row in deliveries.csv has changed"
+  row_changed      | "it or one like it has changed in deliveries.csv. Choose it again"
   delivery_changed | "it has been changed or removed in deliveries.csv"
   event_changed    | "that event has been changed or removed in events.csv"
   event_passed     | "that event has passed"
@@ -77,17 +77,24 @@ pub fn changed_sheet(files: Files, change: Change, today: Day) -> Text {
       and may_move(pick, event, row, records, today)
   }
 
+  claim before delivery_sheet.with_removal(_, row, _) {
+    change is :remove(removal)
+      and last load.from_files returned records
+      and removal.pick.find(records.deliveries) is some(at)
+      and records.deliveries[at].recorded.row == row
+  }
+
+  // A removal is never passed over in silence.
+  claim if succeeds and change is :remove(_) { delivery_sheet.with_removal returned _ }
+
   records = load.from_files(files, today)
   text: Text = files.get(delivery_sheet.file_name) else delivery_sheet.empty()
   match change {
     :let_in(asked) =>
       delivery_sheet.with_delivery(text, admit(asked, records) else fail Refusal.answer_changed)
-    :remove(before) => {
-      if ledger.has_moved(records.deliveries, before) { fail Refusal.row_changed }
-      at = ledger.find_again(records.deliveries, before) else fail Refusal.row_changed
-      found = records.deliveries[at]
-      if found.recorded.removed_on is not none { return text }  // Another copy got there first.
-      delivery_sheet.with_removal(text, found.recorded.row, today)
+    :remove(removal) => {
+      at = removal.find(records.deliveries) else fail Refusal.row_changed
+      delivery_sheet.with_removal(text, records.deliveries[at].recorded.row, today)
     }
     :move(pick, event) =>
       delivery_sheet.with_move(text, row_to_move(pick, event, records, today), event)
@@ -114,8 +121,9 @@ fn row_to_move(pick: Pick, chosen: Event, records: Kitchen, today: Day) -> Size 
 spec fn may_move(pick: Pick, chosen: Event, row: Size, records: Kitchen, today: Day) -> Bool {
   is_still_to_come(chosen, records, today)
     and pick.find(records.deliveries) is some(at)
-    and records.deliveries[at].recorded
-      == Recorded { row, delivery: pick.recorded.delivery, removed_on: none }
+    and records.deliveries[at].recorded is Recorded { row: found, delivery, removed_on: none, .. }
+    and found == row
+    and delivery == pick.recorded.delivery
 }
 
 spec fn is_still_to_come(chosen: Event, records: Kitchen, today: Day) -> Bool {
