@@ -6,7 +6,7 @@ import ./findings { Inspection }
 import ./kitchen { Event, Product }
 import ./lot_code { Code }
 import ./makers { Reading }
-import ./papers { Certificate }
+import ./papers { Certificate, Papers }
 import ./policies { Policy }
 import ./rules
 
@@ -85,6 +85,8 @@ pub fn Delivery.is_like(self, other: Delivery) -> Bool {
 
 // It's judged as on the day that it came in, since it wasn't made later.
 pub fn Delivery.answer(self, event: Event, product: Product) -> Answer {
+  claim result.lots() == product.maker.readings(@code(), @day)
+
   inspection = @inspection.respelled(product.papers)
   answers.look_up(product.maker, product.papers, event.policy, @code(), inspection, @day)
 }
@@ -111,11 +113,15 @@ pub fn Standing.stands(self) -> Bool { self is :approved(_) | :accepted }
 // How a delivery stands, given that its event and its product are still on file.
 pub fn Delivery.standing(self, event: Event, product: Product) -> Standing {
   spec verdict = @answer(event, product).verdict
+  spec readings = product.maker.readings(@code(), @day)
 
   claim result is not :removed(_)
   claim (result is :pull) == (verdict is :not_approved)
   claim (result is :approved(_)) == (@basis is :approved(_) and verdict is :approved)
-  claim (result is :accepted) == (verdict is not :not_approved and is_upheld(self, event, product))
+  claim (result is :accepted)
+    == (verdict is not :not_approved
+      and @basis is :accepted(acceptance)
+      and is_upheld(acceptance, event.policy, product.papers, readings))
 
   // Whatever the rule above says, nothing that may have been withdrawn is left to be cooked.
   claim if result.stands() { is_clear_of_notices(self, product) }
@@ -126,7 +132,8 @@ pub fn Delivery.standing(self, event: Event, product: Product) -> Standing {
     (:approved(_), :approved) => :approved(approving_certificates(answer))
     (:approved(_), :referred) => :look_again(:referred)
     (:approved(_), :check_marks) => :look_again(:unseen_mark)
-    (:accepted(acceptance), _) => if acceptance.doubt(answer, event, product) is some(doubt) {
+    (:accepted(acceptance), _) => if acceptance.doubt(event.policy, product.papers, answer.lots())
+        is some(doubt) {
       :look_again(doubt)
     } else {
       :accepted
@@ -134,25 +141,32 @@ pub fn Delivery.standing(self, event: Event, product: Product) -> Standing {
   }
 }
 
-// Why her word no longer covers a carton that gets this answer.
-fn Acceptance.doubt(self, answer: Answer, event: Event, product: Product) -> Doubt? {
-  if not @is_under(event.policy) { return :other_policy(@policy_name) }
-  if not answer.possible_withdrawals(product.papers).is_empty() { return :notice }
-  conflicts = event.policy.conflicts(product.papers, answer.lots())
-  if not conflicts.all(certificate => @was_shown(certificate)) { return :unshown_certificate }
+// Why her word no longer covers a carton that has these readings.
+fn Acceptance.doubt(self, policy: Policy, papers: Papers, readings: [Reading]) -> Doubt? {
+  claim (result is none) == is_upheld(self, policy, papers, readings)
+
+  if not @is_under(policy) { return :other_policy(@policy_name) }
+  if not papers.possible_withdrawals(readings).is_empty() { return :notice }
+  if not policy.conflicts(papers, readings).all(one => @was_shown(one)) {
+    return :unshown_certificate
+  }
+
   none
 }
 
-// She accepted it under this event's policy, no notice could cover it, and she was shown each meat
-// or dairy certificate that counts against it.
-spec fn is_upheld(delivery: Delivery, event: Event, product: Product) -> Bool {
-  readings = product.maker.readings(delivery.code(), delivery.day)
-  delivery.basis is :accepted(acceptance)
-    and acceptance.policy_name is some(name)
-    and name_key(name) == name_key(event.policy.name)
-    and not rules.could_be_withdrawn(product.papers, readings)
-    and every certificate in product.papers.certificates {
-      if rules.is_conflict(certificate, event.policy, readings) {
+// She gave it under this policy, no notice could cover the carton, and she was shown each meat or
+// dairy certificate that counts against it.
+spec fn is_upheld(
+  acceptance: Acceptance,
+  policy: Policy,
+  papers: Papers,
+  readings: [Reading],
+) -> Bool {
+  acceptance.policy_name is some(name)
+    and name_key(name) == name_key(policy.name)
+    and not rules.could_be_withdrawn(papers, readings)
+    and every certificate in papers.certificates {
+      if rules.is_conflict(certificate, policy, readings) {
         any shown in acceptance.shown { name_key(shown) == name_key(statement(certificate)) }
       }
     }
@@ -176,10 +190,12 @@ pub spec fn is_clear_of_notices(delivery: Delivery, product: Product) -> Bool {
 // rests on, or none if the verdict is no longer the one that she saw, or it can't be accepted.
 pub fn Delivery.admitted(self, event: Event, product: Product) -> Delivery? {
   spec verdict = @answer(event, product).verdict
+  spec readings = product.maker.readings(@code(), @day)
 
   claim (result is not none) == match @basis {
     :approved(_) => verdict is :approved
-    :accepted(_) => verdict is :referred and is_upheld(self, event, product)
+    :accepted(acceptance) =>
+      verdict is :referred and is_upheld(acceptance, event.policy, product.papers, readings)
   }
 
   // It's what she gave, and what she accepts is never recorded as approved.
@@ -203,7 +219,8 @@ pub fn Delivery.admitted(self, event: Event, product: Product) -> Delivery? {
       ..self,
       basis: :approved(approving_certificates(answer)),
     }
-    (:accepted(acceptance), :referred) if acceptance.doubt(answer, event, product) is none => self
+    (:accepted(acceptance), :referred)
+      if acceptance.doubt(event.policy, product.papers, answer.lots()) is none => self
     else => none
   }
 }
