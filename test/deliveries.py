@@ -112,8 +112,9 @@ def moves():
 
 
 def ten_thousand_deliveries():
-    """No two are alike, and they're of the products whose codes take longest to read."""
-    heading = SHEET.read_text("utf-8-sig").splitlines()[0]
+    """No two are alike, and they're of the products whose codes take longest to read. The sheet is
+    an older one, so the first acceptance adds its columns to every row."""
+    heading = SHEET.read_text("utf-8-sig").splitlines()[0].partition(",accepted_under")[0]
     with open(SHEET, "w") as file:
         file.write(heading + "\n")
         for number in range(10_000):
@@ -142,7 +143,16 @@ def ten_thousand_deliveries():
         ("xy", "REMOVED on"),
     ]:
         print(f"{copy.press(keys, shown):.2f} s for {keys!r}")
-    assert len(SHEET.read_text().splitlines()) == 1 + 10_001
+    before = list(csv.reader(SHEET.read_text().splitlines()))
+    assert len(before) == 1 + 10_001
+
+    copy.press(ESCAPE, "What's the lot code")
+    copy.press("\x15L6307-Z9\r+1\r", "Your reason")
+    seconds = copy.press("A new plant\r", "Recorded: 1 carton, ACCEPTED")
+    print(f"{seconds:.2f} s for an acceptance")
+    after = list(csv.reader(SHEET.read_text().splitlines()))
+    assert after[1:-1] == [row + ["", ""] for row in before[1:]]
+    assert after[-1][-2:] == ["Meat", "CB-0877 (Continental Beth Din) says dairy"]
 
 
 shutil.copytree(SAMPLE, "kitchen")
