@@ -32,7 +32,8 @@ pub fn statement(certificate: Certificate) -> Text {
 }
 
 fn Acceptance.was_shown(self, certificate: Certificate) -> Bool {
-  @shown.any(shown => name_key(shown) == name_key(statement(certificate)))
+  key = name_key(statement(certificate))
+  @shown.any(shown => name_key(shown) == key)
 }
 
 fn Acceptance.is_under(self, policy: Policy) -> Bool {
