@@ -6,6 +6,9 @@
   acceptance LOOK AGAIN. Likewise for meat.
 - Was she shown a dairy certificate that the referral opened, but didn't warn of because policy.csv
   then accepted it? For now she wasn't, so if that policy stops accepting it, the delivery is LOOK AGAIN.
+- Should a move be refused, as a removal is, once another copy has moved or removed a delivery that's
+  like it? For now it isn't. So if that was really hers, and a sort has also swapped the two since the
+  list was read, the twin moves. The sheet reads the same either way.
 
 ## Rules that must always hold
 1. A case is approved only if a certificate covers its plant and its production date, and the
