@@ -1,15 +1,5 @@
 # Notes
 
-## Open questions
-- Is a dairy certificate unacceptable at an event that takes dairy, but not from that agency or
-  without chalav Yisrael? For now it is: a referral warns of it, and one that's filed later makes an
-  acceptance LOOK AGAIN. Likewise for meat.
-- Was she shown a dairy certificate that the referral opened, but didn't warn of because policy.csv
-  then accepted it? For now she wasn't, so if that policy stops accepting it, the delivery is LOOK AGAIN.
-- Should a move be refused, as a removal is, once another copy has moved or removed a delivery that's
-  like it? For now it isn't. So if that was really hers, and a sort has also swapped the two since the
-  list was read, the twin moves. The sheet reads the same either way.
-
 ## Rules that must always hold
 1. A case is approved only if a certificate covers its plant and its production date, and the
    kitchen accepts that certificate for this event.
@@ -46,8 +36,9 @@
   The decision is her own. It's recorded only if she accepts the carton.
 - A referral opens every certificate that could cover the carton, in the sense that a notice could.
   Its reasons begin with each of them that says meat or dairy and that the event doesn't accept,
-  whether for its status, its agency or a standard that it lacks. In case the reasons are out of view,
-  `+` says again that the carton may be meat or dairy.
+  whether for its status, its agency or a standard that it lacks. So a dairy certificate can be
+  unacceptable even at a dairy event, and likewise for meat. In case the reasons are out of view, `+`
+  says again that the carton may be meat or dairy.
 - A notice that's saved while she's checking the marks doesn't change that answer, since the files
   are read when its code is entered. It counts once she lets the carton in, or presses Ctrl-R and Enter.
 - At a mark's question, any letter or digit but y, n and p ends the questions. Until she leaves that
@@ -116,8 +107,9 @@
      one for each reading. The sheet and the line about when it came in keep those that it came in by.
 - A policy is known by its name, whatever its capitals. So renaming one puts its acceptances in doubt,
   and changing what it accepts doesn't by itself. Back under that name, an acceptance stands again.
-- She was shown a certificate if the referral's reasons said that it's meat or dairy. It's known by its
-  number, agency and status, whatever their capitals, so if one of those changes, it's a new one.
+- She was shown a certificate only if the referral's reasons warned that it's meat or dairy, and not if
+  it was merely opened. It's known by its number, agency and status, whatever their capitals, so if one
+  of those changes, it's a new one.
 - A product counts as renamed if its stock code, name or maker has changed, other than in capitals.
 - Every screen warns how many are PULL or LOOK AGAIN for events today or later. If its event's row
   is gone, a delivery stays in the warning while an event of that name is still to come.
