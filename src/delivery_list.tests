@@ -134,6 +134,28 @@ test "a notice is given even if the delivery's event or product has been renamed
   expect_shown(door.press(list), ["LOOK AGAIN", "HV alert 42", "Shared a line"])
 }
 
+test "a delivery in doubt shows its conflicts, notices and readings, and opens just the conflicts" {
+  var door = Door.new()
+  _ = door.press("\rchips\rL6307-N2\ryy+3\r")
+  door.edit_file("plants.csv", "Newark,N2", "Newark,N3")
+  door.add_row("withdrawals.csv", "CB alert 5,CHIP-10,Lille,2026-11-03,2026-11-03,,Shared boiler")
+  frame = door.press(list)
+  expect_shown(frame, ["LOOK AGAIN, since it would now be referred"])
+  lines = lines_of(frame.text())
+  last_mark = lines.find_last_where(line => line.starts_with("Mark [")) else panic("it has two")
+  expect lines[last_mark + 1..23] == [
+    "Meat or dairy certificates that could cover it",
+    "CB-0877 says it's dairy, which this event doesn't take.",
+    "Notices that could cover it",
+    "CB alert 5: Lille, made 2026-11-03. Shared boiler",
+    "Plant N2, made 2026-11-03",
+    "That plant code isn't on file.",
+    "Certificate CB-0877, Continental Beth Din",
+    "Lille, made 2026-01-01 to 2026-12-31: dairy",
+    "Marks: Continental Beth Din symbol",
+  ]
+}
+
 test "there's no list while a file has a mistake" {
   var door = Door.with_deliveries([chips_row()])
   _ = door.press(each("", list))

@@ -1,6 +1,6 @@
 // The questions about marks: only an answer that she meant counts.
 import extra/tui
-import ./door { Door, down, expect_shown, lines_of, reload, squeezed, verdict_on }
+import ./door { Door, down, escape, expect_shown, lines_of, reload, squeezed, verdict_on }
 
 const cream_for_breakfast = "{down}\rwhipping\r03NOV26 10:15\r"
 
@@ -15,6 +15,15 @@ test "the next carton's code doesn't answer for the last mark" {
 
 fn checklist_on(frame: tui.Frame) -> List<Text> {
   lines_of(frame.text()).filter(line => line.starts_with("["))
+}
+
+test "once the questions are ended, Esc goes back to the code, and Enter asks them afresh" {
+  var door = Door.new()
+  expect_shown(door.press("\rchips\rL6307-N2\ry7"), ["That wasn't y or n."])
+  expect_shown(door.press(escape), ["What's the lot code", "L6307-N2"])
+  frame = door.press("\r")
+  expect_shown(frame, ["Is this on the carton? Harbor Vaad symbol (y/n)"])
+  expect checklist_on(frame) == ["[ ] Harbor Vaad symbol", "[ ] The word PAREVE beside the symbol"]
 }
 
 const code_characters: [Str; 16] = [

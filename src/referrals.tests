@@ -1,6 +1,9 @@
 // What counts against a carton is put to her at a referral, and an acceptance goes no further.
 import csv
-import ./door { Door, down, escape, expect_shown, list, listed_on, verdict_on, warning_on }
+import extra/tui
+import ./door {
+  Door, down, escape, expect_shown, lines_of, list, listed_on, verdict_on, warning_on,
+}
 import ./fixtures { chips_row, sample_files }
 
 const reno_dairy =
@@ -141,4 +144,52 @@ test "she can't begin to accept what may be dairy without being told, even with 
   door.session.resize((80, 7))
   expect not door.press(reno_chunks).text().contains("dairy")
   expect_shown(door.press("+12"), ["It may be dairy. How many cartons, from 1 to 999? 12"])
+}
+
+test "a certificate that the referral opened but didn't warn of doesn't count as shown" {
+  var door = Door.new()
+  referral = door.press("{down}\rwhipping\r03DEC26 10:1\r")
+  expect verdict_on(referral) == "REFERRED TO THE SUPERVISOR"
+  expect_shown(referral, ["Certificate HV-2640"])
+  expect not referral.text().contains("says it's")
+  expect_shown(door.press("+1\rTorn\r"), ["Recorded: 1 carton, ACCEPTED."])
+
+  door.edit_file("policy.csv", "Dairy,dairy,Harbor Vaad; ", "Dairy,dairy,")
+  expect_shown(door.press(list), [
+    "LOOK AGAIN, since a meat or dairy certificate that you weren't shown could cover it",
+    "HV-2640 says it's dairy. Harbor Vaad isn't accepted for dairy at this event.",
+  ])
+  door.edit_file("policy.csv", "Dairy,dairy,", "Dairy,dairy,Harbor Vaad; ")
+  frame = door.press(list)
+  expect_shown(frame, ["Status ACCEPTED"])
+  expect warning_on(frame) == ""
+}
+
+// The number of each certificate that's opened.
+fn opened_on(frame: tui.Frame) -> List<Text> {
+  lines_of(frame.text())
+    .filter_map(line => Text((try line.strip_prefix("Certificate ")).cut(',').0))
+}
+
+test "a plant code that isn't on file is warned of by the certificates for its day, at any plant" {
+  var door = Door.new()
+  frame = door.press("\rchips\rL7005-Z9\r")
+  expect verdict_on(frame) == "REFERRED TO THE SUPERVISOR" and opened_on(frame) == ["HV-2611"]
+  expect lines_of(door.press("+").text())[5] == "How many cartons, from 1 to 999?"
+  _ = door.press(escape)
+  expect opened_on(door.press("\rL6307-Z9\r")) == ["HV-2611", "CB-0877"]
+  expect lines_of(door.press("+").text())[5].starts_with("It may be dairy.")
+  _ = door.press(escape)
+
+  door.add_row(
+    "certificates.csv",
+    "X-1,Far Kosher,CHIP-10,Tema,2026-11-01,2026-11-30,meat,none,none",
+  )
+  expect_shown(door.press("\rL6307-Z9\r"), [
+    "X-1 says it's meat. Far Kosher isn't accepted for meat at this event.",
+  ])
+  expect lines_of(door.press("+").text())[5].starts_with("It may be meat or dairy.")
+  _ = door.press(escape)
+  approved = door.press("\rL6307-N2\ryy")
+  expect verdict_on(approved) == "APPROVED" and opened_on(approved) == ["HV-2611"]
 }

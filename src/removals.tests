@@ -147,3 +147,49 @@ test "a note that's added to a delivery with no twin doesn't stop its move" {
   door.files["deliveries.csv"] = sheet_of([row], has_shelves: true)
   expect_shown(door.press("\r"), ["Moved to Day school breakfast"])
 }
+
+const choose_again =
+  "It wasn't removed, since it or one like it has changed in deliveries.csv. Choose it again."
+
+test "a note that's added to a delivery stops its removal, until she chooses it again" {
+  var door = Door.new()
+  _ = door.press("\rchips\rL6307-N2\ryy+3\r{list}")
+  lines = door.files["deliveries.csv"].lines()
+  door.files["deliveries.csv"] = "{lines[0]},Shelf\r\n{lines[1]},cellar\r\n"
+  files = copy door.files
+  expect_shown(door.press("xy"), [choose_again])
+  expect door.files == files
+  expect_shown(door.press("xy"), ["REMOVED on 2027-01-10"])
+  expect door.files["deliveries.csv"].ends_with(",cellar\r\n")
+}
+
+test "once another copy has moved its twin, a delivery can still be moved, but not removed" {
+  var first = Door.new()
+  _ = first.press("\rchips\rL6307-N2\ryy+3\r\rL6307-N2\ryy+3\r{list}m")
+  var second = Door { ..Door.new(), files: first.files }
+  var third = Door { ..Door.new(), files: first.files }
+  _ = second.press(list)
+  expect_shown(third.press("{list}{down}m\r"), ["Moved to Day school breakfast"])
+
+  (first.files, second.files) = (third.files, third.files)
+  expect_shown(second.press("xy"), [choose_again])
+  expect second.files == third.files
+  frame = first.press("\r")
+  expect_shown(frame, ["Moved to Day school breakfast, on 2027-01-12."])
+  expect listed_on(frame) == ["APPROVED L6307-N2", "APPROVED L6307-N2"]
+  expect first.files["deliveries.csv"].count("Day school breakfast") == 2
+}
+
+test "a mistake in a file stops a removal, and closes the list" {
+  var door = Door.new()
+  _ = door.press("\rchips\rL6307-N2\ryy+3\r{list}x")
+  door.edit_file("withdrawals.csv", "Newark", "Nwark")
+  files = copy door.files
+  frame = door.press("y")
+  expect door.files == files and listed_on(frame) == []
+  expect_shown(frame, [
+    "What's the lot code",
+    "It wasn't removed, since that couldn't be saved:",
+    "saved: withdrawals.csv, row 2: plants.csv has no plant Nwark for Alder Cocoa.",
+  ])
+}
