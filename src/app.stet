@@ -6,12 +6,12 @@ import ./days { Day }
 import ./deliveries { Acceptance, Basis, Count, Delivery }
 import ./delivery_report
 import ./kitchen { Event, Kitchen, Product }
-import ./ledger { Pick, Removal }
 import ./lookups { Lookup }
 import ./lot_code { Code }
 import ./papers { Withdrawal }
 import ./sheet { Mistake }
 import ./store { Change, Outcome, Refusal }
+import ./twins { Pick, Removal }
 import ./wording { tidy }
 
 // Each step holds the choices that led to it.
@@ -115,10 +115,10 @@ pub fn App.reload(edit self, load: fn() -> Kitchen fails Mistake) {
   }
 
   if edit @listing is some(listing) and listing.highlighted is some(at) {
-    listing.highlighted = ledger.find_again(@kitchen.deliveries, at, records.deliveries)
+    listing.highlighted = twins.follow_highlight(@kitchen.deliveries, at, records.deliveries)
   }
 
-  (@step, @warning) = find_again(@step, records)
+  (@step, @warning) = recognize_choices(@step, records)
   @kitchen = Frozen.of(records)
 }
 
@@ -146,7 +146,7 @@ pub fn App.remove_delivery(
 }
 
 // If a choice is no longer on file, returns the step at which to make it again, and says so.
-fn find_again(step: Step, records: Kitchen) -> (Step, Text?) {
+fn recognize_choices(step: Step, records: Kitchen) -> (Step, Text?) {
   chosen = match step {
     :choosing_event => return (:choosing_event, none)
     :choosing_product(event) | :typing_code(event, _) => event

@@ -2,9 +2,10 @@
 // alike, but a model that's written from the ticket knows which is which.
 import ./deliveries { Delivery }
 import ./fixtures { chips_delivery, sample_files, sample_kitchen, sample_today }
-import ./ledger { Entry, Pick, Removal }
+import ./ledger { Entry }
 import ./load
 import ./store { Change }
+import ./twins { Pick, Removal }
 
 type Target = Int where 1 <= it <= 3  // These are the sample's events that haven't passed.
 type Action = read_list | let_in | move(u8, Target) | remove(u8)

@@ -16,7 +16,7 @@ pub fn App.start_moving(
   @reload(load)
   edit listing = @listing else return
   at = pick.find(@kitchen.deliveries) else {
-    @warning = "It can't be moved, since {Refusal.delivery_changed.words}."
+    @warning = "It can't be moved, since {Refusal.changed_before_move.words}."
     return
   }
 

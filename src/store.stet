@@ -5,9 +5,10 @@ import ./days { Day }
 import ./deliveries { Delivery }
 import ./delivery_sheet
 import ./kitchen { Event, Kitchen }
-import ./ledger { Pick, Recorded, Removal }
+import ./ledger { Recorded }
 import ./load { Files }
 import ./sheet { Mistake }
+import ./twins { Pick, Removal }
 
 // Another copy's turn takes a moment, unless that copy has been suspended.
 const longest_wait = 5s
@@ -20,12 +21,13 @@ pub type Outcome =
   | failed(Text)       // The sheet is as it was.
   | unconfirmed(Text)  // The disk failed once the sheet may already have been replaced.
 
-pub table Refusal  | words: Str {
-  answer_changed   | "the answer has changed"
-  row_changed      | "it or one like it has changed in deliveries.csv. Choose it again"
-  delivery_changed | "it has been changed or removed in deliveries.csv"
-  event_changed    | "that event has been changed or removed in events.csv"
-  event_passed     | "that event has passed"
+// The first is for letting in, the second for a removal, and the rest for a move.
+pub table Refusal        | words: Str {
+  answer_changed         | "the answer has changed"
+  changed_before_removal | "it or one like it has changed in deliveries.csv. Choose it again"
+  changed_before_move    | "it has been changed or removed in deliveries.csv"
+  event_changed          | "that event has been changed or removed in events.csv"
+  event_passed           | "that event has passed"
 }
 
 // The files are read during this copy's turn, so that a notice that's saved while it waits counts.
@@ -93,7 +95,7 @@ pub fn changed_sheet(files: Files, change: Change, today: Day) -> Text {
     :let_in(asked) =>
       delivery_sheet.with_delivery(text, admit(asked, records) else fail Refusal.answer_changed)
     :remove(removal) => {
-      at = removal.find(records.deliveries) else fail Refusal.row_changed
+      at = removal.find(records.deliveries) else fail Refusal.changed_before_removal
       delivery_sheet.with_removal(text, records.deliveries[at].recorded.row, today)
     }
     :move(pick, event) =>
@@ -108,7 +110,7 @@ fn row_to_move(pick: Pick, chosen: Event, records: Kitchen, today: Day) -> Size 
   claim succeeds
     == (pick.find(records.deliveries) is not none and is_still_to_come(chosen, records, today))
 
-  at = pick.find(records.deliveries) else fail Refusal.delivery_changed
+  at = pick.find(records.deliveries) else fail Refusal.changed_before_move
   is_unchanged = records.events.any(event => {
     event.is_same(chosen) and name_key(event.policy.name) == name_key(chosen.policy.name)
   })

@@ -113,8 +113,8 @@ test "a move changes only its delivery's event, and moving back restores the she
 
 test "nothing moves if the delivery or the event has changed" {
   (name, before, after, refusal) = each(
-    ("deliveries.csv", "12", "13", Refusal.delivery_changed),
-    ("deliveries.csv", "Adler", "Baum", Refusal.delivery_changed),
+    ("deliveries.csv", "12", "13", Refusal.changed_before_move),
+    ("deliveries.csv", "Adler", "Baum", Refusal.changed_before_move),
     ("events.csv", "Day school", "Night school", Refusal.event_changed),
     ("events.csv", "01-12", "01-13", Refusal.event_changed),
     ("events.csv", "12,Dairy", "12,Meat", Refusal.event_changed),
@@ -152,7 +152,7 @@ test "a delivery's twin is never moved in its place, whatever is done to the she
   io.save("kitchen/deliveries.csv", fixtures.deliveries_heading + rows.join(""))
   var expected = recorded()
   if moved_at is some(at) { expected[at] = at_breakfast(expected[at]) }
-  expect move(pick) == if moved_at is none { :refused(:delivery_changed) } else { :saved }
+  expect move(pick) == if moved_at is none { :refused(:changed_before_move) } else { :saved }
   expect recorded() == expected
 }
 
@@ -185,7 +185,7 @@ test "of several copies that move one delivery at once, just one does, and the r
   outcomes =
     simulate(only: [], () => tasks.map(changes, change => save("kitchen", change, sample_today())))
   winner = if outcomes[0] == :saved { 0 } else { 1 }
-  expect outcomes[1 - winner] == :refused(:delivery_changed)
+  expect outcomes[1 - winner] == :refused(:changed_before_move)
     and outcomes.count(one => one == :saved) == 3
   expect recorded().map(delivery => delivery.event_name)
     == [events[2 + winner].name, events[2].name, events[1].name]
