@@ -18,7 +18,7 @@ data Seen { entries: List<Entry> = [], rows: List<Row> = [] }
 fn check_steps(steps: [(Bool, Action)]) {
   (events, today) = (sample_kitchen().events, sample_today())
   var files = sample_files(), rows = List.filled(3, Row { event: 1, is_removed: false })
-  files["deliveries.csv"] = fixtures.deliveries_heading + fixtures.chips_row().repeat(3)
+  files["deliveries.csv"] = fixtures.older_heading + fixtures.chips_row().repeat(3)
   var copies = List.filled(2, Seen { entries: load.from_files(files, today).deliveries, rows })
   for (is_second, action) in steps {
     edit seen = copies[if is_second { 1 } else { 0 }]

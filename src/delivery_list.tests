@@ -170,7 +170,7 @@ test "the highlight stays on its delivery when the list is reordered or the shee
   expect_shown(door.press(list + down), ["Code L6310-N2"])
   door.add_row("withdrawals.csv", alert_42)
   expect_shown(door.press(list), ["Code L6310-N2"])
-  door.files["deliveries.csv"] = fixtures.deliveries_heading + rows[1] + rows[2] + rows[0]
+  door.files["deliveries.csv"] = fixtures.older_heading + rows[1] + rows[2] + rows[0]
   expect_shown(door.press(reload), ["Code L6310-N2"])
 }
 
@@ -247,7 +247,7 @@ test "a removal goes by the sheet as it is then" {
   (rows, listed, words) = each(
     (other + chips, ["REMOVED L6307-N2", "APPROVED L6310-N2"], "REMOVED on 2027-01-10"),
     (
-      chips.replace(",,\n", ",,2027-01-09\n") + chips,
+      chips_row(removed_on: "2027-01-09") + chips,
       ["APPROVED L6307-N2", "REMOVED L6307-N2"],
       "REMOVED on 2027-01-09",
     ),
@@ -255,7 +255,7 @@ test "a removal goes by the sheet as it is then" {
   )
   var door = Door.with_deliveries([chips])
   _ = door.press("{list}x")
-  door.files["deliveries.csv"] = fixtures.deliveries_heading + rows
+  door.files["deliveries.csv"] = fixtures.older_heading + rows
   frame = door.press("y")
   expect listed_on(frame) == listed.map(row => Text(row))
   expect_shown(frame, [words])

@@ -1,10 +1,10 @@
 import ./papers { Certificate }
 import ./wording { tidy }
-import ./fixtures { chips_delivery, chunks_delivery, chips_row, day, deliveries_heading }
+import ./fixtures { chips_delivery, chips_row, chunks_delivery, day, older_heading }
 
 test "a row is a delivery, and the day on which it was removed" {
-  removed = chips_row().replace(",,\n", ",,2027-01-11\n")
-  expect read_all("{deliveries_heading}{chips_row()}\n{removed}") == [
+  removed = chips_row(removed_on: "2027-01-11")
+  expect read_all("{older_heading}{chips_row()}\n{removed}") == [
     Recorded { row: 2, delivery: chips_delivery(), removed_on: none },
     Recorded { row: 4, delivery: chips_delivery(), removed_on: day("2027-01-11") },
   ]
@@ -27,13 +27,13 @@ test "a mistake is reported with its row" {
     ),
   )
   expect read_all(
-    deliveries_heading + chips_row() + chips_row().replace(before, after)
+    older_heading + chips_row() + chips_row().replace(before, after)
   ) fails sheet.Mistake { file: "deliveries.csv", row: 3, message }
 }
 
 test "a sheet that has lost its headings isn't taken for one with no deliveries" {
   expect read_all(each("", chips_row())) fails sheet.Mistake { row: none, .. }
-  expect read_all(deliveries_heading) == []
+  expect read_all(older_heading) == []
 }
 
 test "a new sheet has a row for each delivery, which a spreadsheet won't convert or run" {
@@ -49,7 +49,7 @@ test "a new sheet has a row for each delivery, which a spreadsheet won't convert
 }
 
 test "her own columns and rows are kept as they are, even with no last line break" {
-  before = "Shelf,{deliveries_heading.upper_ascii()}\"top,  left\",{chips_row().trim()}"
+  before = "Shelf,{older_heading.upper_ascii()}\"top,  left\",{chips_row().trim()}"
   after = with_delivery(before, chips_delivery())
   expect after.starts_with(before)
   expect read_all(after).map(one => one.delivery) == [chips_delivery(), chips_delivery()]
@@ -57,7 +57,7 @@ test "her own columns and rows are kept as they are, even with no last line brea
 
 test "an older sheet gets the columns that an acceptance needs, and keeps all that it had" {
   (heading, row) =
-    ("Shelf,{deliveries_heading.upper_ascii().trim()}", "\"top,\nleft\",{chips_row().trim()}")
+    ("Shelf,{older_heading.upper_ascii().trim()}", "\"top,\nleft\",{chips_row().trim()}")
   (above, blank, end) = (each("", "\u{feff}", "\n"), ",".repeat(14), each("", "\n"))
   after = with_delivery("{above}{heading}\n{row}\n\n{blank}\n{row}{end}", chunks_delivery())
   expect after.starts_with(
@@ -118,14 +118,14 @@ test "whatever she types or names things, it's read back the same" (
 }
 
 test "a removal changes one cell, whatever blank rows and line breaks are above it" {
-  above = "Notes,{deliveries_heading}\n\"two\nlines\",{chips_row()}\n"
+  above = "Notes,{older_heading}\n\"two\nlines\",{chips_row()}\n"
   text = "{above},{chips_row()}"
   expect with_removal(text, read_all(text)[1].row, day("2027-01-11"))
     == "{above},{chips_row().trim()}2027-01-11\n"
 }
 
 test "a move changes two cells, wherever their columns are, and keeps her own" {
-  heading = deliveries_heading.replace("event,event_date", "Event_Date,Shelf,Event")
+  heading = older_heading.replace("event,event_date", "Event_Date,Shelf,Event")
   row = chips_row(event: "2027-01-10,\"top,\nleft\",Adler wedding")
   text = "{heading}{row}\n{row}{row}"
   moved = chips_row(event: "2027-01-12,\"top,\nleft\",Day school breakfast")

@@ -77,7 +77,7 @@ pub fn expect_shown(frame: tui.Frame, texts: [Str]) {
 // A door whose kitchen has these rows in deliveries.csv.
 pub fn Door.with_deliveries(rows: [Text]) -> Door {
   var door = Door.new()
-  door.files["deliveries.csv"] = fixtures.deliveries_heading + rows.join("")
+  door.files["deliveries.csv"] = fixtures.older_heading + rows.join("")
   _ = door.press(reload)
   door
 }

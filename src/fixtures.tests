@@ -62,14 +62,18 @@ pub fn chunks_delivery() -> Delivery {
   }
 }
 
-// This is an older sheet's, without the columns that only an acceptance needs.
-pub const deliveries_heading = "day,event,event_date,product,name,maker,code,count,"
+// The heading of an older deliveries.csv, without the columns that only an acceptance needs.
+pub const older_heading = "day,event,event_date,product,name,maker,code,count,"
   + "marks_seen,marks_absent,let_in_as,certificates,reason,removed\n"
 
-// A row of deliveries.csv that's like `chips_delivery`.
-pub fn chips_row(code: Str = "L6307-N2", event: Str = "Adler wedding,2027-01-10") -> Text {
+// A row of such a sheet that's like `chips_delivery`.
+pub fn chips_row(
+  code: Str = "L6307-N2",
+  event: Str = "Adler wedding,2027-01-10",
+  removed_on: Str = "",
+) -> Text {
   "2027-01-10,{event},CHIP-10,\"Dark chocolate chips, 10 kg\",Alder Cocoa,{code},12,"
-    + "Harbor Vaad symbol; The word PAREVE beside the symbol,,APPROVED,HV-2611,,\n"
+    + "Harbor Vaad symbol; The word PAREVE beside the symbol,,APPROVED,HV-2611,,{removed_on}\n"
 }
 
 pub fn disk_with_sample() -> FakeDisk { disk_with(sample_files()) }

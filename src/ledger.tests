@@ -1,11 +1,11 @@
-import ./fixtures { chips_row, day, deliveries_heading, sample_files, sample_today }
+import ./fixtures { chips_row, day, older_heading, sample_files, sample_today }
 import ./load
 
 // The chips' delivery, once `before` is made `after` in each of the seven other files.
 fn entry_after(before: Str, after: Str, row: Str = chips_row()) -> Entry {
   var files = sample_files()
   for _, edit text in files { text = text.replace(before, after) }
-  files["deliveries.csv"] = deliveries_heading + row
+  files["deliveries.csv"] = older_heading + row
   load.from_files(files, sample_today()).deliveries[0]
 }
 
@@ -37,7 +37,7 @@ test "a change of capitals changes nothing" {
 }
 
 test "a delivery that's removed isn't judged" {
-  removed = chips_row("L6287-N2").replace(",,\n", ",,2027-01-11\n")
+  removed = chips_row("L6287-N2", removed_on: "2027-01-11")
   expect entry_after("Adler", each("Adler", "Baum"), removed).standing
     == :removed(day("2027-01-11"))
 }

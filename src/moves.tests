@@ -143,7 +143,7 @@ test "she's told why a delivery wasn't moved, and it's still for the wedding" {
 test "a delivery that has changed since the list was read isn't offered a move" {
   var door = Door.with_deliveries([chips_row(), chips_row()])
   _ = door.press(list)
-  door.files["deliveries.csv"] = fixtures.deliveries_heading + chips_row() + chips_row("L6310-N2")
+  door.files["deliveries.csv"] = fixtures.older_heading + chips_row() + chips_row("L6310-N2")
   files = copy door.files
   expect_shown(door.press("m\r"), ["It can't be moved, since it has been changed or removed"])
   expect door.files == files

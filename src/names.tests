@@ -72,7 +72,7 @@ test "she can read what she's about to choose, what she chose, and the answer" (
     ("withdrawals.csv", "notice,products,plants,made_from,made_to,lots,reason\n"),
     (
       "deliveries.csv",
-      fixtures.deliveries_heading
+      fixtures.older_heading
         + "2027-01-10,{event.0},2027-04-21,{stock_code.0},{product.0},{maker.0},N07,1,,,APPROVED,C,,\n",
     ),
   ])

@@ -66,7 +66,7 @@ test "an acceptance from before policies were recorded is LOOK AGAIN, and its sh
   ].map(row => "{row.trim()},Meat")
   var door = Door.new()
   door.files["deliveries.csv"] =
-    "\u{feff}{fixtures.deliveries_heading.trim()},Policy\r\n{old_rows.join("\r\n")}\r\n"
+    "\u{feff}{fixtures.older_heading.trim()},Policy\r\n{old_rows.join("\r\n")}\r\n"
   before = csv.rows(door.files["deliveries.csv"], ',')
   door.restart()
   frame = door.press(list)

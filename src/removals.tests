@@ -1,7 +1,7 @@
 // Removing one of several deliveries that are alike, while the sheet changes under the list.
 import random
 import ./door { Door, down, expect_shown, list, listed_on }
-import ./fixtures { chips_row, deliveries_heading }
+import ./fixtures { chips_row, older_heading }
 
 // One delivery, and then two that are alike, with the latest highlighted in the list.
 fn door_with_twins() -> Door {
@@ -52,12 +52,12 @@ const wedding = "Adler wedding,2027-01-10"
 const breakfast = "Day school breakfast,2027-01-12"
 
 fn Row.line(self, has_shelves: Bool) -> Text {
-  cells = chips_row(if @is_twin { "L6307-N2" } else { "L6310-N2" }, @event).trim()
-  "{cells}{@removed_on},{if has_shelves { "shelf {@id}" } else { "" }}"
+  cells = chips_row(if @is_twin { "L6307-N2" } else { "L6310-N2" }, @event, @removed_on).trim()
+  "{cells},{if has_shelves { "shelf {@id}" } else { "" }}"
 }
 
 fn sheet_of(rows: [Row], has_shelves: Bool) -> Text {
-  "{deliveries_heading.trim()},Shelf\n{rows.map(row => "{row.line(has_shelves)}\n").join("")}"
+  "{older_heading.trim()},Shelf\n{rows.map(row => "{row.line(has_shelves)}\n").join("")}"
 }
 
 // Does something to the sheet, as she might by hand or in another copy. Nothing here makes one row

@@ -135,21 +135,22 @@ test "an event is the same whatever its capitals, but nothing moves to one that 
   expect save("kitchen", change, breakfast().day) == :saved
 }
 
-test "a delivery's twin is never moved in its place, whatever is done to the sheet by hand" {
+test "after edits by hand, a move goes by the delivery's rank among its twins, or is refused" {
   (chips, other) = (fixtures.chips_row(), fixtures.chips_row("L6310-N2"))
+  removed = fixtures.chips_row(removed_on: "2027-01-10")
   (rows, moved_at): (List<Text>, Size?) = each(
     ([other, chips, chips], some(2)),
     ([chips, "\n", chips, chips], some(1)),
-    ([chips.replace(",,\n", ",,2027-01-10\n"), chips], some(1)),
-    ([chips, chips.replace(",,\n", ",,2027-01-10\n")], none),
+    ([removed, chips], some(1)),
+    ([chips, removed], none),
     ([chips, chips.replace("Adler", "Baum"), chips], none),
     ([chips, other], none),
     ([chips], none),
     ([], none),
   )
-  io.save("kitchen/deliveries.csv", fixtures.deliveries_heading + chips + chips)
+  io.save("kitchen/deliveries.csv", fixtures.older_heading + chips + chips)
   pick = picked(1)
-  io.save("kitchen/deliveries.csv", fixtures.deliveries_heading + rows.join(""))
+  io.save("kitchen/deliveries.csv", fixtures.older_heading + rows.join(""))
   var expected = recorded()
   if moved_at is some(at) { expected[at] = at_breakfast(expected[at]) }
   expect move(pick) == if moved_at is none { :refused(:changed_before_move) } else { :saved }

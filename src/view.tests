@@ -522,7 +522,7 @@ test "only she moves the highlight, and Enter takes what it's on" (happenings: L
   expect door.press("\r").text().contains("{bar}{shown}")
 }
 
-test "no keys or clicks cause a panic, or leave her with marks to check but no question" (
+test "no key or click that the screen offers causes a panic, or ends the questions early" (
   choices: List<u8>,
 ) {
   var door = Door.new()
