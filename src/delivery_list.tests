@@ -269,18 +269,6 @@ test "she's told if a removal can't be saved" {
   expect_shown(frame, ["It wasn't removed, since that couldn't be saved: no room."])
 }
 
-test "names of 120 characters are whole in the list, beside the notice" {
-  (event, product) = ("{"Adler wedding ".repeat(8)}at night", "{"chips".repeat(23)}-dark")
-  var door = Door.with_deliveries([chips_row()])
-  for file in door.files.keys() {
-    door.edit_file(file, "Adler wedding", event)
-    door.edit_file(file, "Dark chocolate chips, 10 kg", product)
-  }
-
-  door.add_row("withdrawals.csv", alert_42)
-  expect_shown(door.press("{list}x"), [event, product, "milk chocolate", "REMOVED?"])
-}
-
 test "the list and the questions can be drawn at any size" (columns: u8, rows: u8) {
   var door = Door.with_deliveries([chips_row("L6287-N2")])
   door.session.resize((Int(columns), Int(rows)))

@@ -225,35 +225,6 @@ test "no keys or clicks make more deliveries than she was told of, or fewer" (ch
   }
 }
 
-test "five names that fill the screen still leave room to say what became of a delivery" {
-  var door = Door.with_deliveries([fixtures.chips_row("L6287-N2")])
-  names = ["1", "2", "3", "4", "5"].map(last => "菓".repeat(119) + last)
-  for file in door.files.keys() {
-    for at, before in [
-      "Adler wedding",
-      "Meat",
-      "Dark chocolate chips, 10 kg",
-      "Alder Cocoa",
-      "CHIP-10",
-    ] {
-      door.edit_file(file, before, names[at])
-    }
-  }
-
-  always_shown = names.map(name => name[..]) + ["1 delivery is PULL"]
-  expect_shown(door.press("{reload}\r\rL63\r+"), always_shown + ["because of HV alert 31"])
-  expect_shown(door.press("\rL6307-N2\ryy+12"), always_shown + ["APPROVED", "999? 12"])
-  door.forced_outcome = :failed("deliveries.csv: there's no space left on the disk")
-
-  // Like any warning at the foot of such a screen, this one cuts the last name, as README.md says.
-  expect_shown(
-    door.press("\r"),
-    always_shown.filter(text => text != names[4]) + ["APPROVED", "NOT RECORDED"],
-  )
-  door.forced_outcome = none
-  expect_shown(door.press("+12\r"), always_shown + ["Recorded: 12 cartons"])
-}
-
 test "a notice that's saved just after the delivery is, isn't shown beside a plain receipt" {
   var door = Door.new()
   _ = door.press("{approved_chips}+")

@@ -232,17 +232,3 @@ test "she's told what became of a move, even if the files then say otherwise" {
   door.edit_file("withdrawals.csv", "Newark", plant)
   expect_shown(door.press("\r"), [words])
 }
-
-test "names of 120 characters are whole while she chooses, and once it's moved" {
-  letter = each("a", "菓")
-  names = ["1", "2", "3"].map(last => letter.repeat(119) + last)
-  var door = Door.with_deliveries([chips_row()])
-  for file in door.files.keys() {
-    for at, before in ["Day school breakfast", "Dark chocolate chips, 10 kg", "Dairy"] {
-      door.edit_file(file, before, names[at])
-    }
-  }
-
-  expect_shown(door.press("{list}m"), [names[0], names[1], names[2], "L6307-N2, 12 cartons"])
-  expect_shown(door.press("\r"), ["Moved to {names[0]}, on 2027-01-12.", names[1], "APPROVED"])
-}

@@ -1,11 +1,142 @@
-// Draws kitchens with names of every length and shape, and reads them back from each screen.
+// Long names can be read on every screen, beside the verdict and the questions.
 import random
 import unicode
-import extra/term_ui as ui
-import ./app { App }
-import ./fixtures { sample_today }
+import extra/tui
+import ./door { Door, alert_42, down, expect_shown, lines_of, list, reload, up }
+import ./fixtures { chips_row }
 import ./load
-import ./view
+
+const margarine = "Golden Valley baking margarine, unsalted, 30 one-pound blocks, foil wrapped"
+
+fn Door.add_margarines(edit self) {
+  @files["products.csv"].add("""
+    MARG-1,"{margarine}, original",Alder Cocoa,margarine
+    MARG-2,"{margarine}, buttermilk",Alder Cocoa,margarine
+    """)
+  @files["certificates.csv"].add("""
+    HV-2700,Harbor Vaad,MARG-1,Newark,2026-03-01,2027-02-28,pareve,none,Harbor Vaad symbol
+    HV-2701,Harbor Vaad,MARG-2,Newark,2026-03-01,2027-02-28,dairy,none,Harbor Vaad symbol
+    """)
+}
+
+test "two products whose names differ only at the end can be told apart" {
+  var door = Door.new()
+  door.add_margarines()
+  expect_shown(door.press("{reload}\rmarg"), ["{margarine}, original", "MARG-1"])
+  buttermilk: List<Str> = ["{margarine}, buttermilk", "Alder Cocoa", "MARG-2"]
+  listed = door.press(down)
+  expect_shown(listed, buttermilk)
+  expect not listed.text().contains("original")
+  expect_shown(door.press("\r"), buttermilk + ["What's the lot code"])
+  expect_shown(door.press("L6307-N2\r"), buttermilk + ["NOT APPROVED", "says it's dairy"])
+}
+
+test "two events whose names differ only at the end can be told apart" {
+  weekend = "Rosenbaum and Goldschmidt wedding weekend at the Lakeside Hotel"
+  (dinner, lunch) = ("{weekend}, Friday night dinner", "{weekend}, Friday lunch")
+  var door = Door.new()
+  door.add_margarines()
+  door.files["events.csv"].add("\"{dinner}\",2027-01-15,Meat\n\"{lunch}\",2027-01-15,Dairy\n")
+  expect_shown(door.press("{reload}{down}{down}{down}"), [lunch, "Dairy policy"])
+  expect_shown(door.press(up), [dinner, "Meat policy"])
+
+  chosen: List<Str> = [dinner, "in 5 days", "Meat policy", "{margarine}, original", "MARG-1"]
+  question = "Is this on the carton? Harbor Vaad symbol (y/n)"
+  expect_shown(door.press("\rmarg\rL6307-N2\r"), chosen + ["CHECK THE MARKS", question])
+  frame = door.press("y")
+  expect_shown(frame, chosen)
+  expect lines_of(frame.text()).has("APPROVED")
+}
+
+test "names of 120 characters are whole, with or without spaces" {
+  (event, product) = ("{"Adler wedding, ".repeat(7)}the last dinner", "{"chips".repeat(23)}-dark")
+  expect event.size == 120 and product.size == 120
+  var door = Door.new()
+  door.edit_file("events.csv", "Adler wedding", "\"{event}\"")
+  door.edit_file("products.csv", "Dark chocolate chips, 10 kg", product)
+  expect_shown(door.press(reload), [event])
+  expect_shown(door.press("\r"), [event, product])
+  expect_shown(door.press("\rL6307-N2\r"), [
+    event,
+    product,
+    "CHECK THE MARKS",
+    "Is this on the carton? Harbor Vaad symbol (y/n)",
+  ])
+}
+
+// Gives each of these another name, in every file.
+fn Door.rename(edit self, old_names: [Str], new_names: [Text]) {
+  for file in @files.keys() {
+    for at, old_name in old_names { @edit_file(file, old_name, new_names[at]) }
+  }
+}
+
+// The event, its policy, the product, its maker and its stock code are all on an answer's screen.
+const names_at_answer: [Str; 5] = [
+  "Adler wedding",
+  "Meat",
+  "Dark chocolate chips, 10 kg",
+  "Alder Cocoa",
+  "CHIP-10",
+]
+
+test "the reasons give way to five long names and the question" {
+  var door = Door.new()
+  (name_start, mark) = each(
+    ("{"a".repeat(35)} ".repeat(3) + "a".repeat(11), "{"m".repeat(39)} ".repeat(3)),
+    ("菓".repeat(119), "Harbor Vaad symbol"),
+  )
+  names = ["1", "2", "3", "4", "5"].map(last => name_start + last)
+  door.rename(names_at_answer, names)
+  door.edit_file("certificates.csv", "Harbor Vaad symbol", mark)
+  frame = door.press("{reload}\r\rL6307-N2\r")
+  expect_shown(frame, names.map(name => name[..]))
+  expect_shown(frame, ["CHECK THE MARKS", "Is this on the carton? {mark} (y/n)"])
+}
+
+test "the arrows scroll what long names leave no room for" {
+  var door = Door.new()
+  name = "chips".repeat(24)
+  door.edit_file("products.csv", "Dark chocolate chips, 10 kg", name)
+  door.edit_file("events.csv", "Adler wedding", "wedding".repeat(17))
+  expect not door.press("{reload}\r\rL63\r").text().contains("baking bars")
+  expect_shown(door.press(down.repeat(10)), [name, "REFERRED TO THE SUPERVISOR", "baking bars"])
+}
+
+test "five names that fill the screen still leave room to say what became of a delivery" {
+  var door = Door.with_deliveries([chips_row("L6287-N2")])
+  names = ["1", "2", "3", "4", "5"].map(last => "菓".repeat(119) + last)
+  door.rename(names_at_answer, names)
+  always_shown = names.map(name => name[..]) + ["1 delivery is PULL"]
+  expect_shown(door.press("{reload}\r\rL63\r+"), always_shown + ["because of HV alert 31"])
+  expect_shown(door.press("\rL6307-N2\ryy+12"), always_shown + ["APPROVED", "999? 12"])
+  door.forced_outcome = :failed("deliveries.csv: there's no space left on the disk")
+
+  // Like any warning at the foot of such a screen, this one cuts the last name, as README.md says.
+  expect_shown(
+    door.press("\r"),
+    always_shown.filter(text => text != names[4]) + ["APPROVED", "NOT RECORDED"],
+  )
+  door.forced_outcome = none
+  expect_shown(door.press("+12\r"), always_shown + ["Recorded: 12 cartons"])
+}
+
+test "names of 120 characters are whole in the list, beside the notice" {
+  (event, product) = ("{"Adler wedding ".repeat(8)}at night", "{"chips".repeat(23)}-dark")
+  var door = Door.with_deliveries([chips_row()])
+  door.rename(["Adler wedding", "Dark chocolate chips, 10 kg"], [event, product])
+  door.add_row("withdrawals.csv", alert_42)
+  expect_shown(door.press("{list}x"), [event, product, "milk chocolate", "REMOVED?"])
+}
+
+test "names of 120 characters are whole while she chooses an event for a delivery, and once it's moved" {
+  letter = each("a", "菓")
+  names = ["1", "2", "3"].map(last => letter.repeat(119) + last)
+  var door = Door.with_deliveries([chips_row()])
+  door.rename(["Day school breakfast", "Dark chocolate chips, 10 kg", "Dairy"], names)
+  expect_shown(door.press("{list}m"), [names[0], names[1], names[2], "L6307-N2, 12 cartons"])
+  expect_shown(door.press("\r"), ["Moved to {names[0]}, on 2027-01-12.", names[1], "APPROVED"])
+}
 
 // README.md promises whole names up to this many characters.
 const longest_whole = 120
@@ -39,8 +170,6 @@ fn Dice.name(edit self, may_be_too_long: Bool) -> (Text, Text) {
   name = characters.join("")
   (name, if length > longest_whole { characters[..longest_whole].join("") + "…" } else { name })
 }
-
-fn squeezed(text: Str) -> Text { text.words().list().join("") }
 
 test "she can read what she's about to choose, what she chose, and the answer" (seed: u64) {
   var dice = Dice { rng: random.new(seed) }
@@ -93,7 +222,6 @@ test "she can read what she's about to choose, what she chose, and the answer" (
     ("\rn06\r", chosen + ["NOT APPROVED"]),
     ("\rn\r", chosen + ["REFERRED TO THE SUPERVISOR"]),
     ("+1\r", chosen + ["REFERRED TO THE SUPERVISOR", "Your reason"]),
-    ("Smudged\r", chosen + ["REFERRED TO THE SUPERVISOR", "NOT RECORDED"]),
   ]
 
   // Five names in wide letters can leave the question only one row, as README.md says.
@@ -102,7 +230,9 @@ test "she can read what she's about to choose, what she chose, and the answer" (
   is_question_long = unicode.display_width("Is this on the carton? {mark} (y/n)") > 76
   (columns, rows) = (80, if has_wide_name and is_question_long { 28 } else { 24 })
   is_larger = dice.rng.below(3) == 0
-  var session = ui.Session.new(
+  var door = Door { ..Door.new(), files }
+  door.restart()
+  door.session.resize(
     if is_larger {
       (columns + dice.rng.below(80), rows + dice.rng.below(10))
     } else {
@@ -110,27 +240,15 @@ test "she can read what she's about to choose, what she chose, and the answer" (
     }
   )
 
-  records = load.from_files(files, sample_today())
-  var state = App.new(records)
-  for (keys, wanted) in steps {
-    session.send_keys(keys)
-    frame = session.render((edit provider) => with ui.View = edit provider {
-      view.show(
-        edit state,
-        sample_today(),
-        () => records,
-        change => {
-          if change is :let_in(delivery) and delivery.basis is :approved(_) {
-            :saved
-          } else {
-            :failed("deliveries.csv: no space left on the disk")
-          }
-        },
-      )
-    })
+  for (keys, wanted) in steps { expect_beside_warning(door.press(keys), wanted) }
 
-    screen = squeezed(frame.text())
-    expect screen.contains(squeezed("1 delivery is PULL"))
-    expect wanted.filter(text => not screen.contains(squeezed(text))) == []
-  }
+  door.forced_outcome = :failed("deliveries.csv: no space left on the disk")
+  expect_beside_warning(
+    door.press("Smudged\r"),
+    chosen + ["REFERRED TO THE SUPERVISOR", "NOT RECORDED"],
+  )
+}
+
+fn expect_beside_warning(frame: tui.Frame, texts: [Text]) {
+  expect_shown(frame, texts.map(text => text[..]) + ["1 delivery is PULL"])
 }

@@ -1,5 +1,5 @@
 // A Session runs the view on the sample kitchen, with no terminal.
-import ./door { Door, color_of, down, escape, expect_shown, lines_of, reload, up, verdict_on }
+import ./door { Door, color_of, down, escape, expect_shown, lines_of, reload, verdict_on }
 
 test "today's event is first and selected, and past ones are last" {
   var door = Door.new()
@@ -390,98 +390,6 @@ test "a product can be withdrawn altogether though its maker has no pattern" {
   door.edit_file("withdrawals.csv", "OIL-20,,,,,", "OIL-20,,,,7731,")
   expect verdict_on(door.press("\r7731\r")) == "NOT APPROVED"
   expect verdict_on(door.press("\r7732\r")) == "REFERRED TO THE SUPERVISOR"
-}
-
-const margarine = "Golden Valley baking margarine, unsalted, 30 one-pound blocks, foil wrapped"
-
-fn Door.add_margarines(edit self) {
-  @files["products.csv"].add("""
-    MARG-1,"{margarine}, original",Alder Cocoa,margarine
-    MARG-2,"{margarine}, buttermilk",Alder Cocoa,margarine
-    """)
-  @files["certificates.csv"].add("""
-    HV-2700,Harbor Vaad,MARG-1,Newark,2026-03-01,2027-02-28,pareve,none,Harbor Vaad symbol
-    HV-2701,Harbor Vaad,MARG-2,Newark,2026-03-01,2027-02-28,dairy,none,Harbor Vaad symbol
-    """)
-}
-
-test "two products whose names differ only at the end can be told apart" {
-  var door = Door.new()
-  door.add_margarines()
-  expect_shown(door.press("{reload}\rmarg"), ["{margarine}, original", "MARG-1"])
-  buttermilk: List<Str> = ["{margarine}, buttermilk", "Alder Cocoa", "MARG-2"]
-  listed = door.press(down)
-  expect_shown(listed, buttermilk)
-  expect not listed.text().contains("original")
-  expect_shown(door.press("\r"), buttermilk + ["What's the lot code"])
-  expect_shown(door.press("L6307-N2\r"), buttermilk + ["NOT APPROVED", "says it's dairy"])
-}
-
-test "two events whose names differ only at the end can be told apart" {
-  weekend = "Rosenbaum and Goldschmidt wedding weekend at the Lakeside Hotel"
-  (dinner, lunch) = ("{weekend}, Friday night dinner", "{weekend}, Friday lunch")
-  var door = Door.new()
-  door.add_margarines()
-  door.files["events.csv"].add("\"{dinner}\",2027-01-15,Meat\n\"{lunch}\",2027-01-15,Dairy\n")
-  expect_shown(door.press("{reload}{down}{down}{down}"), [lunch, "Dairy policy"])
-  expect_shown(door.press(up), [dinner, "Meat policy"])
-
-  chosen: List<Str> = [dinner, "in 5 days", "Meat policy", "{margarine}, original", "MARG-1"]
-  question = "Is this on the carton? Harbor Vaad symbol (y/n)"
-  expect_shown(door.press("\rmarg\rL6307-N2\r"), chosen + ["CHECK THE MARKS", question])
-  frame = door.press("y")
-  expect_shown(frame, chosen)
-  expect lines_of(frame.text()).has("APPROVED")
-}
-
-test "names of 120 characters are whole, with or without spaces" {
-  (event, product) = ("{"Adler wedding, ".repeat(7)}the last dinner", "{"chips".repeat(23)}-dark")
-  expect event.size == 120 and product.size == 120
-  var door = Door.new()
-  door.edit_file("events.csv", "Adler wedding", "\"{event}\"")
-  door.edit_file("products.csv", "Dark chocolate chips, 10 kg", product)
-  expect_shown(door.press(reload), [event])
-  expect_shown(door.press("\r"), [event, product])
-  expect_shown(door.press("\rL6307-N2\r"), [
-    event,
-    product,
-    "CHECK THE MARKS",
-    "Is this on the carton? Harbor Vaad symbol (y/n)",
-  ])
-}
-
-test "the reasons give way to five long names and the question" {
-  var door = Door.new()
-  (name_start, mark) = each(
-    ("{"a".repeat(35)} ".repeat(3) + "a".repeat(11), "{"m".repeat(39)} ".repeat(3)),
-    ("菓".repeat(119), "Harbor Vaad symbol"),
-  )
-  names = ["1", "2", "3", "4", "5"].map(last => name_start + last)
-  for file in door.files.keys() {
-    for at, before in [
-      "Adler wedding",
-      "Meat",
-      "Dark chocolate chips, 10 kg",
-      "Alder Cocoa",
-      "CHIP-10",
-    ] {
-      door.edit_file(file, before, names[at])
-    }
-  }
-
-  door.edit_file("certificates.csv", "Harbor Vaad symbol", mark)
-  frame = door.press("{reload}\r\rL6307-N2\r")
-  expect_shown(frame, names.map(name => name[..]))
-  expect_shown(frame, ["CHECK THE MARKS", "Is this on the carton? {mark} (y/n)"])
-}
-
-test "the arrows scroll what long names leave no room for" {
-  var door = Door.new()
-  name = "chips".repeat(24)
-  door.edit_file("products.csv", "Dark chocolate chips, 10 kg", name)
-  door.edit_file("events.csv", "Adler wedding", "wedding".repeat(17))
-  expect not door.press("{reload}\r\rL63\r").text().contains("baking bars")
-  expect_shown(door.press(down.repeat(10)), [name, "REFERRED TO THE SUPERVISOR", "baking bars"])
 }
 
 // What may happen while a list is on the screen. A row is moved to the top of its file, or removed.
