@@ -1,6 +1,61 @@
-// The questions about marks: only an answer that she meant counts.
+// The questions about marks. Each has to be seen, and only an answer that she meant counts.
 import extra/tui
 import ./door { Door, down, escape, expect_shown, lines_of, reload, squeezed, verdict_on }
+import ./fixtures { sample_files }
+
+test "a case is approved only after each of its marks is seen" {
+  var door = Door.new()
+  first = door.press("\rchips\rl6307n2\r")
+  expect verdict_on(first) == "CHECK THE MARKS"
+  expect lines_of(first.text())[5] == "Is this on the carton? Harbor Vaad symbol (y/n)"
+  second = door.press("y")
+  expect verdict_on(second) == "CHECK THE MARKS"
+  expect lines_of(second.text())[9..12] == [
+    "Marks to check by eye",
+    "[yes] Harbor Vaad symbol",
+    "[ ] The word PAREVE beside the symbol",
+  ]
+  expect verdict_on(door.press("Y")) == "APPROVED"
+
+  // The next carton has to be looked at too, even if its code is the same.
+  expect verdict_on(door.press("\rl6307n2\r")) == "CHECK THE MARKS"
+}
+
+test "a mark that isn't there refuses the case, and no later key undoes that" {
+  var door = Door.new()
+  frame = door.press("\rchips\rl6307n2\rynyy")
+  expect verdict_on(frame) == "NOT APPROVED"
+  expect frame.text().contains("[no]  The word PAREVE")
+}
+
+test "a carton that lacks a mark which all its certificates need is refused, despite a blank" {
+  var door = Door.new()
+  frame = door.press("\rchunks\rA121226\rn")
+  expect verdict_on(frame) == "NOT APPROVED"
+  expect_shown(frame, ["needs a mark that isn't there: Lakeside Kashrus symbol"])
+  expect door.press("+").text() == frame.text()
+  _ = door.press("1\r")
+  expect door.files == sample_files()
+}
+
+test "seeing the marks doesn't settle a referral or lift a withdrawal" {
+  var door = Door.new()
+  expect verdict_on(door.press("\rchunks\ra031126\ryyy")) == "REFERRED TO THE SUPERVISOR"
+  expect verdict_on(door.press("pcrushed\rsa26230b\ryyy")) == "NOT APPROVED"
+}
+
+test "no key or click that the screen offers causes a panic, or ends the questions early" (
+  choices: List<u8>,
+) {
+  var door = Door.new()
+  _ = door.press("\rchips\rl6307n2\r")
+  for choice in choices.first_items(30) {
+    events = door.session.active_events()
+    door.session.send_event(events[choice % events.size])
+    screen = door.press("").text()
+    expect screen.contains("CHECK THE MARKS") == screen.contains("(y/n)")
+  }
+}
 
 const cream_for_breakfast = "{down}\rwhipping\r03NOV26 10:15\r"
 

@@ -4,22 +4,12 @@ import extra/tui
 import ./door {
   Door, down, escape, expect_shown, lines_of, list, listed_on, verdict_on, warning_on,
 }
-import ./fixtures { chips_row, sample_files }
+import ./fixtures { chips_row }
 
 const reno_dairy =
   "LK-4420,Lakeside Kashrus,CHUNK-5,Reno,2026-06-01,2027-05-31,dairy,none,Lakeside Kashrus symbol"
 
 const reno_chunks = "\rchunks\rR121226\r"
-
-test "a carton that lacks a mark which all its certificates need is refused, despite a blank" {
-  var door = Door.new()
-  frame = door.press("\rchunks\rA121226\rn")
-  expect verdict_on(frame) == "NOT APPROVED"
-  expect_shown(frame, ["needs a mark that isn't there: Lakeside Kashrus symbol"])
-  expect door.press("+").text() == frame.text()
-  _ = door.press("1\r")
-  expect door.files == sample_files()
-}
 
 test "a referral shows the mark that she found missing" {
   var door = Door.new()
