@@ -134,6 +134,13 @@ test "a notice is given even if the delivery's event or product has been renamed
   expect_shown(door.press(list), ["LOOK AGAIN", "HV alert 42", "Shared a line"])
 }
 
+test "the list shows the dairy certificate for an approved delivery that a blank now refers" {
+  var door = Door.with_deliveries([chips_row()])
+  door.edit_file("certificates.csv", "02-28,pareve", "02-28,")
+  door.edit_file("certificates.csv", "CHIP-10,Lille", "CHIP-10,Newark")
+  expect_shown(door.press(list), ["LOOK AGAIN", "CB-0877 says it's dairy"])
+}
+
 test "a delivery in doubt shows its conflicts, notices and readings, and opens just the conflicts" {
   var door = Door.new()
   _ = door.press("\rchips\rL6307-N2\ryy+3\r")

@@ -59,6 +59,9 @@ pub fn lines_of(text: Str) -> List<Text> {
 
 pub fn verdict_on(frame: tui.Frame) -> Text { lines_of(frame.text())[4] }
 
+// The row below the verdict.
+pub fn sentence_on(frame: tui.Frame) -> Text { lines_of(frame.text())[5] }
+
 pub fn color_of(frame: tui.Frame, words: Str) -> Color? {
   frame.runs().flat_map(row => row).first_where(run => run.text.contains(words))?.style.color
 }
@@ -103,3 +106,8 @@ pub fn Door.restart(edit self) {
 
 pub const alert_42 =
   "HV alert 42,CHIP-10,Newark,2026-11-02,2026-11-04,,Shared a line with milk chocolate"
+
+pub const reno_dairy =
+  "LK-4420,Lakeside Kashrus,CHUNK-5,Reno,2026-06-01,2027-05-31,dairy,none,Lakeside Kashrus symbol"
+
+pub const reno_chunks = "\rchunks\rR121226\r"

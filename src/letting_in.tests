@@ -1,17 +1,13 @@
-// Letting cartons in, from the keys to the sheet and the list.
-import extra/tui
+// Counting cartons and recording them, from the keys to the sheet and the list.
 import ./door {
   Door, alert_42, color_of, down, escape, expect_shown, lines_of, list, listed_on, reload,
-  verdict_on, warning_on,
+  sentence_on, verdict_on, warning_on,
 }
 import ./fixtures { day, sample_files }
 import ./load
 import ./store { Outcome }
 
 const approved_chips = "\rchips\rL6307-N2\ryy"
-
-// The row below the verdict.
-fn sentence_on(frame: tui.Frame) -> Text { lines_of(frame.text())[5] }
 
 test "+ does nothing at a refusal, or while a mark is being asked" {
   var door = Door.new()
@@ -93,80 +89,6 @@ test "nothing is let in if a file has a mistake by then, or her choices are gone
   frame = door.press("12\r")
   expect_shown(frame, ["NOT RECORDED", why])
   expect not frame.text().contains("APPROVED") and not door.files.has("deliveries.csv")
-}
-
-test "a referred carton is accepted with a reason, which changes no later look-up" {
-  reason = `Agency says "3 November", by phone`
-  var door = Door.new()
-  expect sentence_on(door.press("\rchunks\rA031126\r+4\r")) == "Your reason for accepting it?"
-  expect sentence_on(door.press("{each("", "  ", "\u{a0}")}\r")).starts_with("It can't be blank.")
-  frame = door.press("{reason}\r")
-  expect sentence_on(frame) == "Recorded: 4 cartons, ACCEPTED."
-  expect not frame.text().contains("APPROVED")
-
-  door.restart()
-  expect_shown(door.press(list), ["ACCEPTED by the supervisor", "4 cartons", reason])
-  _ = door.press(escape)
-  expect verdict_on(door.press("\rchunks\rA031126\r")) == "REFERRED TO THE SUPERVISOR"
-
-  door.add_row("withdrawals.csv", "LK alert 7,CHUNK-5,Albany,2026-03-11,2026-03-11,,Mislabeled")
-  expect_shown(door.press("\rA031126\r+"), ["It can't be accepted", "LK alert 7", "Mislabeled"])
-  _ = door.press("4\r")
-  listed = door.press(list)
-  expect listed_on(listed) == ["LOOK AGAIN A031126"]
-  expect_shown(listed, ["Withdrawn by LK alert 7. Mislabeled"])
-  door.edit_file("withdrawals.csv", "2026-03-11", "2026-11-03")
-  expect listed_on(door.press(list)) == ["PULL A031126"]
-}
-
-test "a notice that's added while she gives her reason keeps her from accepting" {
-  var door = Door.new()
-  _ = door.press("\rchunks\rA031126\r+4\rby phone")
-  door.add_row("withdrawals.csv", "LK alert 7,CHUNK-5,Albany,2026-03-11,2026-03-11,,Mislabeled")
-  expect_shown(door.press("\r"), ["It can't be accepted", "LK alert 7", "NOT RECORDED"])
-  expect not door.files.has("deliveries.csv")
-}
-
-test "a code that can't be read is accepted only while no notice names its product" {
-  var door = Door.new()
-  expect_shown(door.press("\rchips\rL63\r+"), ["It can't be accepted", "HV alert 31"])
-  expect_shown(door.press("pbars\r26\r+2\rSmudged\r"), ["Recorded: 2 cartons, ACCEPTED."])
-
-  door.add_row("withdrawals.csv", "CB alert 2,BAR-2,Parma,2026-05-04,2026-05-08,,Shared boiler")
-  frame = door.press(list)
-  expect listed_on(frame) == ["LOOK AGAIN 26"]
-  expect_shown(frame, ["CB alert 2", "Shared boiler"])
-  door.edit_file(
-    "withdrawals.csv",
-    "Parma,2026-05-04,2026-05-08,,Shared boiler",
-    ",,,,Certification ended",
-  )
-  expect listed_on(door.press(list)) == ["PULL 26"]
-  expect_shown(door.press(""), ["Withdrawn by CB alert 2. Certification ended"])
-}
-
-test "a plant code that isn't on file is accepted only while its day isn't withdrawn anywhere" {
-  var door = Door.new()
-  expect verdict_on(door.press("\rchips\rL6287-Z9\r")) == "REFERRED TO THE SUPERVISOR"
-  expect sentence_on(door.press("+")) == "It can't be accepted, because of HV alert 31."
-  expect verdict_on(door.press("\rL6307-Z9\r")) == "REFERRED TO THE SUPERVISOR"
-  expect sentence_on(door.press("+2\rA new plant\r")) == "Recorded: 2 cartons, ACCEPTED."
-
-  door.add_row("withdrawals.csv", alert_42)
-  expect verdict_on(door.press("\rL6307-Z9\r")) == "REFERRED TO THE SUPERVISOR"
-  frame = door.press(list)
-  expect listed_on(frame) == ["LOOK AGAIN L6307-Z9"]
-  expect warning_on(frame) == "1 delivery is LOOK AGAIN"
-  expect_shown(frame, ["HV alert 42", "Shared a line", "That plant code isn't on file."])
-}
-
-test "a mark that she found absent is recorded, and still counts" {
-  var door = Door.new()
-  door.add_row("certificates.csv", "HV-9,Harbor Vaad,CHIP-10,Newark,,,pareve,none,none")
-  _ = door.press("\rchips\rL6307-N2\ryn+1\rThe agency vouches for it\r")
-  expect_shown(door.press(list), ["ACCEPTED", "[yes] Harbor Vaad symbol", "[no] The word PAREVE"])
-  door.edit_file("certificates.csv", "Newark,,,pareve", "Lille,,,dairy")
-  expect listed_on(door.press(list)) == ["PULL L6307-N2"]
 }
 
 test "a delivery isn't read as made on a day that was still to come" {

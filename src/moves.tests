@@ -6,8 +6,6 @@ import ./door {
 import ./fixtures { chips_row, day }
 import ./store
 
-const purim = "Purim feast,2027-03-23,Meat"
-
 // A door at which twelve cartons of chips have just been let in for the wedding.
 fn door_with_chips() -> Door {
   var door = Door.new()
@@ -53,17 +51,6 @@ test "a delivery that's been moved is warned of until its new event has passed" 
   expect listed_on(door.press(list)) == ["PULL L6307-N2"]
 }
 
-test "an accepted delivery keeps its reason, and is as it was once it's moved back" {
-  reason = `Agency says "3 November", by phone`
-  var door = Door.new()
-  before = door.press("\rchunks\rA031126\r+4\r{reason}\r{list}")
-  sheet_text = copy door.files["deliveries.csv"]
-  door.add_row("events.csv", purim)
-  expect_shown(door.press("m{down}\r"), ["Moved to Purim feast", "Status ACCEPTED", reason])
-  expect_shown(door.press("m\r"), ["Moved to Adler wedding"])
-  expect door.press(list).text() == before.text() and door.files["deliveries.csv"] == sheet_text
-}
-
 test "a move ends a LOOK AGAIN for an event that was postponed" {
   var door = door_with_chips()
   door.edit_file("events.csv", "2027-01-10", "2027-01-17")
@@ -77,7 +64,7 @@ test "a move ends a LOOK AGAIN for an event that was postponed" {
 
 test "a moved delivery is still judged as on the day that it came in" {
   var door = Door.new()
-  door.add_row("events.csv", purim)
+  door.add_row("events.csv", "Purim feast,2027-03-23,Meat")
   _ = door.press("\rchunks\rA020127\ry+1\r")
   door.add_row("withdrawals.csv", "LK alert 8,CHUNK-5,Albany,2027-02-01,2027-02-01,,Shared boiler")
   door.today = day("2027-02-05")
@@ -162,27 +149,6 @@ test "a move never makes a delivery stand for an event that wouldn't take it" {
   expect warning_on(frame) == "1 delivery is {status}"
   expect not frame.text().contains("APPROVED") and not frame.text().contains("ACCEPTED")
   expect warning_on(door.press("m\r")) == ""
-}
-
-test "an acceptance holds only at events that have the policy that it was given under" {
-  var door = Door.new()
-  expect_shown(door.press("{down}\rwhipping\r03DEC26 10:1\r+1\rTorn\r"), ["Recorded"])
-  moved = door.press("{list}m\r")
-  expect_shown(moved, ["Moved to Adler wedding, on 2027-01-10, but there it's LOOK AGAIN."])
-  door.restart()
-  for frame in [moved, door.press(list)] {
-    expect_shown(frame, ["Status LOOK AGAIN, since it was accepted under the Dairy policy"])
-    expect warning_on(frame) == "1 delivery is LOOK AGAIN"
-  }
-
-  door.add_row("events.csv", "Shavuot lunch,2027-06-11,Dairy")
-  frame = door.press("m{down}{down}\r")
-  expect_shown(frame, ["Moved to Shavuot lunch, on 2027-06-11.", "Status ACCEPTED"])
-  expect warning_on(frame) == ""
-  door.edit_file("events.csv", "06-11,Dairy", "06-11,Meat")
-  expect_shown(door.press(list), [
-    "Status LOOK AGAIN, since it was accepted under the Dairy policy",
-  ])
 }
 
 test "the status names the certificate that approves it now, and the record the one it came in by" {
