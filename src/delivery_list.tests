@@ -5,7 +5,7 @@ import ./door {
   Door, alert_42, color_of, down, escape, expect_shown, lines_of, list, listed_on, reload,
   verdict_on, warning_on,
 }
-import ./fixtures { chips_row, sample_today }
+import ./fixtures { chips_row }
 
 test "every screen warns of a delivery once a notice for it has been read" {
   var door = Door.with_deliveries([chips_row(), chips_row("L6310-N2")])
@@ -181,6 +181,13 @@ test "the highlight stays on its delivery when the list is reordered or the shee
   expect_shown(door.press(reload), ["Code L6310-N2"])
 }
 
+test "the highlight stays on its twin when the rows have shifted by the next reload" {
+  var door = Door.with_twins()
+  _ = door.press("xy{down}")
+  door.keep_lines([0, 2, 3])
+  expect_shown(door.press(list), ["Status APPROVED"])
+}
+
 test "Right reads on through a delivery that doesn't fit" {
   reason = "{"word ".repeat(400)}the end"
   var door = Door.new()
@@ -193,87 +200,6 @@ test "Right reads on through a delivery that doesn't fit" {
   expect listed_on(frame) == ["ACCEPTED L6307-N2"] and not frame.text().contains("the end")
   expect_shown(door.press("\x1b[C".repeat(30)), ["the end", "The word PAREVE"])
   expect_shown(door.press("\x1b[D".repeat(30)), ["ACCEPTED by the supervisor"])
-}
-
-test "a pulled delivery is warned of until its event has passed, or she removes it" {
-  var door = Door.new()
-  _ = door.press("\rchips\rL6307-N2\ryy+12\r\rL6310-N2\ryy+3\r")
-  door.add_row("withdrawals.csv", alert_42)
-  expect warning_on(door.press("pbars\r2640g1\r")) == "1 delivery is PULL"
-  expect listed_on(door.press(list)) == ["PULL L6307-N2", "APPROVED L6310-N2"]
-
-  door.today += 1
-  door.restart()
-  later = door.press(list)
-  expect warning_on(later) == "" and listed_on(later) == ["APPROVED L6310-N2", "PULL L6307-N2"]
-
-  door.today = sample_today()
-  door.restart()
-  before = door.press(list)
-  expect door.press("xn").text() == before.text()
-  expect_shown(door.press("x"), ["Mark this delivery REMOVED?"])
-  removed = door.press("y")
-  expect_shown(removed, ["REMOVED on 2027-01-10", "Code L6307-N2"])
-  door.restart()
-  for frame in [removed, door.press(list)] {
-    expect warning_on(frame) == "" and listed_on(frame) == ["APPROVED L6310-N2", "REMOVED L6307-N2"]
-  }
-}
-
-test "any other key cancels a removal, and a later y does nothing" {
-  var door = Door.with_deliveries([chips_row(), chips_row("L6310-N2")])
-  before = door.press(list)
-  _ = door.press("x")
-  _ = door.press(each("n", "x", "\r", "\t", down, escape, list, reload))
-  expect door.press("y").text() == before.text()
-}
-
-test "choosing another delivery with the mouse cancels a removal" {
-  var door = Door.with_deliveries([chips_row(), chips_row("L6310-N2")])
-  expect_shown(door.press("{list}x\x1b[<0;5;5M"), ["Code L6307-N2"])
-  expect listed_on(door.press("y")) == ["APPROVED L6310-N2", "APPROVED L6307-N2"]
-}
-
-test "Ctrl-C still quits while a removal is being confirmed" {
-  var door = Door.with_deliveries([chips_row()])
-  _ = door.press("{list}x\x03")
-  expect door.session.has_quit()
-}
-
-test "of two deliveries that are alike, only the highlighted one is removed, and only once" {
-  var door = Door.with_deliveries([chips_row(), chips_row()])
-  _ = door.press("{list}{down}XY")
-  door.today += 1
-  frame = door.press("xy")
-  expect listed_on(frame) == ["APPROVED L6307-N2", "REMOVED L6307-N2"]
-  expect_shown(frame, ["REMOVED on 2027-01-10"])
-}
-
-test "a removal goes by the sheet as it is then" {
-  (chips, other) = (chips_row(), chips_row("L6310-N2"))
-  (rows, listed, words) = each(
-    (other + chips, ["REMOVED L6307-N2", "APPROVED L6310-N2"], "REMOVED on 2027-01-10"),
-    (
-      chips_row(removed_on: "2027-01-09") + chips,
-      ["APPROVED L6307-N2", "REMOVED L6307-N2"],
-      "REMOVED on 2027-01-09",
-    ),
-    (other + other, ["APPROVED L6310-N2", "APPROVED L6310-N2"], "It wasn't removed"),
-  )
-  var door = Door.with_deliveries([chips])
-  _ = door.press("{list}x")
-  door.files["deliveries.csv"] = fixtures.older_heading + rows
-  frame = door.press("y")
-  expect listed_on(frame) == listed.map(row => Text(row))
-  expect_shown(frame, [words])
-}
-
-test "she's told if a removal can't be saved" {
-  var door = Door.with_deliveries([chips_row("L6287-N2")])
-  door.forced_outcome = :failed("no room")
-  frame = door.press("{list}xy")
-  expect listed_on(frame) == ["PULL L6287-N2"]
-  expect_shown(frame, ["It wasn't removed, since that couldn't be saved: no room."])
 }
 
 test "the list and the questions can be drawn at any size" (columns: u8, rows: u8) {

@@ -85,6 +85,19 @@ pub fn Door.with_deliveries(rows: [Text]) -> Door {
   door
 }
 
+// One delivery, and then two that are alike, with the latest highlighted in the list.
+pub fn Door.with_twins() -> Door {
+  var door = Door.new()
+  _ = door.press("\rchips\rL6310-N2\ryy+1\r\rL6307-N2\ryy+3\r\rL6307-N2\ryy+3\r{list}")
+  door
+}
+
+// The headings are line 0.
+pub fn Door.keep_lines(edit self, kept: [Size]) {
+  lines = @files["deliveries.csv"].lines()
+  @files["deliveries.csv"] = kept.map(at => "{lines[at]}\r\n").join("")
+}
+
 // What the top row says between the title and the date.
 pub fn warning_on(frame: tui.Frame) -> Text {
   lines_of(frame.text())[0].trim_prefix("Is This Case Approved").cut_text("Today is").0.trim()
@@ -111,3 +124,6 @@ pub const reno_dairy =
   "LK-4420,Lakeside Kashrus,CHUNK-5,Reno,2026-06-01,2027-05-31,dairy,none,Lakeside Kashrus symbol"
 
 pub const reno_chunks = "\rchunks\rR121226\r"
+
+pub const choose_again =
+  "It wasn't removed, since it or one like it has changed in deliveries.csv. Choose it again."

@@ -76,6 +76,11 @@ pub fn chips_row(
     + "Harbor Vaad symbol; The word PAREVE beside the symbol,,APPROVED,HV-2611,,{removed_on}\n"
 }
 
+// A sheet with a column of her own. Each row is given with the shelf that it's on.
+pub fn sheet_with_shelves(rows: [(Text, Text)]) -> Text {
+  "{older_heading.trim()},Shelf\n{rows.map(((row, shelf)) => "{row.trim()},{shelf}\n").join("")}"
+}
+
 pub fn disk_with_sample() -> FakeDisk { disk_with(sample_files()) }
 
 // The files are in the folder kitchen/.

@@ -3,7 +3,7 @@ import extra/tui
 import ./door {
   Door, alert_42, down, escape, expect_shown, lines_of, list, listed_on, reload, up, warning_on,
 }
-import ./fixtures { chips_row, day }
+import ./fixtures { chips_row, day, sheet_with_shelves }
 import ./store
 
 // A door at which twelve cartons of chips have just been let in for the wedding.
@@ -134,6 +134,14 @@ test "a delivery that has changed since the list was read isn't offered a move" 
   files = copy door.files
   expect_shown(door.press("m\r"), ["It can't be moved, since it has been changed or removed"])
   expect door.files == files
+}
+
+test "a note that's added to a delivery with no twin doesn't stop its move" {
+  var door = Door.new()
+  door.files["deliveries.csv"] = sheet_with_shelves([(chips_row(), "")])
+  _ = door.press("{list}m")
+  door.files["deliveries.csv"] = sheet_with_shelves([(chips_row(), "cellar")])
+  expect_shown(door.press("\r"), ["Moved to Day school breakfast"])
 }
 
 test "a move never makes a delivery stand for an event that wouldn't take it" {

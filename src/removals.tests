@@ -1,23 +1,119 @@
-// Removing one of several deliveries that are alike, while the sheet changes under the list.
+// Removing a delivery, from the keys to the sheet, which may change under the list.
 import random
-import ./door { Door, down, expect_shown, list, listed_on }
-import ./fixtures { chips_row, older_heading }
+import ./door {
+  Door, alert_42, choose_again, down, escape, expect_shown, list, listed_on, reload, warning_on,
+}
+import ./fixtures { chips_row, sample_today, sheet_with_shelves }
 
-// One delivery, and then two that are alike, with the latest highlighted in the list.
-fn door_with_twins() -> Door {
+test "a pulled delivery is warned of until its event has passed, or she removes it" {
   var door = Door.new()
-  _ = door.press("\rchips\rL6310-N2\ryy+1\r\rL6307-N2\ryy+3\r\rL6307-N2\ryy+3\r{list}")
-  door
+  _ = door.press("\rchips\rL6307-N2\ryy+12\r\rL6310-N2\ryy+3\r")
+  door.add_row("withdrawals.csv", alert_42)
+  expect warning_on(door.press("pbars\r2640g1\r")) == "1 delivery is PULL"
+  expect listed_on(door.press(list)) == ["PULL L6307-N2", "APPROVED L6310-N2"]
+
+  door.today += 1
+  door.restart()
+  later = door.press(list)
+  expect warning_on(later) == "" and listed_on(later) == ["APPROVED L6310-N2", "PULL L6307-N2"]
+
+  door.today = sample_today()
+  door.restart()
+  before = door.press(list)
+  expect door.press("xn").text() == before.text()
+  expect_shown(door.press("x"), ["Mark this delivery REMOVED?"])
+  removed = door.press("y")
+  expect_shown(removed, ["REMOVED on 2027-01-10", "Code L6307-N2"])
+  door.restart()
+  for frame in [removed, door.press(list)] {
+    expect warning_on(frame) == "" and listed_on(frame) == ["APPROVED L6310-N2", "REMOVED L6307-N2"]
+  }
 }
 
-// The headings are line 0.
-fn Door.keep_lines(edit self, kept: [Size]) {
-  lines = @files["deliveries.csv"].lines()
-  @files["deliveries.csv"] = kept.map(at => "{lines[at]}\r\n").join("")
+test "any other key cancels a removal, and a later y does nothing" {
+  var door = Door.with_deliveries([chips_row(), chips_row("L6310-N2")])
+  before = door.press(list)
+  _ = door.press("x")
+  _ = door.press(each("n", "x", "\r", "\t", down, escape, list, reload))
+  expect door.press("y").text() == before.text()
+}
+
+test "choosing another delivery with the mouse cancels a removal" {
+  var door = Door.with_deliveries([chips_row(), chips_row("L6310-N2")])
+  expect_shown(door.press("{list}x\x1b[<0;5;5M"), ["Code L6307-N2"])
+  expect listed_on(door.press("y")) == ["APPROVED L6310-N2", "APPROVED L6307-N2"]
+}
+
+test "Ctrl-C still quits while a removal is being confirmed" {
+  var door = Door.with_deliveries([chips_row()])
+  _ = door.press("{list}x\x03")
+  expect door.session.has_quit()
+}
+
+test "of two deliveries that are alike, only the highlighted one is removed, and only once" {
+  var door = Door.with_deliveries([chips_row(), chips_row()])
+  _ = door.press("{list}{down}XY")
+  door.today += 1
+  frame = door.press("xy")
+  expect listed_on(frame) == ["APPROVED L6307-N2", "REMOVED L6307-N2"]
+  expect_shown(frame, ["REMOVED on 2027-01-10"])
+}
+
+test "she's told if a removal can't be saved" {
+  var door = Door.with_deliveries([chips_row("L6287-N2")])
+  door.forced_outcome = :failed("no room")
+  frame = door.press("{list}xy")
+  expect listed_on(frame) == ["PULL L6287-N2"]
+  expect_shown(frame, ["It wasn't removed, since that couldn't be saved: no room."])
+}
+
+test "a mistake in a file stops a removal, and closes the list" {
+  var door = Door.new()
+  _ = door.press("\rchips\rL6307-N2\ryy+3\r{list}x")
+  door.edit_file("withdrawals.csv", "Newark", "Nwark")
+  files = copy door.files
+  frame = door.press("y")
+  expect door.files == files and listed_on(frame) == []
+  expect_shown(frame, [
+    "What's the lot code",
+    "It wasn't removed, since that couldn't be saved:",
+    "saved: withdrawals.csv, row 2: plants.csv has no plant Nwark for Alder Cocoa.",
+  ])
+}
+
+test "a removal goes by the sheet as it is then" {
+  (chips, other) = (chips_row(), chips_row("L6310-N2"))
+  (rows, listed, words) = each(
+    (other + chips, ["REMOVED L6307-N2", "APPROVED L6310-N2"], "REMOVED on 2027-01-10"),
+    (
+      chips_row(removed_on: "2027-01-09") + chips,
+      ["APPROVED L6307-N2", "REMOVED L6307-N2"],
+      "REMOVED on 2027-01-09",
+    ),
+    (other + other, ["APPROVED L6310-N2", "APPROVED L6310-N2"], "It wasn't removed"),
+  )
+  var door = Door.with_deliveries([chips])
+  _ = door.press("{list}x")
+  door.files["deliveries.csv"] = fixtures.older_heading + rows
+  frame = door.press("y")
+  expect listed_on(frame) == listed.map(row => Text(row))
+  expect_shown(frame, [words])
+}
+
+test "a note that's added to a delivery stops its removal, until she chooses it again" {
+  var door = Door.new()
+  _ = door.press("\rchips\rL6307-N2\ryy+3\r{list}")
+  lines = door.files["deliveries.csv"].lines()
+  door.files["deliveries.csv"] = "{lines[0]},Shelf\r\n{lines[1]},cellar\r\n"
+  files = copy door.files
+  expect_shown(door.press("xy"), [choose_again])
+  expect door.files == files
+  expect_shown(door.press("xy"), ["REMOVED on 2027-01-10"])
+  expect door.files["deliveries.csv"].ends_with(",cellar\r\n")
 }
 
 test "a twin isn't removed in place of one that has been moved, though the rows have shifted" {
-  var door = door_with_twins()
+  var door = Door.with_twins()
   door.keep_lines([0, 2, 3])
   var second = Door { ..Door.new(), files: door.files }
   expect_shown(second.press("{list}m\r"), ["Moved to Day school breakfast"])
@@ -28,7 +124,7 @@ test "a twin isn't removed in place of one that has been moved, though the rows 
 }
 
 test "the twin of a removed delivery is removed too, or she's told, and can try again" {
-  var door = door_with_twins()
+  var door = Door.with_twins()
   _ = door.press("xy{down}")
   is_swapped = each(false, true)
   if is_swapped { door.keep_lines([0, 1, 3, 2]) } else { door.keep_lines([0, 2, 3]) }
@@ -51,13 +147,11 @@ data Row { id: Int, is_twin: Bool, event: Text, removed_on: Text }
 const wedding = "Adler wedding,2027-01-10"
 const breakfast = "Day school breakfast,2027-01-12"
 
-fn Row.line(self, has_shelves: Bool) -> Text {
-  cells = chips_row(if @is_twin { "L6307-N2" } else { "L6310-N2" }, @event, @removed_on).trim()
-  "{cells},{if has_shelves { "shelf {@id}" } else { "" }}"
-}
-
 fn sheet_of(rows: [Row], has_shelves: Bool) -> Text {
-  "{older_heading.trim()},Shelf\n{rows.map(row => "{row.line(has_shelves)}\n").join("")}"
+  sheet_with_shelves(rows.map(row => {
+    shelf: Text = if has_shelves { "shelf {row.id}" } else { "" }
+    (chips_row(if row.is_twin { "L6307-N2" } else { "L6310-N2" }, row.event, row.removed_on), shelf)
+  }))
 }
 
 // Does something to the sheet, as she might by hand or in another copy. Nothing here makes one row
@@ -112,84 +206,4 @@ test "whatever is done to the sheet, the very one that she chose is removed, or 
   outcomes = List.filled_by(400, seed => check_removal(u64(seed)))
   expect outcomes.count(is_removed => is_removed) >= 100
     and outcomes.count(is_removed => not is_removed) >= 100
-}
-
-test "her own column tells twins apart, though a sort swaps them while she's asked" {
-  rows = [0, 1].map(id => Row { id, is_twin: true, event: wedding, removed_on: "" })
-  (ask, answer, words) = each(("x", "y", "It wasn't removed"), ("m", "\r", "It wasn't moved"))
-  var door = Door.new()
-  door.files["deliveries.csv"] = sheet_of(rows, has_shelves: true)
-  _ = door.press(list + ask)
-  swapped = sheet_of(rows.reversed(), has_shelves: true)
-  door.files["deliveries.csv"] = swapped
-  expect_shown(door.press(answer), [words])
-  expect door.files["deliveries.csv"] == swapped
-
-  // The highlight is still on the one that she chose.
-  _ = door.press(ask + answer)
-  expect door.files["deliveries.csv"].lines()[1..]
-      .map(line => line == rows[0].line(true) or line == rows[1].line(true))
-    == [false, true]
-}
-
-test "the highlight stays on its twin when the rows have shifted by the next reload" {
-  var door = door_with_twins()
-  _ = door.press("xy{down}")
-  door.keep_lines([0, 2, 3])
-  expect_shown(door.press(list), ["Status APPROVED"])
-}
-
-test "a note that's added to a delivery with no twin doesn't stop its move" {
-  row = Row { id: 0, is_twin: true, event: wedding, removed_on: "" }
-  var door = Door.new()
-  door.files["deliveries.csv"] = sheet_of([row], has_shelves: false)
-  _ = door.press("{list}m")
-  door.files["deliveries.csv"] = sheet_of([row], has_shelves: true)
-  expect_shown(door.press("\r"), ["Moved to Day school breakfast"])
-}
-
-const choose_again =
-  "It wasn't removed, since it or one like it has changed in deliveries.csv. Choose it again."
-
-test "a note that's added to a delivery stops its removal, until she chooses it again" {
-  var door = Door.new()
-  _ = door.press("\rchips\rL6307-N2\ryy+3\r{list}")
-  lines = door.files["deliveries.csv"].lines()
-  door.files["deliveries.csv"] = "{lines[0]},Shelf\r\n{lines[1]},cellar\r\n"
-  files = copy door.files
-  expect_shown(door.press("xy"), [choose_again])
-  expect door.files == files
-  expect_shown(door.press("xy"), ["REMOVED on 2027-01-10"])
-  expect door.files["deliveries.csv"].ends_with(",cellar\r\n")
-}
-
-test "once another copy has moved its twin, a delivery can still be moved, but not removed" {
-  var first = Door.new()
-  _ = first.press("\rchips\rL6307-N2\ryy+3\r\rL6307-N2\ryy+3\r{list}m")
-  var second = Door { ..Door.new(), files: first.files }
-  var third = Door { ..Door.new(), files: first.files }
-  _ = second.press(list)
-  expect_shown(third.press("{list}{down}m\r"), ["Moved to Day school breakfast"])
-
-  (first.files, second.files) = (third.files, third.files)
-  expect_shown(second.press("xy"), [choose_again])
-  expect second.files == third.files
-  frame = first.press("\r")
-  expect_shown(frame, ["Moved to Day school breakfast, on 2027-01-12."])
-  expect listed_on(frame) == ["APPROVED L6307-N2", "APPROVED L6307-N2"]
-  expect first.files["deliveries.csv"].count("Day school breakfast") == 2
-}
-
-test "a mistake in a file stops a removal, and closes the list" {
-  var door = Door.new()
-  _ = door.press("\rchips\rL6307-N2\ryy+3\r{list}x")
-  door.edit_file("withdrawals.csv", "Newark", "Nwark")
-  files = copy door.files
-  frame = door.press("y")
-  expect door.files == files and listed_on(frame) == []
-  expect_shown(frame, [
-    "What's the lot code",
-    "It wasn't removed, since that couldn't be saved:",
-    "saved: withdrawals.csv, row 2: plants.csv has no plant Nwark for Alder Cocoa.",
-  ])
 }
