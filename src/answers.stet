@@ -9,7 +9,7 @@ import ./rules
 
 pub type Verdict = approved | check_marks | referred | not_approved
 
-pub data Judged { reading: Reading, finding: Finding }
+pub data Judgment { reading: Reading, finding: Finding }
 
 // Only `look_up` can make one.
 pub type Answer {
@@ -18,7 +18,7 @@ pub type Answer {
   pub readonly product_withdrawal: Frozen<Withdrawal>?,
   // A notice that names this very code, and so holds however the code is read.
   pub readonly lot_withdrawal: Frozen<Withdrawal>?,
-  pub readonly readings: List<Judged>,
+  pub readonly judgments: List<Judgment>,
 }
 
 pub fn look_up(
@@ -41,7 +41,7 @@ pub fn look_up(
       and every reading in readings { rules.is_approved(papers, policy, reading, inspection.seen) })
 
   // The readings that she's shown are those that were judged.
-  claim result.readings.size == readings.size and every at, one in result.readings {
+  claim result.judgments.size == readings.size and every at, one in result.judgments {
     one.reading == readings[at]
       and one.finding == findings.judge(papers, policy, one.reading, inspection)
   }
@@ -129,7 +129,7 @@ pub fn look_up(
     }
   }
 
-  judged = maker.readings(code, today).map(reading => Judged {
+  judgments = maker.readings(code, today).map(reading => Judgment {
     reading,
     finding: findings.judge(papers, policy, reading, inspection),
   })
@@ -137,19 +137,19 @@ pub fn look_up(
   lot_withdrawal = papers.withdrawals.first_where(withdrawal => withdrawal.names_lot(code))
   product_withdrawal = papers.product_withdrawal(today)
   is_refused_outright = product_withdrawal is not none or lot_withdrawal is not none
-  verdict = if is_refused_outright { Verdict.not_approved } else { consensus(judged) }
-  Answer { verdict, product_withdrawal, lot_withdrawal, readings: judged }
+  verdict = if is_refused_outright { Verdict.not_approved } else { consensus(judgments) }
+  Answer { verdict, product_withdrawal, lot_withdrawal, judgments }
 }
 
 // Some mark is unseen. Each is on one of the product's certificates, and none has been found
 // absent.
 pub spec fn has_marks_to_ask(answer: Answer, papers: Papers, inspection: Inspection) -> Bool {
-  (any one in answer.readings {
+  (any one in answer.judgments {
     one.finding is :awaiting_marks(certificate)
       and certificate.marks is some(marks)
       and any mark in marks { not inspection.seen.has(mark) }
   })
-    and every one in answer.readings {
+    and every one in answer.judgments {
       one.finding is :approved(certificate) | :awaiting_marks(certificate)
         and papers.certificates.has(certificate)
         and (rules.has_marks(certificate, inspection.seen)
@@ -157,32 +157,32 @@ pub spec fn has_marks_to_ask(answer: Answer, papers: Papers, inspection: Inspect
     }
 }
 
-fn consensus(judged: [Judged]) -> Verdict {
-  if judged.is_empty() { return :referred }
-  if judged.all(one => one.finding is :approved(_)) { return :approved }
-  if judged.all(one => leaning(one.finding) is :yes) { return :check_marks }
-  if judged.all(one => leaning(one.finding) is :no) { return :not_approved }
+fn consensus(judgments: [Judgment]) -> Verdict {
+  if judgments.is_empty() { return :referred }
+  if judgments.all(one => one.finding is :approved(_)) { return :approved }
+  if judgments.all(one => leaning(one.finding) is :yes) { return :check_marks }
+  if judgments.all(one => leaning(one.finding) is :no) { return :not_approved }
   :referred
 }
 
 // The notices that keep the supervisor from accepting this carton on her own word.
 pub fn Answer.possible_withdrawals(self, papers: Papers) -> List<Frozen<Withdrawal>> {
-  papers.possible_withdrawals(@lots())
+  papers.possible_withdrawals(@readings())
 }
 
 // Each plant and day that the carton could be from.
-pub fn Answer.lots(self) -> List<Reading> { @readings.map(one => one.reading) }
+pub fn Answer.readings(self) -> List<Reading> { @judgments.map(one => one.reading) }
 
 // The marks of each certificate that the readings rest on, once each.
 pub fn Answer.marks(self) -> List<Text> {
   claim every mark: Text {
-    result.has(mark) == any one in @readings { rests_on_mark(one.finding, mark) }
+    result.has(mark) == any one in @judgments { rests_on_mark(one.finding, mark) }
   }
 
   var marks = Set<Text>()
-  for at, one in @readings {
+  for at, one in @judgments {
     invariant every mark: Text {
-      marks.has(mark) == any done in @readings[..at] { rests_on_mark(done.finding, mark) }
+      marks.has(mark) == any done in @judgments[..at] { rests_on_mark(done.finding, mark) }
     }
 
     if one.finding is :approved(certificate)

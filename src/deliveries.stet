@@ -86,7 +86,7 @@ pub fn Delivery.is_like(self, other: Delivery) -> Bool {
 
 // It's judged as on the day that it came in, since it wasn't made later.
 pub fn Delivery.answer(self, event: Event, product: Product) -> Answer {
-  claim result.lots() == product.maker.readings(@code(), @day)
+  claim result.readings() == product.maker.readings(@code(), @day)
 
   inspection = @inspection.respelled(product.papers)
   answers.look_up(product.maker, product.papers, event.policy, @code(), inspection, @day)
@@ -133,11 +133,10 @@ pub fn Delivery.standing(self, event: Event, product: Product) -> Standing {
     (:approved(_), :approved) => :approved(approving_certificates(answer))
     (:approved(_), :referred) => :look_again(:referred)
     (:approved(_), :check_marks) => :look_again(:unseen_mark)
-    (:accepted(acceptance), _) => if acceptance.doubt(event.policy, product.papers, answer.lots())
-        is some(doubt) {
+    (:accepted(acceptance), _) => {
+      doubt =
+        acceptance.doubt(event.policy, product.papers, answer.readings()) else return :accepted
       :look_again(doubt)
-    } else {
-      :accepted
     }
   }
 }
@@ -221,7 +220,7 @@ pub fn Delivery.admitted(self, event: Event, product: Product) -> Delivery? {
       basis: :approved(approving_certificates(answer)),
     }
     (:accepted(acceptance), :referred)
-      if acceptance.doubt(event.policy, product.papers, answer.lots()) is none => self
+      if acceptance.doubt(event.policy, product.papers, answer.readings()) is none => self
     else => none
   }
 }
@@ -229,7 +228,7 @@ pub fn Delivery.admitted(self, event: Event, product: Product) -> Delivery? {
 // Names the certificates that approve the readings, once each.
 pub fn approving_certificates(answer: Answer) -> Text {
   var numbers = List<Text>()
-  for one in answer.readings {
+  for one in answer.judgments {
     if one.finding is :approved(certificate) { numbers.push_unique(certificate.number) }
   }
 

@@ -91,7 +91,7 @@ pub fn reasons(entry: Entry, records: Kitchen) -> List<Section> {
   against = if entry.standing is :pull | :look_again(:unseen_mark) {
     []
   } else {
-    event.policy.conflicts(product.papers, answer.lots())
+    event.policy.conflicts(product.papers, answer.readings())
   }
 
   report.conflicts(against, event.policy)
@@ -104,14 +104,14 @@ fn findings_of(answer: Answer, delivery: Delivery, product: Product) -> List<Sec
     return report.marks(answer, delivery.inspection.respelled(product.papers))
   }
 
-  if answer.verdict is :referred and answer.readings.is_empty() {
+  if answer.verdict is :referred and answer.judgments.is_empty() {
     unread = Section { title: "None of the maker's patterns reads its code.", lines: [] }
     return [unread] + report.possible_withdrawals(answer.possible_withdrawals(product.papers))
   }
 
   // A reading names the notice that withdraws it, but not one that only may, at an unknown plant.
   unnamed = answer.possible_withdrawals(product.papers).filter(notice => {
-    answer.verdict is :referred and not answer.readings.any(one => notice.covers(one.reading))
+    answer.verdict is :referred and not answer.judgments.any(one => notice.applies_to(one.reading))
   })
 
   report.possible_withdrawals(unnamed) + report.reasons(answer, product)

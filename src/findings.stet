@@ -83,7 +83,7 @@ pub fn judge(papers: Papers, policy: Policy, reading: Reading, inspection: Inspe
 
   claim if result is :approved(certificate) { rules.has_marks(certificate, inspection.seen) }
 
-  if papers.withdrawals.first_where(withdrawal => withdrawal.covers(reading)) is some(withdrawal) {
+  if papers.withdrawals.first_where(notice => notice.applies_to(reading)) is some(withdrawal) {
     return :withdrawn(withdrawal)
   }
 
@@ -91,7 +91,7 @@ pub fn judge(papers: Papers, policy: Policy, reading: Reading, inspection: Inspe
 
   // Any one certificate is enough, so the best of them speaks for the lot.
   papers.certificates
-      .filter(certificate => certificate.may_cover(reading))
+      .filter(certificate => certificate.applies_to(reading))
       .map(certificate => weigh(certificate, papers, policy, reading, inspection))
       .min_by(finding => rank(finding))
     else :uncovered
@@ -138,7 +138,7 @@ fn weigh(
 fn doubt_about(certificate: Frozen<Certificate>, papers: Papers, reading: Reading) -> Finding? {
   if certificate.first_blank() is some(blank) { return :incomplete(certificate, blank) }
   dissenting = try papers.certificates.first_where(other => {
-    other.may_cover(reading) and other.status is not none and other.status != certificate.status
+    other.applies_to(reading) and other.status is not none and other.status != certificate.status
   })
 
   :disputed(certificate, dissenting)

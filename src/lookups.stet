@@ -91,7 +91,7 @@ pub fn Lookup.barring_notices(self) -> List<Frozen<Withdrawal>> {
 // If it's referred, the meat or dairy certificates that she has to be told of.
 pub fn Lookup.conflicts(self) -> List<Frozen<Certificate>> {
   if @answer.verdict is not :referred { return [] }
-  @event.policy.conflicts(@product.papers, @answer.lots())
+  @event.policy.conflicts(@product.papers, @answer.readings())
 }
 
 pub fn Lookup.needs_alternative(self) -> Bool { @answer.verdict is :not_approved | :referred }

@@ -1,4 +1,8 @@
-// The certificates and withdrawal notices that are on file for a product.
+// The certificates and withdrawal notices that are on file for a product. Both kinds answer the
+// same two questions:
+// - `applies_to` is for judging one reading. A plant that isn't on file is none of those listed.
+// - `could_cover` is for warning of a whole code. A plant that isn't on file could be any plant,
+//   and a code with no readings could be any lot.
 import ./days { Day }
 import ./lot_code { Code }
 import ./makers { Origin, Reading }
@@ -25,12 +29,11 @@ pub table Blank | words: Str {
   marks         | "which marks the carton must bear"
 }
 
-// Whether nothing that the certificate states leaves this lot out. It may still have blanks.
-pub fn Certificate.may_cover(self, reading: Reading) -> Bool {
+// Whether nothing that the certificate states leaves this reading out. It may still have blanks.
+pub fn Certificate.applies_to(self, reading: Reading) -> Bool {
   is_within(reading, @plants, @made_from, @made_to)
 }
 
-// Whether it could cover a code that has these readings. One with none could be any lot.
 pub fn Certificate.could_cover(self, readings: [Reading]) -> Bool {
   claim result == rules.could_cover(self, readings)
 
@@ -53,12 +56,14 @@ pub data Withdrawal { notice: Text, scope: Scope, reason: Text }
 
 pub fn Withdrawal.names_lot(self, code: Code) -> Bool { @scope is :lots(codes) and codes.has(code) }
 
-pub fn Withdrawal.covers(self, reading: Reading) -> Bool {
+pub fn Withdrawal.applies_to(self, reading: Reading) -> Bool {
   @scope is :production(plants, from, to) and is_within(reading, plants, from, to)
 }
 
-fn Withdrawal.may_cover(self, reading: Reading) -> Bool {
-  @scope is :production(plants, from, to) and could_be_within(reading, plants, from, to)
+fn Withdrawal.could_cover(self, readings: [Reading]) -> Bool {
+  if readings.is_empty() { return true }
+  :production(plants, from, to) = @scope else return false
+  readings.any(reading => could_be_within(reading, plants, from, to))
 }
 
 // A plant code that isn't on file could be any of these plants.
@@ -90,11 +95,9 @@ pub fn Papers.product_withdrawal(self, today: Day) -> Frozen<Withdrawal>? {
   })
 }
 
-// The notices that could cover a code that has these readings. One with none could be any lot.
+// The notices that could cover a code that has these readings.
 pub fn Papers.possible_withdrawals(self, readings: [Reading]) -> List<Frozen<Withdrawal>> {
   claim (result.size > 0) == rules.could_be_withdrawn(self, readings)
 
-  @withdrawals.filter(withdrawal => {
-    readings.is_empty() or readings.any(reading => withdrawal.may_cover(reading))
-  })
+  @withdrawals.filter(withdrawal => withdrawal.could_cover(readings))
 }

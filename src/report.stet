@@ -1,6 +1,6 @@
 // Puts an answer into words.
 import ./alternatives { Offer }
-import ./answers { Answer, Judged }
+import ./answers { Answer, Judgment }
 import ./days { Day }
 import ./findings { Finding, Inspection, Leaning, leaning }
 import ./kitchen { Product }
@@ -23,7 +23,7 @@ pub fn summary(answer: Answer) -> Text {
   }
 
   if answer.lot_withdrawal is not none { return "This lot is withdrawn by name." }
-  if answer.readings.is_empty() {
+  if answer.judgments.is_empty() {
     return "None of the maker's patterns reads this code as a lot made by today."
   }
 
@@ -31,7 +31,7 @@ pub fn summary(answer: Answer) -> Text {
     :approved => "This case may be used at this event."
     :check_marks => "The papers are in order, but the marks have to be seen."
     :not_approved => "Don't use this case at this event."
-    :referred if answer.readings.all(one => leaning(one.finding) is :unsure) =>
+    :referred if answer.judgments.all(one => leaning(one.finding) is :unsure) =>
       "The papers on file don't settle it."
     :referred => "The code has several readings, and they don't agree."
   }
@@ -50,8 +50,8 @@ pub fn reasons(answer: Answer, product: Product) -> List<Section> {
   }
 
   if answer.lot_withdrawal is not none { return outright }
-  if answer.readings.is_empty() and outright.is_empty() { return background(product) }
-  outright + spans_of(answer.readings).map(span => Section {
+  if answer.judgments.is_empty() and outright.is_empty() { return background(product) }
+  outright + spans_of(answer.judgments).map(span => Section {
     title: "{origin_words(span.origin)}, made {days.shown_range(span.first, span.last)}",
     lines: [Line { text: finding_words(span.finding), leaning: leaning(span.finding) }],
   })
@@ -60,9 +60,9 @@ pub fn reasons(answer: Answer, product: Product) -> List<Section> {
 // Readings of one plant on consecutive days, which were all judged alike.
 type Span { origin: Origin, first: Day, last: Day, finding: Finding }
 
-fn spans_of(readings: [Judged]) -> List<Span> {
+fn spans_of(judgments: [Judgment]) -> List<Span> {
   var spans = List<Span>()
-  for one in readings {
+  for one in judgments {
     (origin, day) = (one.reading.origin, one.reading.day)
     if spans.last() is some(span)
         and span.origin == origin
@@ -208,10 +208,10 @@ fn period_words(from: Day?, to: Day?) -> Text {
 pub fn certificates(answer: Answer, product: Product) -> List<Section> {
   on_file = product.papers.certificates
   cited = if answer.verdict is :referred {
-    lots = answer.lots()
-    on_file.filter(certificate => certificate.could_cover(lots))
+    readings = answer.readings()
+    on_file.filter(certificate => certificate.could_cover(readings))
   } else {
-    on_file.filter(certificate => answer.readings.any(one => cites(one, certificate)))
+    on_file.filter(certificate => answer.judgments.any(one => cites(one, certificate)))
   }
 
   if not cited.is_empty() {
@@ -221,15 +221,15 @@ pub fn certificates(answer: Answer, product: Product) -> List<Section> {
   on_file.map(certificate => opened("On file: certificate", certificate))
 }
 
-fn cites(judged: Judged, certificate: Frozen<Certificate>) -> Bool {
-  match judged.finding {
+fn cites(judgment: Judgment, certificate: Frozen<Certificate>) -> Bool {
+  match judgment.finding {
     :approved(named)
       | :awaiting_marks(named)
       | :incomplete(named, _)
       | :mark_absent(named, _)
       | :not_accepted(named, _) => named == certificate
     :disputed(one, other) => one == certificate or other == certificate
-    :withdrawn(_) => certificate.may_cover(judged.reading)
+    :withdrawn(_) => certificate.applies_to(judgment.reading)
     :unknown_plant | :uncovered => false
   }
 }
