@@ -20,6 +20,8 @@ pub type Step =
   | choosing_product(Event)
   | typing_code(Event, Product)
   | answered(Lookup, Intake)
+  // A stray key ended the questions about marks, so this answer can't come to be approved.
+  | interrupted(Lookup)
 
 // The list of deliveries, which is shown in front of the step that she's at.
 // `highlighted` is a position in the kitchen's deliveries.
@@ -95,13 +97,14 @@ spec fn is_about(step: Step, event: Event, product: Product) -> Bool {
   match step {
     :choosing_event | :choosing_product(_) => false
     :typing_code(chosen, before) => event.is_same(chosen) and product.is_same(before)
-    :answered(lookup, _) => event.is_same(lookup.event) and product.is_same(lookup.product)
+    :answered(lookup, _) | :interrupted(lookup) =>
+      event.is_same(lookup.event) and product.is_same(lookup.product)
   }
 }
 
 // Takes any answer or question off the screen, and finds her choices again in the new records.
 pub fn App.reload(edit self, load: fn() -> Kitchen fails Mistake) {
-  if @step is :answered(_, _) { @go_back() }
+  if @step is :answered(_, _) | :interrupted(_) { @go_back() }
   if edit @listing is some(listing) { listing.activity = :browsing }
   records = load() catch mistake {
     @warning = "No case can be looked up until this is mended: {mistake.describe()}"
@@ -150,7 +153,7 @@ fn recognize_choices(step: Step, records: Kitchen) -> (Step, Text?) {
   chosen = match step {
     :choosing_event => return (:choosing_event, none)
     :choosing_product(event) | :typing_code(event, _) => event
-    :answered(lookup, _) => lookup.event
+    :answered(lookup, _) | :interrupted(lookup) => lookup.event
   }
 
   event = records.events.first_where(other => other.is_same(chosen))
@@ -166,9 +169,11 @@ fn recognize_choices(step: Step, records: Kitchen) -> (Step, Text?) {
 }
 
 pub fn App.answer_mark(edit self, is_there: Bool) {
-  if edit @step is :answered(lookup, intake) and intake is not :interrupted {
-    lookup.answer_mark(is_there)
-  }
+  if edit @step is :answered(lookup, _) { lookup.answer_mark(is_there) }
+}
+
+pub fn App.interrupt_marks(edit self) {
+  if @step is :answered(lookup, _) { @step = :interrupted(lookup) }
 }
 
 // What was typed at the step before is kept, to be corrected.
@@ -176,6 +181,7 @@ pub fn App.go_back(edit self) {
   @step = match @step {
     :choosing_event | :choosing_product(_) => :choosing_event
     :typing_code(event, _) => :choosing_product(event)
-    :answered(lookup, _) => :typing_code(lookup.event, lookup.product)
+    :answered(lookup, _) | :interrupted(lookup) =>
+      :typing_code(copy lookup.event, copy lookup.product)
   }
 }

@@ -3,8 +3,6 @@ part of app
 
 pub type Intake =
   | open
-  // A stray key ended the questions about marks, so this answer can't come to be approved.
-  | interrupted
   | asking(Question)
   // She pressed +, but these notices could cover the carton.
   | barred(List<Frozen<Withdrawal>>)

@@ -1,5 +1,5 @@
 // What the screen shows, and what each key does.
-part delivery_list
+part answer_screen, delivery_list
 
 import unicode
 import extra/term_ui as ui
@@ -13,14 +13,13 @@ import ./findings { Leaning }
 import ./kitchen { Event, Kitchen, Product }
 import ./ledger { Entry }
 import ./lookups { Lookup }
+import ./papers { Withdrawal }
 import ./report { Section }
 import ./sheet { Mistake }
 import ./store { Change, Outcome }
 
 // A longer name is cut, so that it can't push the verdict off a screen of 80 by 24.
 const longest_whole_name = 120
-
-const banner_padding = 1
 
 const event_columns = [
   ui.TableColumn { title: "Event" },
@@ -75,9 +74,16 @@ fn show_step(
     :typing_code(event, product) => if type_code(edit state, event, product, today) {
       state.look_up(today, load)
     }
-    :answered(lookup, intake) => if show_answer(edit state, lookup, intake, today) {
+    :answered(lookup, :asking(question)) => if ask_about_delivery(
+      edit state,
+      lookup,
+      question,
+      today,
+    ) {
       state.enter_reply(today, load, save)
     }
+    :answered(lookup, intake) => show_answer(edit state, lookup, intake, today)
+    :interrupted(lookup) => show_interrupted(edit state, lookup, today)
   }
 
   if state.step is not :choosing_event and ui.is_pressed(:escape, help: "back") { state.go_back() }
@@ -186,160 +192,10 @@ fn type_code(edit state: App, event: Event, product: Product, today: Day) -> Boo
   is_entered and not (needs_code and state.typed_code.is_blank())
 }
 
-// Returns true when a count or a reason is entered.
-fn show_answer(edit state: App, lookup: Lookup, intake: Intake, today: Day) -> Bool {
-  event_bar(lookup.event, today)
-  product_bar(lookup.product)
-  ui.label("Code     {state.typed_code.trim().upper_ascii()}")
-  var is_entered = false
-  if intake is :asking(question) {
-    banner_with(lookup.answer.verdict, () => is_entered = ask(edit state, question, lookup))
-  } else if intake is :interrupted {
-    sentence = answer_sentence(lookup, intake)
-    _ = marks_banner(sentence, if_cut: sentence)
-  } else if lookup.next_mark() is some(mark) {
-    ask_about_mark(edit state, mark)
-  } else {
-    banner(lookup.answer.verdict, answer_sentence(lookup, intake))
-  }
-
-  // This gets only the rows that are left. A bare panel would take three from the names or the
-  // question.
-  ui.with_size((_, _) => {
-    ui.panel("", height: :fill, padding: (1, 0), () => show_reasons(lookup, intake))
-  })
-
-  if intake is :asking(_) { return is_entered }
-  if state.can_let_in() and ui.is_pressed(:char('+'), help: "let in") { state.start_letting_in() }
-  if ui.is_pressed(:enter, help: "next") { state.choose_product(lookup.event, lookup.product) }
-
-  // The rest of a code, such as 03SEP26, mustn't take away what she's being told.
-  if intake is not :interrupted and is_letter_pressed('p', "products") {
-    state.choose_event(lookup.event)
-  }
-
-  false
-}
-
-fn ask_about_mark(edit state: App, mark: Str) {
-  is_readable = marks_banner(
-    "Is this on the carton? {mark} (y/n)",
-    if_cut: "Make the screen larger, to CHECK THE MARKS.",
-  )
-
-  // The keys are listed either way, since the rows that they take decide whether the question fits.
-  if is_letter_pressed('y', "yes") and is_readable { state.answer_mark(is_there: true) }
-  if is_letter_pressed('n', "no") and is_readable { state.answer_mark(is_there: false) }
-
-  // She may be typing the next carton's code, and a Y in that mustn't be taken for a yes.
-  ui.intercept_keys(event => {
-    :key(:char(key), :plain) = event else return false
-    is_stray =
-      (unicode.is_letter(key) or unicode.is_digit(key)) and key.lower_ascii() is not 'y' | 'n' | 'p'
-    if is_stray { state.set_intake(:interrupted) }
-    is_stray
-  })
-}
-
-fn show_reasons(lookup: Lookup, intake: Intake) {
-  // Another name takes it back to the top, where the notices and the conflicts are.
-  against = report.conflicts(lookup.conflicts(), lookup.event.policy)
-  name: Text = if intake is :barred(_) { "notices" } else { "answer {against}" }
-  ui.scroll(name, takes_focus: intake is not :asking(_), () => {
-    if intake is :barred(notices) { show_sections(report.possible_withdrawals(notices)) }
-    show_sections(against)
-    show_sections(report.reasons(lookup.answer, lookup.product))
-    show_sections(report.marks(lookup.answer, lookup.inspection))
-    show_sections(report.certificates(lookup.answer, lookup.product))
-    if lookup.needs_alternative() {
-      ui.separator()
-      show_sections(report.offered(lookup.offers))
-    }
-  })
-}
-
-// This takes the one row of the banner's sentence, since the longest names leave no more.
-fn ask(edit state: App, question: Question, lookup: Lookup) -> Bool {
-  var typed = copy question.typed, is_entered = false
-  ui.row(gap: 1, () => {
-    // The reasons say this too, but they may be out of view.
-    if question.count is none
-        and not question.is_repeated
-        and report.caution(lookup.conflicts()) is some(caution) {
-      ui.label(caution, style: Style { bold: true })
-    }
-
-    ui.label(question_words(question.count is not none, question.is_repeated))
-    is_entered = ui.text_input("reply", edit typed)
-  })
-
-  ui.autofocus("reply")
-  state.set_intake(:asking(Question { ..question, typed }))
-  if ui.is_pressed(:escape, help: "cancel") { state.set_intake(:open) }
-  is_entered
-}
-
-table question_words(has_count: Bool, is_repeated: Bool) -> Str {
-  false | false => "How many cartons, from 1 to 999?"
-  false | true  => "That isn't a number from 1 to 999. How many cartons?"
-  true  | false => "Your reason for accepting it?"
-  true  | true  => "It can't be blank. Your reason?"
-}
-
-fn answer_sentence(lookup: Lookup, intake: Intake) -> Text {
-  match intake {
-    :open | :asking(_) | :closed => report.summary(lookup.answer)
-    :interrupted => "That wasn't y or n. Press Enter, and type this carton's code again."
-    :barred(notices) => "It can't be accepted, because of {notices[0].notice}."
-    :recorded(delivery) => delivery_report.receipt(delivery)
-  }
-}
-
 // Caps Lock may well be on, for the lot codes.
 fn is_letter_pressed(letter: Char, help: Str) -> Bool {
   is_small = ui.is_pressed(:char(letter), help: help)
   ui.is_pressed(:char(letter.upper_ascii())) or is_small
-}
-
-table banner_look(verdict: Verdict) -> (Str, Color) {
-  :approved     => ("APPROVED", :green)
-  :check_marks  => ("CHECK THE MARKS", :cyan)
-  :referred     => ("REFERRED TO THE SUPERVISOR", :yellow)
-  :not_approved => ("NOT APPROVED", :red)
-}
-
-fn banner(verdict: Verdict, sentence: Str) {
-  banner_with(verdict, () => ui.text(sentence, align: :center))
-}
-
-fn banner_with(verdict: Verdict, below_title: fn()) {
-  (title, color) = banner_look(verdict)
-  ui.column(padding: (banner_padding, 0), style: Style { color, reverse: true }, () => {
-    ui.text(title, style: Style { bold: true }, align: :center)
-    below_title()
-  })
-}
-
-// Returns whether the sentence is whole on the screen. If it isn't, `if_cut` is shown at the foot,
-// in front of what's there, so that it can't itself change what fits.
-fn marks_banner(sentence: Str, if_cut: Str) -> Bool {
-  (title, color) = banner_look(:check_marks)
-  var is_whole = false
-  ui.with_size(height: :fit, (columns, rows) => {
-    banner(:check_marks, sentence)
-    width = Size.of(columns - 2 * banner_padding) else return
-    needed = tui.wrap([tui.Run { text: "{title}\n{sentence}" }], width)
-    is_whole = needed.size <= rows
-      and needed.all(row => row.sum(run => tui.display_width(run.text.trim_end())) <= width)
-  })
-
-  if not is_whole {
-    ui.overlay(:bottom_left, width: :fill, () => {
-      ui.text(if_cut, style: Style { color, reverse: true, bold: true }, align: :center)
-    })
-  }
-
-  is_whole
 }
 
 table line_color(leaning: Leaning?) -> Color {
