@@ -143,25 +143,21 @@ fn marks_banner(sentence: Str, if_cut: Str) -> Bool {
   is_whole
 }
 
-// `barring` has the notices that she has just been told keep her from accepting the carton.
 fn reasons_panel(lookup: Lookup, barring: [Frozen<Withdrawal>] = [], takes_focus: Bool = true) {
-  // Another name takes it back to the top, where the notices and the conflicts are.
-  against = report.conflicts(lookup.conflicts(), lookup.event.policy)
-  name: Text = if barring.is_empty() { "answer {against}" } else { "notices" }
-
   // This gets only the rows that are left. A bare panel would take three from the names or the
   // question.
   ui.with_size((_, _) => ui.panel("", height: :fill, padding: (1, 0), () => {
-    ui.scroll(name, takes_focus: takes_focus, () => {
-      show_sections(report.possible_withdrawals(barring))
-      show_sections(against)
-      show_sections(report.reasons(lookup.answer, lookup.product))
-      show_sections(report.marks(lookup.answer, lookup.inspection))
-      show_sections(report.certificates(lookup.answer, lookup.product))
+    warnings = reasons.warnings_at_door(lookup, barring)
+    ui.scroll("reasons", takes_focus: takes_focus, () => {
+      show_sections(warnings + reasons.details_at_door(lookup))
       if lookup.needs_alternative() {
         ui.separator()
         show_sections(report.offered(lookup.offers))
       }
     })
+
+    // She may have scrolled down, and mustn't miss a new warning at the top.
+    lines = warnings.flat_map(section => section.lines.map(line => line.text))
+    if ui.has_changed("warnings", lines.join("\n")) { ui.scroll_by("reasons", -Int.max_value()) }
   }))
 }

@@ -135,7 +135,9 @@ fn show_delivery(entry: Entry, records: Kitchen) {
     bar("Reason", acceptance.reason)
   }
 
-  for mark in delivery.inspection.seen { bar("Mark", "[yes] {mark}") }
-  for mark in delivery.inspection.absent { bar("Mark", "[no]  {mark}") }
-  show_sections(delivery_report.reasons(entry, records))
+  for mark in delivery.inspection.seen + delivery.inspection.absent {
+    bar("Mark", report.mark_line(mark, delivery.inspection).text)
+  }
+
+  show_sections(reasons.in_list(entry, records))
 }

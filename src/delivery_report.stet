@@ -1,10 +1,7 @@
 // Puts deliveries into words.
-import ./answers { Answer }
 import ./days { Day }
 import ./deliveries { Delivery, Doubt }
-import ./kitchen { Kitchen, Product }
 import ./ledger { Entry }
-import ./report { Section }
 
 // Returns none if there's nothing to warn of.
 pub fn warning(entries: [Entry], today: Day) -> Text? {
@@ -69,50 +66,4 @@ pub fn arrival(delivery: Delivery) -> Text {
   }
 
   "{days.shown(delivery.day)}, {delivery.count.with_noun("carton", "cartons")}, {how}"
-}
-
-// What the files now say of a delivery that's PULL or LOOK AGAIN.
-pub fn reasons(entry: Entry, records: Kitchen) -> List<Section> {
-  if entry.standing is not :pull | :look_again(_) { return [] }
-  delivery = entry.recorded.delivery
-  product = records.products[entry.product_at else return []]
-
-  // It can't be judged, but a notice for its stock code may still be about it.
-  if entry.standing is :look_again(:event_changed | :product_changed) {
-    readings = product.maker.readings(delivery.code(), delivery.day)
-    named = product.papers.withdrawals.filter(notice => notice.names_lot(delivery.code()))
-    return report.possible_withdrawals(
-      Set.of(named + product.papers.possible_withdrawals(readings)).keys()
-    )
-  }
-
-  event = records.events[entry.event_at else panic("it was judged")]
-  answer = delivery.answer(event, product)
-  against = if entry.standing is :pull | :look_again(:unseen_mark) {
-    []
-  } else {
-    event.policy.conflicts(product.papers, answer.readings())
-  }
-
-  report.conflicts(against, event.policy)
-    + findings_of(answer, delivery, product)
-    + against.map(certificate => report.opened("Certificate", certificate))
-}
-
-fn findings_of(answer: Answer, delivery: Delivery, product: Product) -> List<Section> {
-  if answer.verdict is :check_marks {
-    return report.marks(answer, delivery.inspection.respelled(product.papers))
-  }
-
-  if answer.verdict is :referred and answer.judgments.is_empty() {
-    unread = Section { title: "None of the maker's patterns reads its code.", lines: [] }
-    return [unread] + report.possible_withdrawals(answer.possible_withdrawals(product.papers))
-  }
-
-  // A reading names the notice that withdraws it, but not one that only may, at an unknown plant.
-  unnamed = answer.possible_withdrawals(product.papers).filter(notice => {
-    answer.verdict is :referred and not answer.judgments.any(one => notice.applies_to(one.reading))
-  })
-
-  report.possible_withdrawals(unnamed) + report.reasons(answer, product)
 }

@@ -1,7 +1,7 @@
 // What counts against a carton is put to her at a referral.
 import extra/tui
 import ./door {
-  Door, down, escape, expect_shown, lines_of, reno_chunks, reno_dairy, sentence_on, verdict_on,
+  Door, down, escape, expect_shown, lines_of, reno_chunks, reno_dairy, sentence_on, up, verdict_on,
 }
 
 test "a referral shows the mark that she found missing" {
@@ -77,4 +77,17 @@ test "a plant code that isn't on file is warned of by the certificates for its d
   _ = door.press(escape)
   approved = door.press("\rL6307-N2\ryy")
   expect verdict_on(approved) == "APPROVED" and opened_on(approved) == ["HV-2611"]
+}
+
+test "the reasons go back to the top for a new warning, and otherwise stay where she left them" {
+  var door = Door.new()
+  door.session.resize((80, 12))
+  barred = door.press("\rchips\rL6287-Z9\r{down.repeat(9)}+")
+  expect lines_of(barred.text())[7].starts_with("Notices that could cover it")
+
+  scrolled = lines_of(door.press("pchunks\rR121226\r{down.repeat(4)}").text())
+  expect scrolled[7] != lines_of(door.press(up).text())[7]
+  expect lines_of(door.press("{down}+1\rBy phone").text())[7] == scrolled[7]
+  door.add_row("certificates.csv", reno_dairy)
+  expect lines_of(door.press("\r").text())[7].starts_with("Meat or dairy certificates")
 }

@@ -38,7 +38,7 @@ pub fn summary(answer: Answer) -> Text {
 }
 
 // What the code means, and what follows from that.
-pub fn reasons(answer: Answer, product: Product) -> List<Section> {
+pub fn explanation(answer: Answer, product: Product) -> List<Section> {
   notices = [answer.product_withdrawal, answer.lot_withdrawal].filter_map(notice => {
     Line { text: withdrawn_words(try notice), leaning: :no }
   })
@@ -153,14 +153,15 @@ pub fn caution(against: [Frozen<Certificate>]) -> Text? {
 pub fn marks(answer: Answer, inspection: Inspection) -> List<Section> {
   var listed = Set.of(answer.marks())
   if answer.verdict is :referred { listed.extend(inspection.seen + inspection.absent) }
-  lines = listed.map(mark => {
-    if inspection.seen.has(mark) { return Line { text: "[yes] {mark}", leaning: :yes } }
-    if inspection.absent.has(mark) { return Line { text: "[no]  {mark}", leaning: :no } }
-    Line { text: "[ ]   {mark}" }
-  })
-
+  lines = listed.map(mark => mark_line(mark, inspection))
   if lines.is_empty() or answer.lot_withdrawal is not none { return [] }
   [Section { title: "Marks to check by eye", lines }]
+}
+
+pub fn mark_line(mark: Text, inspection: Inspection) -> Line {
+  if inspection.seen.has(mark) { return Line { text: "[yes] {mark}", leaning: :yes } }
+  if inspection.absent.has(mark) { return Line { text: "[no]  {mark}", leaning: :no } }
+  Line { text: "[ ]   {mark}" }
 }
 
 // What helps to read a carton: the maker's patterns, and the product's withdrawals.

@@ -32,7 +32,7 @@ fn reasons_for(
   records: Kitchen = sample_kitchen(),
 ) -> List<Text> {
   (answer, product) = answer_for(id, typed, event, records)
-  flattened(reasons(answer, product))
+  flattened(explanation(answer, product))
 }
 
 fn certificates_for(id: Str, typed: Str) -> List<Text> {

@@ -14,6 +14,7 @@ import ./kitchen { Event, Kitchen, Product }
 import ./ledger { Entry }
 import ./lookups { Lookup }
 import ./papers { Withdrawal }
+import ./reasons
 import ./report { Section }
 import ./sheet { Mistake }
 import ./store { Change, Outcome }
