@@ -1,5 +1,5 @@
 // Where the supervisor is in a look-up, and what she can do next. This knows nothing of the screen.
-part intake, moving
+part intake, moving, removing, saving
 
 import ./alternatives
 import ./days { Day }
@@ -69,7 +69,7 @@ pub fn App.choose_product(edit self, take event: Event, take product: Product) {
 
 // The files are read again for each carton, so that a notice that was just added isn't missed.
 // While they have a mistake there's no answer.
-pub fn App.look_up(edit self, today: Day, load: fn() -> Kitchen fails Mistake) {
+pub fn App.look_up(edit self, today: Day, load: Load) {
   // There's an answer unless she's told why not.
   claim if old @step is :typing_code(_, _) { (@step is :answered(_, _)) == (@warning is none) }
 
@@ -103,7 +103,7 @@ spec fn is_about(step: Step, event: Event, product: Product) -> Bool {
 }
 
 // Takes any answer or question off the screen, and finds her choices again in the new records.
-pub fn App.reload(edit self, load: fn() -> Kitchen fails Mistake) {
+pub fn App.reload(edit self, load: Load) {
   if @step is :answered(_, _) | :interrupted(_) { @go_back() }
   if edit @listing is some(listing) { listing.activity = :browsing }
   records = load() catch mistake {
@@ -125,27 +125,9 @@ pub fn App.reload(edit self, load: fn() -> Kitchen fails Mistake) {
   @kitchen = Frozen.of(records)
 }
 
-pub fn App.list_deliveries(edit self, load: fn() -> Kitchen fails Mistake) {
+pub fn App.list_deliveries(edit self, load: Load) {
   if @listing is none { @listing = Listing {} }
   @reload(load)
-}
-
-pub fn App.remove_delivery(
-  edit self,
-  position: Size,
-  load: fn() -> Kitchen fails Mistake,
-  save: fn(Change) -> Outcome,
-) {
-  outcome = save(:remove(Removal(@kitchen.deliveries, position)))
-  @reload(load)
-  problem: Text = match outcome {
-    :saved => return
-    :refused(refusal) => "It wasn't removed, since {refusal.words}."
-    :failed(cause) => "It wasn't removed, since that couldn't be saved: {cause}."
-    :unconfirmed(cause) => "Its removal may not have been saved: {cause}."
-  }
-
-  @warning = problem
 }
 
 // If a choice is no longer on file, returns the step at which to make it again, and says so.

@@ -12,12 +12,7 @@ const delivery_columns = [
 // A border, the headings and one delivery.
 const shortest_list = 4
 
-fn show_deliveries(
-  edit state: App,
-  today: Day,
-  load: fn() -> Kitchen fails Mistake,
-  save: fn(Change) -> Outcome,
-) {
+fn show_deliveries(edit state: App, today: Day, load: Load, save: Save) {
   records = copy state.kitchen
   edit listing = state.listing else return
   var to_move: Size? = none
@@ -48,13 +43,7 @@ fn show_deliveries(
   if ui.is_pressed(:escape, help: "back") { state.listing = none }
 }
 
-fn choose_destination(
-  edit state: App,
-  move: Move,
-  today: Day,
-  load: fn() -> Kitchen fails Mistake,
-  save: fn(Change) -> Outcome,
-) {
+fn choose_destination(edit state: App, move: Move, today: Day, load: Load, save: Save) {
   edit listing = state.listing else return
   delivery = move.pick.recorded.delivery
   bar("Product", shown_name(delivery.product_name))

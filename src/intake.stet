@@ -30,12 +30,7 @@ pub fn App.set_intake(edit self, take next: Intake) {
 }
 
 // Takes what she has typed at the question, and records the delivery if that was the last one.
-pub fn App.enter_reply(
-  edit self,
-  today: Day,
-  load: fn() -> Kitchen fails Mistake,
-  save: fn(Change) -> Outcome,
-) {
+pub fn App.enter_reply(edit self, today: Day, load: Load, save: Save) {
   :answered(lookup, :asking(question)) = copy @step else return
   reply = tidy(question.typed)
   again = Intake.asking(Question { count: question.count, is_repeated: true })
@@ -67,13 +62,12 @@ pub fn App.enter_reply(
     basis,
   }
 
-  outcome = save(:let_in(delivery))
-  @reload(load)
-  @show_outcome(outcome, lookup, delivery)
+  outcome = @save_and_reload(:let_in(delivery), load, save)
+  @after_letting_in(outcome, lookup, delivery)
 }
 
-// Puts the carton's answer back on the screen as the files now give it, if they give one.
-fn App.show_outcome(edit self, outcome: Outcome, before: Lookup, delivery: Delivery) {
+// Goes back to the carton's answer as the files now give it, if they give one.
+fn App.after_letting_in(edit self, outcome: Outcome, before: Lookup, delivery: Delivery) {
   // She's told that it's recorded only if it is, and can't then let it in twice.
   claim if old @step is not :answered(_, _) and @step is :answered(_, intake) {
     (intake is not :recorded(_) or outcome is :saved)

@@ -6,12 +6,7 @@ part of app
 pub data Move { pick: Pick, offered: List<Event>, highlighted: Size = 0 }
 
 // The files are read first, so that she's offered an event that she has just added.
-pub fn App.start_moving(
-  edit self,
-  position: Size,
-  today: Day,
-  load: fn() -> Kitchen fails Mistake,
-) {
+pub fn App.start_moving(edit self, position: Size, today: Day, load: Load) {
   pick = Pick(@kitchen.deliveries, position)
   @reload(load)
   edit listing = @listing else return
@@ -40,19 +35,12 @@ fn destinations(events: [Event], delivery: Delivery, today: Day) -> List<Event> 
     .sorted_by(event => event.day)
 }
 
-pub fn App.move_delivery(
-  edit self,
-  pick: Pick,
-  event: Event,
-  load: fn() -> Kitchen fails Mistake,
-  save: fn(Change) -> Outcome,
-) {
-  outcome = save(:move(pick, event))
-  @reload(load)
-  @show_move(outcome, pick, event)
+pub fn App.move_delivery(edit self, pick: Pick, event: Event, load: Load, save: Save) {
+  outcome = @save_and_reload(:move(pick, event), load, save)
+  @after_move(outcome, pick, event)
 }
 
-fn App.show_move(edit self, outcome: Outcome, pick: Pick, event: Event) {
+fn App.after_move(edit self, outcome: Outcome, pick: Pick, event: Event) {
   // There's a receipt only for a move that was saved, and a delivery that stands where it now is.
   claim if has_receipt(self) and not has_receipt(old self) {
     outcome is :saved and any at, entry in @kitchen.deliveries {
@@ -65,14 +53,11 @@ fn App.show_move(edit self, outcome: Outcome, pick: Pick, event: Event) {
   // Anything else comes with a warning.
   claim has_receipt(self) or @warning is not none
 
-  problem: Text = match outcome {
-    :saved => return @show_saved_move(pick, event)
-    :refused(refusal) => "It wasn't moved, since {refusal.words}."
-    :failed(cause) => "It wasn't moved, since that couldn't be saved: {cause}."
-    :unconfirmed(cause) => "Its move may not have been saved: {cause}."
+  if problem_words(outcome, verb: "moved", noun: "move") is some(problem) {
+    @warning = problem
+  } else {
+    @after_saved_move(pick, event)
   }
-
-  @warning = problem
 }
 
 spec fn has_receipt(state: App) -> Bool {
@@ -80,7 +65,7 @@ spec fn has_receipt(state: App) -> Bool {
 }
 
 // The highlight follows the delivery, which may now be elsewhere in the list.
-fn App.show_saved_move(edit self, pick: Pick, event: Event) {
+fn App.after_saved_move(edit self, pick: Pick, event: Event) {
   words = "Moved to {event.name}, on {days.shown(event.day)}"
   edit listing = @listing else {
     @warning = "{words}. {@warning else panic("only a mistake closes the list")}"

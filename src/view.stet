@@ -5,7 +5,7 @@ import unicode
 import extra/term_ui as ui
 import extra/tui { Color, Style }
 import ./answers { Verdict }
-import ./app { App, Intake, Listing, Move, Question }
+import ./app { App, Intake, Listing, Load, Move, Question, Save }
 import ./days { Day }
 import ./deliveries { Standing }
 import ./delivery_report
@@ -16,8 +16,6 @@ import ./lookups { Lookup }
 import ./papers { Withdrawal }
 import ./reasons
 import ./report { Section }
-import ./sheet { Mistake }
-import ./store { Change, Outcome }
 
 // A longer name is cut, so that it can't push the verdict off a screen of 80 by 24.
 const longest_whole_name = 120
@@ -35,13 +33,7 @@ const product_columns = [
   ui.TableColumn { title: "Stock code", width: :fixed(12) },
 ]
 
-// `load` reads the kitchen's files, and `save` changes the sheet of deliveries.
-pub fn show(
-  edit state: App,
-  today: Day,
-  load: fn() -> Kitchen fails Mistake,
-  save: fn(Change) -> Outcome,
-) {
+pub fn show(edit state: App, today: Day, load: Load, save: Save) {
   ui.column(padding: (1, 0), () => {
     title_bar(state.kitchen, today)
     if state.listing is none {
@@ -63,12 +55,7 @@ pub fn show(
   })
 }
 
-fn show_step(
-  edit state: App,
-  today: Day,
-  load: fn() -> Kitchen fails Mistake,
-  save: fn(Change) -> Outcome,
-) {
+fn show_step(edit state: App, today: Day, load: Load, save: Save) {
   match state.step {
     :choosing_event => choose_event(edit state, today)
     :choosing_product(event) => choose_product(edit state, event, today)
