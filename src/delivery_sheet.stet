@@ -15,12 +15,13 @@ const columns: [Str; 14] = [
   "marks_absent", "let_in_as", "certificates", "reason", "removed",
 ]
 
-// An older sheet lacks these until a delivery needs them. Their names are unlikely to be ones that
-// she has given to columns of her own.
-const later_columns: [Str; 2] = ["accepted_under", "certificates_shown"]
+// These hold the policy that an acceptance was given under, and the certificates that she was
+// warned of. An older sheet lacks them until its next acceptance. Their names are unlikely to be
+// ones that she has given to columns of her own.
+const acceptance_columns: [Str; 2] = ["accepted_under", "certificates_shown"]
 
 pub fn read_all(text: Str) -> List<Recorded> {
-  sheet.rows(file_name, text, columns, later_columns).map(written => {
+  sheet.rows(file_name, text, columns, acceptance_columns).map(written => {
     row = written.unescaped()
     Recorded {
       row: row.number,
@@ -77,34 +78,22 @@ fn read_basis(row: Row) -> Basis {
 }
 
 // Excel needs the byte-order mark, to read the sheet as UTF-8.
-pub fn empty() -> Text { "\u{feff}{columns.join(",")},{later_columns.join(",")}\r\n" }
-
-// Adds a row to a sheet that has been read with no mistake.
-pub fn with_delivery(text: Str, delivery: Delivery) -> Text {
-  cells = cells_of(delivery)
-  var widened = Text(text)
-  for column in later_columns {
-    if cells.has(column) { widened = with_column(widened, column) }
-  }
-
-  changed(widened, headings => [:append(headings.map(heading => cells.get(heading) else ""))])
+pub fn empty() -> Text {
+  "\u{feff}{columns.join(",")},{acceptance_columns.join(",")}\r\n"
 }
 
-// Adds the column on the right, unless the sheet has it.
-fn with_column(text: Str, column: Str) -> Text {
-  var reader = csv.reader(text, ','), below = List<Size>()
-  {
-    headings = sheet.read_headings(edit reader)
-    if headings.has(column) { return text }
-    (top, place) = (reader.row_number, headings.size)
-    while reader.next() { below.push(reader.row_number) }
+// Adds a row. Only an acceptance widens an older sheet, since no other row fills those columns.
+pub fn with_delivery(text: Str, delivery: Delivery) -> Text {
+  changed(text, (edit draft) => {
+    if delivery.basis is :accepted(_) {
+      for column in acceptance_columns {
+        if not draft.headings.has(column) { draft.add_column(column) }
+      }
+    }
 
-    // The library doesn't lengthen a row for a blank, so each cell is filled and then cleared.
-    filled = changed(text, _ => ([top] + below).map(row => csv.Change.set(row, place, column)))
-    changed(filled, _ => below.map(row => csv.Change.set(row, place, "")))
-  } catch _ {
-    panic("the sheet has just been read")
-  }
+    cells = cells_of(delivery)
+    draft.apply([:append(draft.headings.map(heading => cells.get(heading) else ""))])
+  })
 }
 
 pub fn with_removal(text: Str, row: Size, today: Day) -> Text {
@@ -116,9 +105,9 @@ pub fn with_move(text: Str, row: Size, event: Event) -> Text {
 }
 
 fn with_cells(text: Str, row: Size, cells: [(Str, Text)]) -> Text {
-  changed(text, headings => cells.map(((column, value)) => {
-    csv.Change.set(row, headings.find(column) else panic("the sheet has every column"), value)
-  }))
+  changed(text, (edit draft) => draft.apply(cells.map(((column, value)) => {
+    csv.Change.set(row, draft.headings.find(column) else panic("the sheet has every column"), value)
+  })))
 }
 
 fn cells_of(delivery: Delivery) -> Map<Text, Text> {
@@ -147,17 +136,37 @@ fn cells_of(delivery: Delivery) -> Map<Text, Text> {
   cells
 }
 
-// She may have moved the columns or added her own, so `changes` is given the headings. All else is
-// kept byte for byte.
-fn changed(text: Str, changes: fn([Text]) -> List<csv.Change>) -> Text {
+// A sheet that's being changed. She may have moved the columns or added her own, so a cell is found
+// by its heading. All else is kept byte for byte.
+type Draft { text: Text, headings: List<Text> }
+
+// `text` has to be a sheet that has been read with no mistake.
+fn changed<E>(text: Str, change: fn(edit Draft) fails E) -> Text {
   {
     var reader = csv.reader(text, ',')
-    headings = sheet.read_headings(edit reader)
-    writer = csv.Writer.for_people(',', headings.map(heading => format_of(heading)))
-    csv.with_changes(text, writer, changes(headings))
+    var draft = Draft { text, headings: sheet.read_headings(edit reader) }
+    change(edit draft)
+    draft.text
   } catch _ {
     panic("the sheet has just been read")
   }
+}
+
+fn Draft.apply(edit self, changes: [csv.Change]) {
+  writer = csv.Writer.for_people(',', @headings.map(heading => format_of(heading)))
+  @text = csv.with_changes(@text, writer, changes)
+}
+
+// It goes on the right, and is blank below its heading.
+fn Draft.add_column(edit self, heading: Str) {
+  var reader = csv.reader(@text, ','), rows = List<Size>()
+  while reader.next() { rows.push(reader.row_number) }
+
+  // The library doesn't lengthen a row for a blank, so each cell is filled and then cleared.
+  place = @headings.size
+  @apply(rows.map(row => csv.Change.set(row, place, heading)))
+  @headings.push(heading)
+  @apply(rows[1..].map(row => csv.Change.set(row, place, "")))
 }
 
 // Left to itself, a spreadsheet would turn a code such as 03NOV26 into a date.
