@@ -1,5 +1,25 @@
 // From a typed code to its verdict, and on to the next carton.
-import ./door { Door, color_of, down, escape, lines_of, reload, verdict_on }
+import ./door {
+  Door, color_of, down, escape, expect_shown, lines_of, list, listed_on, reload, sentence_on,
+  verdict_on,
+}
+
+test "the example in README.md runs as shown" {
+  var door = Door.new()
+  expect_shown(door.press("\rchips\rL6307-N2\r"), [
+    "Adler wedding",
+    "Newark, made 2026-11-03",
+    "Certificate HV-2611",
+    "Is this on the carton? Harbor Vaad symbol",
+  ])
+  expect verdict_on(door.press("yy")) == "APPROVED"
+  expect sentence_on(door.press("+12\r")) == "Recorded: 12 cartons, APPROVED."
+  expect listed_on(door.press(list)) == ["APPROVED L6307-N2"]
+  _ = door.press(escape)
+  expect verdict_on(door.press("\x15L6307-F1\r")) == "NOT APPROVED"
+  expect verdict_on(door.press("\rL6287-N2\r")) == "NOT APPROVED"
+  expect verdict_on(door.press("\rL6307-Z9\r")) == "REFERRED TO THE SUPERVISOR"
+}
 
 test "a typed code gets its verdict and its certificate" {
   var door = Door.new()
